@@ -1,0 +1,83 @@
+import ./almanac { Second, utc }
+
+fn in_london(log: Str) -> List<Event> { read(log, zone_named("Europe/London")) }
+
+fn moments(log: Str) -> List<Moment> { in_london(log).map(event => event.moment) }
+
+fn problem_with(line: Str) -> Problem? {
+  _ = in_london(line) catch BadLine(bad) { return bad.problem }
+  none
+}
+
+test "a time may be written in many ways" {
+  line = each(
+    "2026-07-03 15:10 fed the cat",
+    "\u{feff}  2026-07-03\t15:10:00   fed  the\tcat \r\n",
+    "2026-07-03,15:10,fed the cat",
+    "2026-07-03 15:10: fed the cat",
+    "2026-07-03 15:10 - fed the cat",
+    "2026-07-03 3:10pm fed the cat",
+    "2026-07-03 3:10\u{202f}P.M., fed the cat",
+    "2026-07-03T14:10:00.000Z fed the cat",
+    "2026-07-03 14:10 UTC fed the cat",
+    "2026-07-03T09:10-05:00 fed the cat",
+    "2026-07-03 09:10:00-05 fed the cat",
+    "2026-07-03 9:10 am -0500 fed the cat",
+    "2026-07-03 19:55 UTC+05:45 fed the cat",
+  )
+  expect in_london(line).map(event => (event.moment, event.deed))
+    == [(utc("2026-07-03T14:10:00Z"), "fed the cat")]
+}
+
+expect moments("2026-01-03 12:10 am a\n2026-01-03 12:10 pm b")
+  == [utc("2026-01-03T00:10:00Z"), utc("2026-01-03T12:10:00Z")]
+
+expect in_london("2026-01-03 03:10 +10 ml of milk")[0].deed == "+10 ml of milk"
+expect in_london("2026-01-03 23:10 am still awake")[0].deed == "am still awake"
+expect moments("# A comment\n\n") == []
+
+test "a zone line changes the clock for the lines below it" {
+  expect moments("2026-01-03 09:00 packed\nzone Asia/Tokyo\n2026-01-05 09:00 unpacked")
+    == [utc("2026-01-03T09:00:00Z"), utc("2026-01-05T00:00:00Z")]
+}
+
+test "a time that's in doubt is refused" {
+  expect problem_with("2026-10-25 01:30 fed her") == :repeated_time("+01:00", "+00:00")
+  expect moments("2026-10-25 01:30 +01:00 fed her") == [utc("2026-10-25T00:30:00Z")]
+  expect problem_with("2026-03-29 01:30 fed her") == :skipped_time
+  expect problem_with("2026-01-03 03:10-03:40 fed her") == :span_of_time
+  expect problem_with("2026-01-03 3:10p fed her") == :bad_time
+  expect read("\n2026-01-03 03:10 fed her", none) fails BadLine { number: 2, problem: :no_zone }
+}
+
+test "a damaged line is refused" {
+  expect problem_with("2026-02-30 03:10 fed her") == :bad_time
+  expect problem_with("2026-02-03 25:10 fed her") == :bad_time
+  expect problem_with("2026-02-03 fed her") == :bad_time
+  expect problem_with("03:10 fed her") == :bad_time
+  expect problem_with("2026-02-03 03:10") == :no_deed
+  expect problem_with("zone Narnia") == :unknown_zone("Narnia")
+  expect read([0xff], none) fails BadLine { number: 1, problem: :not_utf8 }
+}
+
+type RecentSecond = Second where it >= 100_000_000  // Since then, offsets are in whole minutes.
+
+test "what a clock showed is read as that moment, or refused" (second: RecentSecond) {
+  name = each("America/St_Johns", "Australia/Lord_Howe", "Asia/Kathmandu", "Pacific/Kiritimati")
+  moment = Moment.from_seconds(second)
+  shown = zone_named(name).format("%F %T", moment)
+  events = read("zone {name}\n{shown} woke", none) catch BadLine {
+    problem: :repeated_time(_, _),
+    ..,
+  } {
+    read("{zone_named(name).format("%F %T %:z", moment)} woke", none)
+  }
+
+  expect events.map(event => event.moment) == [moment]
+}
+
+test "a changed byte never causes a panic" (position: u8, byte: u8) {
+  var log = copy "zone Asia/Tokyo\n2026-07-03 9:10 am -0500 é\n2026-07-03T09:10:00.5, x".bytes
+  log[Int(position) % log.size] = byte
+  _ = read(log, none) catch _ { return }
+}
