@@ -1,0 +1,36 @@
+import ./fixtures { equinox_act }
+
+fn headliner(acts: [Act]) -> Turn { bill.draw_up(acts).turns[0] }
+
+test "the spec's own act" {
+  turn = headliner([equinox_act("00:00", "warmed a bottle")])
+  expect announce(turn) == "Warmed a Bottle, Before the Waking Millions of Dhaka"
+  expect crowd(turn, 2) == "A house of an estimated 380 million, with Kolkata, Guwahati & more"
+  expect performances(turn) == "12:00 am, 20 March 2026"
+}
+
+expect deed(equinox_act("00:00", "a look at émile's iPad to go to"))
+  == "A Look at Émile's iPad to Go To"
+
+expect [0, 7, 99, 104, 105, 994, 995, 1249, 1250].map(n => estimate(n).replace("an estimated ", ""))
+  == [
+    "nobody", "7 million", "99 million", "100 million", "110 million", "990 million", "1 billion",
+    "1.2 billion", "1.3 billion",
+  ]
+
+test "encores are counted" {
+  act = equinox_act("00:00", "sang")
+  expect performances(headliner([act, act, act, act])) == "12:00 am, 20 March 2026, and 2 encores"
+}
+
+test "the tiny act owns up to any crowd ashore" {
+  expect tiny_billing(equinox_act("15:00", "sighed")) == "Sighed, Before the Open North Pacific"
+  expect tiny_crowd(equinox_act("15:00", "sighed")) == "Estimated attendance: one albatross."
+  expect tiny_crowd(equinox_act("17:30", "sighed")).ends_with("ashore, an estimated 1 million.")
+}
+
+test "the foot counts the house and regrets a city" {
+  house = House([equinox_act("00:00", "sang")])
+  expect takings(house) == "Of eight billion in the house, you played to an estimated 380 million"
+  expect regret(house) == "The Management regrets Shanghai, whose every sunrise you slept through."
+}
