@@ -1,0 +1,29 @@
+// The printer's inks, and the little geometry that every part of the picture needs.
+import markup
+
+pub const paper: Str = "#efdfb9"
+pub const red: Str = "#b23a2c"
+pub const navy: Str = "#22364d"
+pub const gold: Str = "#e3a93c"
+pub const teal: Str = "#3f7470"
+pub const soot: Str = "#33241f"
+
+pub data Point { x: F64, y: F64 }
+
+// Angles are in degrees, counterclockwise from the right, as longitude is when seen from above the
+// North Pole.
+pub fn polar(radius: F64, degrees: F64) -> Point {
+  Point { x: radius * degrees.to_radians().cos(), y: -radius * degrees.to_radians().sin() }
+}
+
+// A tenth of a pixel is fine enough, and keeps the file small.
+pub fn short(number: F64) -> F64 { number.round_to(1) + 0.0 }
+
+pub fn Point.pair(self) -> Text { "{short(@x)} {short(@y)}" }
+
+// Returns path data for a line through the points.
+pub fn line(points: [Point]) -> Text { "M{points.map(point => point.pair()).join(" ")}" }
+
+pub fn moved(to: Point, drawing: Html) -> Html {
+  "<g transform='translate({to.pair()})'>{drawing}</g>"
+}

@@ -1,0 +1,107 @@
+// Sets words in centered columns, shrinking and wrapping them so that they always fit.
+import markup
+import unicode
+import ./svg { short }
+
+pub type Style = bold | italic
+
+// `size` is the largest that the words are set in.
+pub data Face { style: Style, size: F64, ink: Str }
+
+// Words shrink to this share of their size before they take another line.
+const least_shrink = 0.66
+
+// `bottom` is where the next line will go.
+pub data Column { center: F64, width: F64, bottom: F64, drawing: Html = "" }
+
+pub fn Column.skip(edit self, height: F64) { @bottom += height }
+
+pub fn Column.print(edit self, words: Str, face: Face) {
+  lines = balanced_lines(words, face.style, @width / (face.size * least_shrink))
+  widest = lines.map(line => ems(line, face.style)).max() else return
+  size = min(face.size, @width / widest)
+  for line in lines {
+    @drawing.add(plain_line(line, Face { ..face, size }, @center, @bottom + 0.86 * size))
+    @bottom += 1.16 * size
+  }
+}
+
+// The viewer picks the font, so `textLength` holds the line to the width that was measured.
+fn plain_line(line: Str, face: Face, center: F64, baseline: F64) -> Html {
+  """
+    <text class="{face.style.name}" x="{short(center)}" y="{short(baseline)}" font-size="{short(face.size)}" fill="{face.ink}" textLength="{short(ems(line, face.style) * face.size)}" lengthAdjust="spacingAndGlyphs">{line}</text>
+
+    """
+}
+
+pub const style_sheet: Html = """
+  <style>
+  text \{ font-family: "Times New Roman", "Liberation Serif", Times, serif; text-anchor: middle }
+  .bold \{ font-weight: bold }
+  .italic \{ font-style: italic }
+  </style>
+  """
+
+// Wraps into as few lines as fit in `room` ems, and then evens out their lengths.
+fn balanced_lines(words: Str, style: Style, room: F64) -> List<Text> {
+  var lines = wrap(words, style, room), too_narrow = room / 2.0, wide_enough = room
+  if lines.size <= 1 or words.split(' ').any(word => ems(word, style) > room) { return lines }
+  for _ in 0..6 {
+    tried = (too_narrow + wide_enough) / 2.0
+    narrower = wrap(words, style, tried)
+    if narrower.size <= lines.size and narrower.join(" ") == words {
+      lines = narrower
+      wide_enough = tried
+    } else {
+      too_narrow = tried
+    }
+  }
+
+  lines
+}
+
+// Breaks at spaces, and inside a word only if it's too long for a line of its own.
+fn wrap(words: Str, style: Style, room: F64) -> List<Text> {
+  var lines = List<Text>(), line = "", used = 0.0
+  for word in words.split(' ') {
+    pieces = if ems(word, style) > room { unicode.graphemes(word).list() } else { [word] }
+    for index, piece in pieces {
+      spaced = if index == 0 and not line.is_empty() { " {piece}" } else { "{piece}" }
+      if line.is_empty() or used + ems(spaced, style) <= room {
+        line.add(spaced)
+        used += ems(spaced, style)
+      } else {
+        lines.push(line)
+        line = piece
+        used = ems(piece, style)
+      }
+    }
+  }
+
+  if not line.is_empty() { lines.push(line) }
+  lines
+}
+
+// Returns the width of the words, as a multiple of their size.
+fn ems(words: Str, style: Style) -> F64 {
+  var width = 0.0
+  for character in words.chars { width += times_width(character) }
+  if style == :italic { width * 0.94 } else { width }
+}
+
+// These are roughly the widths of Times Bold.
+fn times_width(character: Char) -> F64 {
+  match character {
+    ' ' | ',' | '.' => 0.25
+    'i' | 'j' | 'l' | 'f' | 't' | ':' | ';' | '!' | '\'' | '’' | '-' | '(' | ')' => 0.31
+    'I' | 's' | 'r' | 'c' | 'e' | 'z' => 0.43
+    'm' | 'w' | '&' => 0.8
+    'M' | 'W' => 0.97
+    'A'..='Z' => 0.7
+    else => match unicode.char_width(character) {
+      0 => 0.0
+      1 => if unicode.is_upper(character) { 0.72 } else { 0.52 }
+      else => 1.05
+    }
+  }
+}

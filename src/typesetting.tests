@@ -1,0 +1,24 @@
+const face = Face { style: :bold, size: 20.0, ink: svg.red }
+
+expect balanced_lines("fed the cat", :bold, 20.0) == ["fed the cat"]
+expect balanced_lines("one two one two one two", :bold, 9.5) == ["one two one", "two one two"]
+expect wrap("a 夜中に猫", :bold, 2.2) == ["a 夜", "中に", "猫"]
+
+test "markup in the words is shown as words" {
+  var column = Column { center: 100.0, width: 200.0, bottom: 0.0 }
+  column.print("<b>&", face)
+  expect column.drawing.text().contains(">&lt;b&gt;&amp;</text>")
+  expect column.bottom.is_near(23.2, 0.01)
+}
+
+type Room = Int where 2 <= it <= 40
+
+test "wrapping loses no character, and overfills no line" (words: List<Text>, room: Room) {
+  text = words.join(" ")
+  style = each(Style.all)
+  lines = balanced_lines(text, style, F64(room))
+  expect lines.join("").replace(" ", "") == text.replace(" ", "")
+  for line in lines {
+    expect ems(line, style) <= F64(room) + 0.001 or unicode.grapheme_count(line) == 1
+  }
+}
