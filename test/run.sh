@@ -1,0 +1,21 @@
+#!/bin/sh
+# Runs the built program, and has another XML parser read what it makes.
+set -eu
+
+expect_words() {
+  python3 - "$1" "$2" <<'PYTHON'
+import sys, xml.etree.ElementTree as tree
+words = " ".join(tree.parse(sys.argv[1]).getroot().itertext())
+assert sys.argv[2] in words, f"{sys.argv[1]} doesn't say {sys.argv[2]}"
+PYTHON
+}
+
+printf 'zone Europe/London\n2026-03-20 00:00 warmed a bottle\n2026-03-20 15:00 sat down\n' > log
+"$PROGRAM" log -o poster.svg
+expect_words poster.svg 'Warmed a Bottle, Before the Waking Millions of Dhaka'
+expect_words poster.svg 'Sat Down, Before the Open North Pacific'
+expect_words poster.svg 'The Management regrets Shanghai'
+
+# Markup, control characters and other scripts don't break the file.
+printf '2026-03-20 00:00Z </svg> & "]]>" \001 \357\277\277 夜中 🍼\n' | "$PROGRAM" > odd.svg
+expect_words odd.svg '</svg> & "]]>"'
