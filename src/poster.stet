@@ -2,9 +2,10 @@
 import markup
 import unicode
 import ./bill { Act, Bill, Turn }
+import ./globe
 import ./house { House }
 import ./ringmaster
-import ./svg { navy, paper, red, short, soot, teal }
+import ./svg { Point, navy, paper, red, short, soot, teal }
 import ./typesetting { Column, Face }
 
 const width = 1200.0
@@ -27,6 +28,7 @@ pub fn draw(acts: [Act]) -> Text {
   var page = Column { center: width / 2.0, width: text_width, bottom: 70.0 }
   print_masthead(edit page)
   print_headliner(edit page, turns[0])
+  print_ring(edit page, turns[0].act, house, tiny)
   print_undercard(edit page, turns[1..])
   if tiny is some(act) { print_tiny_act(edit page, act) }
   print_foot(edit page, house)
@@ -64,6 +66,12 @@ fn print_headliner(edit page: Column, turn: Turn) {
   page.print(ringmaster.crowd(turn, 3), Face { style: :bold, size: 23.0, ink: red })
   page.print(ringmaster.performances(turn), Face { style: :italic, size: 20.0, ink: soot })
   page.skip(24.0)
+}
+
+fn print_ring(edit page: Column, headliner: Act, house: House, tiny: Act?) {
+  center = Point { x: page.center, y: page.bottom + globe.curb_radius }
+  page.drawing.add(svg.moved(center, globe.draw(headliner, house, tiny)))
+  page.skip(2.0 * globe.curb_radius + 30.0)
 }
 
 fn print_undercard(edit page: Column, turns: [Turn]) {

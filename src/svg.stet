@@ -27,3 +27,12 @@ pub fn line(points: [Point]) -> Text { "M{points.map(point => point.pair()).join
 pub fn moved(to: Point, drawing: Html) -> Html {
   "<g transform='translate({to.pair()})'>{drawing}</g>"
 }
+
+pub fn star(center: Point, radius: F64, ink: Str) -> Html {
+  corners = List.filled_by(10, step => {
+    offset = polar(if step % 2 == 0 { radius } else { radius * 0.42 }, 90.0 + 36.0 * F64(step))
+    Point { x: center.x + offset.x, y: center.y + offset.y }
+  })
+
+  "<path d='{line(corners)}Z' fill='{ink}'/>"
+}
