@@ -1,8 +1,8 @@
 // Lays out the poster from top to bottom. It's as long as its bill needs.
 import markup
 import unicode
+import ./big_top
 import ./bill { Act, Bill, Turn }
-import ./globe
 import ./house { House }
 import ./ringmaster
 import ./svg { Point, navy, paper, red, short, soot, teal }
@@ -23,12 +23,13 @@ const supporting_turns = 6
 pub fn draw(acts: [Act]) -> Text {
   require not acts.is_empty()
 
-  Bill { turns, tiny } = bill.draw_up(acts)
+  playbill = bill.draw_up(acts)
+  Bill { turns, tiny } = playbill
   house = House(acts)
   var page = Column { center: width / 2.0, width: text_width, bottom: 70.0 }
   print_masthead(edit page)
   print_headliner(edit page, turns[0])
-  print_ring(edit page, turns[0].act, house, tiny)
+  print_big_top(edit page, playbill, house)
   print_undercard(edit page, turns[1..])
   if tiny is some(act) { print_tiny_act(edit page, act) }
   print_foot(edit page, house)
@@ -68,10 +69,10 @@ fn print_headliner(edit page: Column, turn: Turn) {
   page.skip(24.0)
 }
 
-fn print_ring(edit page: Column, headliner: Act, house: House, tiny: Act?) {
-  center = Point { x: page.center, y: page.bottom + globe.curb_radius }
-  page.drawing.add(svg.moved(center, globe.draw(headliner, house, tiny)))
-  page.skip(2.0 * globe.curb_radius + 30.0)
+fn print_big_top(edit page: Column, playbill: Bill, house: House) {
+  corner = Point { x: page.center - big_top.width / 2.0, y: page.bottom }
+  page.drawing.add(svg.moved(corner, big_top.draw(playbill, house)))
+  page.skip(big_top.height + 30.0)
 }
 
 fn print_undercard(edit page: Column, turns: [Turn]) {
