@@ -6,16 +6,18 @@ import ./bill { Act, Bill, Turn }
 import ./house { House }
 import ./ringmaster
 import ./svg { Point, navy, paper, red, short, soot, teal }
-import ./typesetting { Column, Face }
+import ./typesetting { Column, Face, Style }
+import ./wood_type
 
 const width = 1200.0
 const text_width = 1020.0
 
 // The ranks below the headliner. `names` is how many of an act's other cities are listed.
-table Rank   | across: Size | deed_size: F64 | venue_size: F64 | note_size: F64 | names: Size {
-  featured   | 2            | 46.0           | 34.0            | 17.0           | 2
-  supporting | 3            | 27.0           | 21.0            | 15.0           | 0
-  company    | 4            | 17.0           | 14.0            | 12.5           | 0
+table Rank | across: Size | style: Style | deed_size: F64 | venue_size: F64 | note_size: F64
+    | names: Size {
+  featured   | 2 | :ornate | 50.0 | 42.0 | 17.0 | 2
+  supporting | 3 | :bold   | 24.0 | 22.0 | 15.0 | 0
+  company    | 4 | :bold   | 16.0 | 14.0 | 12.5 | 0
 }
 
 const supporting_turns = 6
@@ -40,6 +42,7 @@ pub fn draw(acts: [Act]) -> Text {
     <title>Your Audience Was Waking</title>
     <desc>{ringmaster.announce(turns[0])}.</desc>
     {typesetting.style_sheet}
+    {wood_type.type_case()}
     <rect width="{width}" height="{height}" fill="{paper}"/>
     {page.drawing}</svg>
 
@@ -48,19 +51,20 @@ pub fn draw(acts: [Act]) -> Text {
 }
 
 fn print_masthead(edit page: Column) {
-  page.print("YOUR AUDIENCE WAS WAKING", Face { style: :bold, size: 60.0, ink: navy })
-  page.skip(30.0)
+  crown = Point { x: page.center, y: page.bottom + 60.0 }
+  page.drawing.add(wood_type.line("YOUR AUDIENCE WAS WAKING", crown, 66.0, navy, radius: 1500.0))
+  page.skip(170.0)
 }
 
 fn print_headliner(edit page: Column, turn: Turn) {
   deed = unicode.upper(ringmaster.deed(turn.act))
-  size = if deed.char_count() > 70 { 66.0 } else { 112.0 }
-  page.print(deed, Face { style: :bold, size, ink: red })
+  size = if deed.char_count() > 70 { 66.0 } else { 120.0 }
+  page.print(deed, Face { style: :ornate, size, ink: red })
   page.print(ringmaster.before(turn.venue), Face { style: :italic, size: 40.0, ink: soot })
   page.skip(6.0)
   page.print(unicode.upper(ringmaster.name(turn.venue)), Face {
-    style: :bold,
-    size: 124.0,
+    style: :ornate,
+    size: 150.0,
     ink: navy,
   })
 
@@ -109,9 +113,9 @@ fn print_turn(edit cell: Column, turn: Turn, rank: Rank) {
   note = Face { style: :italic, size: rank.note_size, ink: soot }
   deed = unicode.upper(ringmaster.deed(turn.act))
   venue = unicode.upper(ringmaster.name(turn.venue))
-  cell.print(deed, Face { style: :bold, size: rank.deed_size, ink: red })
+  cell.print(deed, Face { style: rank.style, size: rank.deed_size, ink: red })
   cell.print(ringmaster.before(turn.venue), Face { ..note, size: rank.note_size * 1.15 })
-  cell.print(venue, Face { style: :bold, size: rank.venue_size, ink: navy })
+  cell.print(venue, Face { style: rank.style, size: rank.venue_size, ink: navy })
   cell.print(ringmaster.crowd(turn, rank.names), note)
   cell.print(ringmaster.performances(turn), note)
 }

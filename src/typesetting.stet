@@ -1,9 +1,10 @@
 // Sets words in centered columns, shrinking and wrapping them so that they always fit.
 import markup
 import unicode
-import ./svg { short }
+import ./svg { Point, short }
+import ./wood_type
 
-pub type Style = bold | italic
+pub type Style = ornate | bold | italic
 
 // `size` is the largest that the words are set in.
 pub data Face { style: Style, size: F64, ink: Str }
@@ -17,19 +18,29 @@ pub data Column { center: F64, width: F64, bottom: F64, drawing: Html = "" }
 pub fn Column.skip(edit self, height: F64) { @bottom += height }
 
 pub fn Column.print(edit self, words: Str, face: Face) {
+  if face.style == :ornate and not wood_type.can_set(words) {
+    return @print(words, Face { ..face, style: :bold })
+  }
+
   lines = balanced_lines(words, face.style, @width / (face.size * least_shrink))
   widest = lines.map(line => ems(line, face.style)).max() else return
   size = min(face.size, @width / widest)
   for line in lines {
-    @drawing.add(plain_line(line, Face { ..face, size }, @center, @bottom + 0.86 * size))
-    @bottom += 1.16 * size
+    middle = Point { x: @center, y: @bottom + 0.86 * size }
+    if face.style == :ornate {
+      @drawing.add(wood_type.line(line, middle, size, face.ink))
+      @bottom += 1.02 * size
+    } else {
+      @drawing.add(plain_line(line, middle, Face { ..face, size }))
+      @bottom += 1.16 * size
+    }
   }
 }
 
 // The viewer picks the font, so `textLength` holds the line to the width that was measured.
-fn plain_line(line: Str, face: Face, center: F64, baseline: F64) -> Html {
+fn plain_line(line: Str, middle: Point, face: Face) -> Html {
   """
-    <text class="{face.style.name}" x="{short(center)}" y="{short(baseline)}" font-size="{short(face.size)}" fill="{face.ink}" textLength="{short(ems(line, face.style) * face.size)}" lengthAdjust="spacingAndGlyphs">{line}</text>
+    <text class="{face.style.name}" x="{short(middle.x)}" y="{short(middle.y)}" font-size="{short(face.size)}" fill="{face.ink}" textLength="{short(ems(line, face.style) * face.size)}" lengthAdjust="spacingAndGlyphs">{line}</text>
 
     """
 }
@@ -84,6 +95,7 @@ fn wrap(words: Str, style: Style, room: F64) -> List<Text> {
 
 // Returns the width of the words, as a multiple of their size.
 fn ems(words: Str, style: Style) -> F64 {
+  if style == :ornate { return wood_type.ems(words) }
   var width = 0.0
   for character in words.chars { width += times_width(character) }
   if style == :italic { width * 0.94 } else { width }

@@ -11,6 +11,12 @@ test "markup in the words is shown as words" {
   expect column.bottom.is_near(23.2, 0.01)
 }
 
+test "words that the ornate type lacks are set in bold" {
+  var column = Column { center: 100.0, width: 200.0, bottom: 0.0 }
+  column.print("ПЕЛА", Face { ..face, style: :ornate })
+  expect column.drawing.text().contains(">ПЕЛА</text>")
+}
+
 type Room = Int where 2 <= it <= 40
 
 test "wrapping loses no character, and overfills no line" (words: List<Text>, room: Room) {
