@@ -3,22 +3,108 @@ import markup
 import ./bill { Bill }
 import ./globe
 import ./house { House }
+import ./pennants
 import ./seating
 import ./stands
-import ./svg { Point, navy }
+import ./svg { Point, gold, navy, paper, polar, red }
+import ./typesetting { Column, Face }
 
-pub const width = 1080.0
-pub const height = 1020.0
+pub const width = 1100.0
+pub const height = 1040.0
 
-// The ring is off center, to leave room for the deepest stands.
-const ring = Point { x: 530.0, y: 610.0 }
+// The ring is below the middle, to leave room for the deep stands behind Asia.
+const ring = Point { x: 550.0, y: 626.0 }
+
+const flagged_turns = 3
 
 pub fn draw(bill: Bill, house: House) -> Html {
   seats = seating.plan()
+  billed = bill.turns.first_items(flagged_turns).filter_map(turn => {
+    if turn.venue is :city(city) { city } else { none }
+  })
+
   """
+    <clipPath id="tent"><rect width="{width}" height="{height}"/></clipPath>
+    <g clip-path="url(#tent)">
     <rect width="{width}" height="{height}" fill="{navy}"/>
+    {svg.moved(ring, svg.sunburst(900.0, "#29405a"))}
+    {curtain()}<g transform="matrix(-1 0 0 1 {width} 0)">{curtain()}</g>
+    {valance()}
+    </g>
     {svg.moved(ring, stands.draw(seats, house))}
     {svg.moved(ring, globe.draw(bill.turns[0].act, house, bill.tiny))}
+    {svg.moved(ring, Html.join(Gallery.all.map(gallery => sign(gallery))))}
+    {svg.moved(ring, pennants.draw(billed, house.regret(), seats))}
+    {key()}
+    {svg.moved(Point { x: width - 122.0, y: height - 118.0 }, rosette())}
+    <rect width="{width}" height="{height}" fill="none" stroke="{gold}" stroke-width="4"/>
 
+    """
+}
+
+// Signs behind the stands. `turn` is the lettering's angle, clockwise.
+table Gallery       | words: Str                    | degrees: F64 | radius: F64 | turn: F64 {
+  asia              | "A S I A"                     | 127.5        | 528.0       | -37.5
+  pacific           | "T H E   P A C I F I C"       | 187.5        | 326.0       | -97.5
+  americas          | "T H E   A M E R I C A S"     | 243.0        | 392.0       | 27.0
+  europe_and_africa | "E U R O P E  &  A F R I C A" | -4.0         | 466.0       | 94.0
+}
+
+fn sign(gallery: Gallery) -> Html {
+  """
+    <text class="bold" transform="translate({polar(gallery.radius, gallery.degrees).pair()}) rotate({gallery.turn})" font-size="15" fill="#a9b7b8">{gallery.words.replace(" ", "\u{a0}")}</text>
+    """
+}
+
+fn curtain() -> Html {
+  """
+    <path d="M0 0H262C236 190 130 330 36 400C56 500 62 620 46 760L0 790Z" fill="{red}" stroke="{gold}" stroke-width="4"/>
+    <path d="M208 0C190 170 110 320 26 398M154 0C144 160 88 310 18 396M100 0C96 150 60 300 10 394M46 0C46 140 30 290 3 392M24 410C38 520 42 630 30 766M8 410C17 520 19 640 12 778" fill="none" stroke="#7e261f" stroke-width="7" stroke-linecap="round"/>
+    <path d="M-4 384Q24 408 44 398V446" fill="none" stroke="{gold}" stroke-width="7" stroke-linejoin="round"/>
+    <path d="M44 438l12 42h-24Z" fill="{gold}"/><circle cx="44" cy="443" r="8" fill="{gold}"/>
+    """
+}
+
+fn valance() -> Html {
+  var scallops = List<Html>()
+  for index in 0..25 {
+    scallops.push("""
+      <path d="M{44 * index} 0v12a22 22 0 0 0 44 0V0" fill="{if index % 2 == 0 { paper } else { red }}"/>
+      """)
+  }
+
+  "<g stroke='{gold}' stroke-width='2'>{scallops}</g>"
+}
+
+fn key() -> Html {
+  note = Face { style: :italic, size: 16.0, ink: paper }
+  var column = Column { center: 150.0, width: 200.0, bottom: height - 132.0 }
+  column.print("Their sun rose as you performed", note)
+  column.skip(12.0)
+  column.print("Never woke for one of your acts", note)
+  column.skip(14.0)
+  column.print(
+    "Up to {seating.millions_per_seat} million to a seat. The ring shows the dawn of the headline act.",
+    Face { ..note, size: 20.0, ink: "#a9b7b8" },
+  )
+  """
+    <g transform="translate(32 {height - 124.0}) scale(2)">{stands.figure(true)}</g>
+    <g transform="translate(32 {height - 94.0}) scale(2)">{stands.figure(false)}</g>
+    {column.drawing}
+    """
+}
+
+fn rosette() -> Html {
+  points =
+    List.filled_by(64, step => polar(if step % 2 == 0 { 98.0 } else { 87.0 }, 5.625 * F64(step)))
+  var words = Column { center: 0.0, width: 124.0, bottom: -60.0 }
+  words.print("An estimated", Face { style: :italic, size: 17.0, ink: navy })
+  words.skip(2.0)
+  words.print("EIGHT", Face { style: :ornate, size: 39.0, ink: red })
+  words.print("BILLION", Face { style: :ornate, size: 34.0, ink: red })
+  words.print("in the house", Face { style: :italic, size: 17.0, ink: navy })
+  """
+    <g transform="rotate(-9)"><path d="{svg.line(points)}Z" fill="{gold}"/>
+    <circle r="80" fill="{paper}" stroke="{red}" stroke-width="3"/>{words.drawing}</g>
     """
 }

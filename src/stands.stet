@@ -19,15 +19,15 @@ pub fn draw(seats: [Seat], house: House) -> Html {
   }
 
   """
-    {figures()}
+    <defs><g id="lit">{figure(true)}</g><g id="dark">{figure(false)}</g></defs>
     <filter id="glow" filterUnits="userSpaceOnUse" x="-640" y="-640" width="1280" height="1280"><feGaussianBlur stdDeviation="7"/></filter>
     {List.filled_by(seating.sections, section => benches(section, seats))}
-    <path d="{glow}" stroke="#d9692c" stroke-width="17" stroke-linecap="round" opacity=".8" filter="url(#glow)"/>
+    <path d="{glow}" stroke="#d9692c" stroke-width="17" stroke-linecap="round" opacity=".6" filter="url(#glow)"/>
     {people}
     """
 }
 
-pub fn spectator(at: Point, is_lit: Bool) -> Html {
+fn spectator(at: Point, is_lit: Bool) -> Html {
   if is_lit {
     return "<use href='#lit' x='{short(at.x)}' y='{short(at.y)}'/>\n"
   }
@@ -35,13 +35,16 @@ pub fn spectator(at: Point, is_lit: Bool) -> Html {
   "<use href='#dark' x='{short(at.x)}' y='{short(at.y)}'/>\n"
 }
 
-fn figures() -> Html {
-  """
-    <defs>
-    <g id="lit"><path d="M-3 5V2L-5-3L-3.8-3.4L-1.8 .4H1.8L3.8-3.4L5-3L3 2V5Z" fill="{gold}"/><circle cy="-2.4" r="2.4" fill="#fff3cf"/></g>
-    <g id="dark" fill="{sleepy_blue}"><path d="M-4 5Q-4 .6 0 .6T4 5Z"/><circle cx=".7" cy="-1.6" r="2.4"/></g>
-    </defs>
+pub fn figure(is_lit: Bool) -> Html {
+  if is_lit {
     """
+      <path d="M-3 5V2L-5-3L-3.8-3.4L-1.8 .4H1.8L3.8-3.4L5-3L3 2V5Z" fill="{gold}"/><circle cy="-2.4" r="2.4" fill="#fff3cf"/>
+      """
+  } else {
+    """
+      <g fill="{sleepy_blue}"><path d="M-4 5Q-4 .6 0 .6T4 5Z"/><circle cx=".7" cy="-1.6" r="2.4"/></g>
+      """
+  }
 }
 
 fn benches(section: Int, seats: [Seat]) -> Html {

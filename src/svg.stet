@@ -36,3 +36,13 @@ pub fn star(center: Point, radius: F64, ink: Str) -> Html {
 
   "<path d='{line(corners)}Z' fill='{ink}'/>"
 }
+
+// Rays that spread from the origin.
+pub fn sunburst(radius: F64, ink: Str) -> Html {
+  rays = List.filled_by(24, step => {
+    from = 15.0 * F64(step) - 3.75
+    line([polar(0.0, 0.0), polar(radius, from), polar(radius, from + 7.5)])
+  })
+
+  "<path d='{rays.join("")}' fill='{ink}'/>"
+}
