@@ -3,13 +3,14 @@ import markup
 import unicode
 import ./big_top
 import ./bill { Act, Bill, Turn }
+import ./globe
 import ./house { House }
 import ./ringmaster
-import ./svg { Point, navy, paper, red, short, soot, teal }
+import ./sheet { width }
+import ./svg { Point, navy, red, soot, teal }
 import ./typesetting { Column, Face, Style }
 import ./wood_type
 
-const width = 1200.0
 const text_width = 1020.0
 
 // The ranks below the headliner. `names` is how many of an act's other cities are listed.
@@ -31,20 +32,22 @@ pub fn draw(acts: [Act]) -> Text {
   var page = Column { center: width / 2.0, width: text_width, bottom: 70.0 }
   print_masthead(edit page)
   print_headliner(edit page, turns[0])
+  glory = Point { x: page.center, y: page.bottom.ceil() + 30.0 }
   print_big_top(edit page, playbill, house)
   print_undercard(edit page, turns[1..])
   if tiny is some(act) { print_tiny_act(edit page, act) }
   print_foot(edit page, house)
 
-  height = short(page.bottom + 60.0)
+  height = (page.bottom + 68.0).ceil()
   document: Html = """
     <svg xmlns="http://www.w3.org/2000/svg" viewBox="0 0 {width} {height}" role="img">
     <title>Your Audience Was Waking</title>
     <desc>{ringmaster.announce(turns[0])}.</desc>
     {typesetting.style_sheet}
     {wood_type.type_case()}
-    <rect width="{width}" height="{height}" fill="{paper}"/>
-    {page.drawing}</svg>
+    {sheet.blank(height, glory)}
+    {page.drawing}
+    {sheet.weather(height)}</svg>
 
     """
   document.xml()
@@ -52,14 +55,29 @@ pub fn draw(acts: [Act]) -> Text {
 
 fn print_masthead(edit page: Column) {
   crown = Point { x: page.center, y: page.bottom + 60.0 }
-  page.drawing.add(wood_type.line("YOUR AUDIENCE WAS WAKING", crown, 66.0, navy, radius: 1500.0))
-  page.skip(170.0)
+  page.drawing.add(wood_type.line("YOUR AUDIENCE WAS WAKING", crown, 64.0, navy, radius: 1500.0))
+  page.skip(102.0)
+  page.print("Whenever you were up alone, it was dawn for somebody", Face {
+    style: :italic,
+    size: 23.0,
+    ink: soot,
+  })
+
+  page.skip(10.0)
+  page.print("THE MANAGEMENT PROUDLY PRESENTS", Face { style: :bold, size: 20.0, ink: teal })
+  page.skip(20.0)
 }
 
 fn print_headliner(edit page: Column, turn: Turn) {
   deed = unicode.upper(ringmaster.deed(turn.act))
   size = if deed.char_count() > 70 { 66.0 } else { 120.0 }
   page.print(deed, Face { style: :ornate, size, ink: red })
+  page.skip(8.0)
+  for direction in [1.0, -1.0] {
+    tip = Point { x: page.center - direction * 280.0, y: page.bottom + 20.0 }
+    page.drawing.add(sheet.fist(tip, direction))
+  }
+
   page.print(ringmaster.before(turn.venue), Face { style: :italic, size: 40.0, ink: soot })
   page.skip(6.0)
   page.print(unicode.upper(ringmaster.name(turn.venue)), Face {
@@ -85,31 +103,44 @@ fn print_undercard(edit page: Column, turns: [Turn]) {
   company = turns[featured.size + supporting.size..]
   print_rank(edit page, featured, :featured)
   print_rank(edit page, supporting, :supporting)
-  if not company.is_empty() {
-    page.print("SUPPORTED BY THE ENTIRE COMPANY", Face { style: :bold, size: 19.0, ink: teal })
-    page.skip(14.0)
-  }
-
   print_rank(edit page, company, :company)
 }
 
 fn print_rank(edit page: Column, turns: [Turn], rank: Rank) {
-  for row in turns.chunks(rank.across) {
-    top = page.bottom
-    cell_width = page.width / F64(row.size)
-    for index, turn in row {
-      center = page.center + cell_width * (F64(index) - F64(row.size - 1) / 2.0)
-      var cell = Column { center, width: cell_width - 30.0, bottom: top }
-      print_turn(edit cell, turn, rank)
-      page.drawing.add(cell.drawing)
-      page.bottom = max(page.bottom, cell.bottom)
-    }
-
-    page.skip(rank.note_size * 1.3)
+  if turns.is_empty() { return }
+  if rank == :company {
+    page.print("SUPPORTED BY THE ENTIRE COMPANY", Face { style: :bold, size: 19.0, ink: teal })
+    page.skip(14.0)
   }
+
+  for row in turns.chunks(rank.across) {
+    print_row(edit page, row, rank)
+    page.skip(rank.note_size * 1.2)
+  }
+
+  page.drawing.add(sheet.rule(page.bottom + 2.0))
+  page.skip(26.0)
 }
 
-fn print_turn(edit cell: Column, turn: Turn, rank: Rank) {
+// Shorter turns are centered on the tallest.
+fn print_row(edit page: Column, row: [Turn], rank: Rank) {
+  cell_width = page.width / F64(row.size)
+  cells = row.map(turn => set_turn(turn, rank, cell_width - 30.0))
+  height = cells.map(cell => cell.bottom).max() else return
+  for index, cell in cells {
+    left = page.center - page.width / 2.0 + cell_width * F64(index)
+    corner = Point { x: left + cell_width / 2.0, y: page.bottom + (height - cell.bottom) / 2.0 }
+    page.drawing.add(svg.moved(corner, cell.drawing))
+    if index > 0 {
+      page.drawing.add(sheet.divider(left, page.bottom, page.bottom + height))
+    }
+  }
+
+  page.skip(height)
+}
+
+fn set_turn(turn: Turn, rank: Rank, cell_width: F64) -> Column {
+  var cell = Column { center: 0.0, width: cell_width, bottom: 0.0 }
   note = Face { style: :italic, size: rank.note_size, ink: soot }
   deed = unicode.upper(ringmaster.deed(turn.act))
   venue = unicode.upper(ringmaster.name(turn.venue))
@@ -118,9 +149,12 @@ fn print_turn(edit cell: Column, turn: Turn, rank: Rank) {
   cell.print(venue, Face { style: rank.style, size: rank.venue_size, ink: navy })
   cell.print(ringmaster.crowd(turn, rank.names), note)
   cell.print(ringmaster.performances(turn), note)
+  cell
 }
 
 fn print_tiny_act(edit page: Column, act: Act) {
+  page.drawing.add(svg.moved(Point { x: page.center, y: page.bottom + 12.0 }, globe.whale(teal)))
+  page.skip(23.0)
   page.print(ringmaster.tiny_billing(act), Face { style: :bold, size: 13.0, ink: teal })
   note = "{ringmaster.when(act)}. {ringmaster.tiny_crowd(act)}"
   page.print(note, Face { style: :italic, size: 12.0, ink: soot })
