@@ -12,7 +12,8 @@ const cloth_height = 23.0
 data Pennant { words: Text, foot: Point, top: F64, length: F64, is_lit: Bool }
 
 // A flag flies away from the middle of the tent, where it's less likely to hide a neighbor's pole.
-fn Pennant.flies_left(self) -> Bool { @foot.x < 0.0 }
+// At the far right it turns back, to keep clear of the sign there.
+fn Pennant.flies_left(self) -> Bool { @foot.x < 0.0 or @foot.x > 320.0 }
 
 fn Pennant.left(self) -> F64 {
   if @flies_left() { @foot.x - @length } else { @foot.x }

@@ -12,13 +12,17 @@ pub data Face { style: Style, size: F64, ink: Str }
 // Words shrink to this share of their size before they take another line.
 const least_shrink = 0.66
 
+// A whole paragraph of ornate type is hard to read and slow to show, so it's set in bold.
+const longest_ornate = 160
+
 // `bottom` is where the next line will go.
 pub data Column { center: F64, width: F64, bottom: F64, drawing: Html = "" }
 
 pub fn Column.skip(edit self, height: F64) { @bottom += height }
 
 pub fn Column.print(edit self, words: Str, face: Face) {
-  if face.style == :ornate and not wood_type.can_set(words) {
+  if face.style == :ornate
+      and (words.char_count() > longest_ornate or not wood_type.can_set(words)) {
     return @print(words, Face { ..face, style: :bold })
   }
 

@@ -17,6 +17,12 @@ test "words that the ornate type lacks are set in bold" {
   expect column.drawing.text().contains(">ПЕЛА</text>")
 }
 
+test "a paragraph is set in bold" {
+  var column = Column { center: 100.0, width: 200.0, bottom: 0.0 }
+  column.print("LA ".repeat(100), Face { ..face, style: :ornate })
+  expect not column.drawing.text().contains("<use")
+}
+
 type Room = Int where 2 <= it <= 40
 
 test "wrapping loses no character, and overfills no line" (words: List<Text>, room: Room) {

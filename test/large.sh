@@ -1,0 +1,23 @@
+#!/bin/sh
+# Runs the built program on far more than a lifetime of night feeds, and on one enormous event.
+set -eu
+
+python3 - <<'PYTHON'
+import datetime, os, re, subprocess, xml.etree.ElementTree as tree
+
+def poster_words(log):
+    svg = subprocess.run([os.environ["PROGRAM"], "-z", "Asia/Tokyo"], input=log.encode(),
+                         stdout=subprocess.PIPE, check=True).stdout
+    return " ".join(tree.fromstring(svg).itertext())
+
+start = datetime.datetime(2000, 1, 1)
+words = poster_words("".join(
+    f"{start + datetime.timedelta(minutes=67 * n):%Y-%m-%d %H:%M} fed her\n" for n in range(200_000)))
+turns = len(re.findall(r"[ap]m,\s+\d+\s+\w+\s+\d{4}", words))
+encores = sum(int(count.replace(",", "")) for count in re.findall(r"([\d,]+)\s+encore", words))
+assert turns + encores == 200_000, (turns, encores)
+assert "The Management has no regrets" in words
+
+words = poster_words("2026-01-01 09:00 " + "zz " * 100_000)
+assert words.count("ZZ") == 100_000
+PYTHON
