@@ -11,8 +11,14 @@ pub type Act {
   pub readonly cities: List<City>,
   pub readonly millions: Int,
 }
+  claim every city: City {
+    @cities.has(city) == audience.is_waking(city, Dawn(@event.moment))
+  }
+  claim @millions == @cities.sum(city => city.millions)
 
 pub fn Act.new(take event: Event) -> Act {
+  claim result.event == old event
+
   cities = audience.waking(Dawn(event.moment))
   Act { event, millions: audience.millions_in(cities), cities }
 }
@@ -24,18 +30,83 @@ pub type Venue = city(City) | ocean(Ocean)
 // One entry on the bill. Encores did the same deed before the same venue, for no larger a crowd.
 pub data Turn { venue: Venue, act: Act, encores: List<Act> }
 
+// An act may be billed before a city that was waking, or before an ocean if none was.
+spec fn plays_to(act: Act, venue: Venue) -> Bool {
+  match venue {
+    :city(city) => act.cities.has(city)
+    :ocean(_) => act.cities.is_empty()
+  }
+}
+
+spec fn is_truthful(turn: Turn) -> Bool {
+  plays_to(turn.act, turn.venue) and every encore in turn.encores {
+    plays_to(encore, turn.venue)
+      and encore.event.deed == turn.act.event.deed
+      and encore.millions <= turn.act.millions
+  }
+}
+
+spec fn is_grandest_first(turns: [Turn]) -> Bool {
+  every i in 0..turns.size {
+    every j in 0..i { turns[j].act.millions >= turns[i].act.millions }
+  }
+}
+
+spec fn performances(turns: [Turn]) -> Int { turns.sum(turn => 1 + turn.encores.size) }
+
+spec fn includes(turn: Turn, act: Act) -> Bool { turn.act == act or turn.encores.has(act) }
+
 // The turns are in order with the grandest first. The tiny act plays to open ocean.
 pub data Bill { turns: List<Turn>, tiny: Act? }
 
 pub fn draw_up(acts: [Act]) -> Bill {
+  claim every turn in result.turns { is_truthful(turn) }
+  claim is_grandest_first(result.turns)
+  claim every act in acts {
+    result.tiny == act or any turn in result.turns { includes(turn, act) }
+  }
+
+  claim (result.tiny is none) == (acts.size < 2)
+  claim performances(result.turns) == if acts.size < 2 { acts.size } else { acts.size - 1 }
+  claim if result.tiny is some(tiny) {
+    every act in acts { tiny.millions <= act.millions }
+  }
+
   var ranked = acts.sorted_by(act => -act.millions)
   tiny = if ranked.size >= 2 { ranked.pop() } else { none }
   Bill { turns: book(ranked), tiny }
 }
 
 fn book(ranked: [Act]) -> List<Turn> {
+  proved require every i in 0..ranked.size {
+    every j in 0..i { ranked[j].millions >= ranked[i].millions }
+  }
+
+  claim every turn in result { is_truthful(turn) }
+  claim is_grandest_first(result)
+  claim every act in ranked {
+    any turn in result { includes(turn, act) }
+  }
+
+  claim performances(result) == ranked.size
+
   var turns = Map<(Text, Venue), Turn>(), named = Set<Venue>()
-  for act in ranked {
+  for done, act in ranked {
+    invariant every key, turn in turns {
+      is_truthful(turn) and key == (turn.act.event.deed, turn.venue)
+    }
+
+    invariant every _, turn in turns {
+      every later in ranked[done..] { later.millions <= turn.act.millions }
+    }
+
+    invariant every booked in ranked[..done] {
+      any _, turn in turns { includes(turn, booked) }
+    }
+
+    invariant is_grandest_first(turns.values())
+    invariant performances(turns.values()) == done
+
     venues = venues_for(act)
 
     // Joining a turn keeps the bill short, and a fresh name keeps it from being all Dhaka.
@@ -55,6 +126,8 @@ fn book(ranked: [Act]) -> List<Turn> {
 
 // An act may be billed before any of its three largest cities.
 fn venues_for(act: Act) -> List<Venue> {
+  claim result.size > 0 and every venue in result { plays_to(act, venue) }
+
   if act.cities.is_empty() { return [:ocean(act.water().ocean)] }
   act.cities.first_items(3).map(city => Venue.city(city))
 }

@@ -248,5 +248,4 @@ pub table City     | title: Str         | latitude: F64 | longitude: F64 | milli
 
 pub type Millions = Int where 1 <= it <= 8000
 
-// The whole house is eight billion people.
-claim City.all.sum(city => city.millions) == 8000
+pub proof fn house_is_eight_billion() { claim City.all.sum(city => city.millions) == 8000 }
