@@ -23,13 +23,9 @@ Options is cli.Cli {
 // Each case holds the message for the user.
 type Failure = bad_log(Text) | bad_command(Text) | not_written(Text)
 
-fn read_events(options: Options) -> List<diary.Event> {
+fn read_events(log: [u8], options: Options) -> List<diary.Event> {
   first_zone = options.zone.map(name => diary.zone_named(name)) catch problem {
     fail Failure.bad_command(problem.message())
-  }
-
-  log = io.reader_or_stdin(options.log?.path()).read_all() catch e {
-    fail Failure.bad_command("{e}")
   }
 
   events = diary.read(log, first_zone) catch bad {
@@ -43,13 +39,26 @@ fn read_events(options: Options) -> List<diary.Event> {
   events
 }
 
+// This compares contents and not names, since a log that's piped in has no name.
+fn holds(file: Path, log: [u8]) -> Bool {
+  io.stat(file) is some(found)
+    and found.kind == :file
+    and found.size == log.size
+    and io.read(file) == log
+}
+
 fn run(options: Options) {
-  if options.log?.path() is some(log) and options.out?.path() is some(out) {
-    is_the_log = io.is_same_file(log, out) catch e { fail Failure.bad_command("{e}") }
+  log = io.reader_or_stdin(options.log?.path()).read_all() catch e {
+    fail Failure.bad_command("{e}")
+  }
+
+  events = read_events(log, options)
+  if options.out?.path() is some(out) {
+    is_the_log = holds(out, log) catch e { fail Failure.bad_command("{e}") }
     if is_the_log { fail Failure.bad_command("--out would overwrite the log") }
   }
 
-  picture = poster.draw(read_events(options).map(event => Act(event)))
+  picture = poster.draw(events.map(event => Act(event)))
   io.save_or_print(options.out?.path(), add => add(picture)) catch e {
     fail Failure.not_written("couldn't write the poster: {e}")
   }

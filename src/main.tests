@@ -40,6 +40,8 @@ test "a bad log is refused, and leaves an earlier poster alone" with scenarios {
 test "a bad command is refused, and leaves the log alone" with scenarios {
   with_tool(() => {
     expect run_command("log -z UTC -o ./log") == refusal(2, "--out would overwrite the log")
+    expect run_command("-z UTC -o log", input: bottle)
+      == refusal(2, "--out would overwrite the log")
     expect run_command("missing") == refusal(2, "\"missing\": no such file or folder")
     expect run_command("log -z Narnia")
       == refusal(2, "there's no time zone called 'Narnia'. Use a name such as Europe/London")
