@@ -12,6 +12,7 @@ pub type Problem =
   | no_deed
   | span_of_time
   | no_zone
+  | abbreviated_zone(Text)
   | unknown_zone(Text)
   | repeated_time(first: Text, second: Text)
   | skipped_time
@@ -24,6 +25,7 @@ pub fn Problem.message(self) -> Text {
     :span_of_time => "this looks like a span of time. Give one time, or if that's an offset from UTC, put a space before it"
     :no_zone =>
       "which time zone is this? Put a line such as 'zone Europe/London' above it, or use --zone"
+    :abbreviated_zone(name) => "'{name}' looks like a time zone. Use an offset such as -05:00, or a line such as 'zone America/New_York'"
     :unknown_zone(name) => "there's no time zone called '{name}'. Use a name such as Europe/London"
     :repeated_time(first, second) => "the clocks went back, so this time came twice. Write {first} after it for the first, or {second} for the second"
     :skipped_time => "the clocks went forward, and skipped this time"
@@ -71,7 +73,7 @@ fn read_event(line: Str, current_zone: Zone?) -> Event {
   (time, after_time) = read_time(digits.trim_suffix(":"), after_digits)
   (offset, words) = read_offset(after_time)
   stamp = zone.parse_iso8601("{date}T{time}{offset}") else fail Problem.bad_time
-  deed = unicode.words(words.trim_start().trim_start_chars(separators)).join(" ")
+  deed = unicode.words(words.trim_start_chars(separators).trim_prefix("- ")).join(" ")
   if deed.is_empty() { fail Problem.no_deed }
 
   if stamp.offset is some(seconds) {
@@ -84,7 +86,7 @@ fn read_event(line: Str, current_zone: Zone?) -> Event {
   Event { moment, clock: local_zone.offset_at(moment), deed }
 }
 
-const separators = ascii_set(",;:|- \t")
+const separators = ascii_set(",;:| \t")
 
 // A guess here could be an hour out, and would bill the event before the wrong part of the world.
 fn only_moment(wall: zone.LocalTime, local_zone: Zone) -> Moment {
@@ -110,12 +112,19 @@ fn read_time(digits: Str, rest: Str) -> (Text, Str) {
   }
 }
 
+// These would otherwise pass for the event's first word. Several stand for more than one zone.
+const abbreviations: [Str] = [
+  "EST", "EDT", "CST", "CDT", "MST", "MDT", "PST", "PDT", "AKST", "AKDT", "HST", "BST", "CET",
+  "CEST", "EET", "EEST", "MSK", "IST", "JST", "KST", "AEST", "AEDT", "NZST", "NZDT",
+]
+
 // Returns the offset from UTC that `rest` begins with, which is empty if there's none, and what's
 // left. After a space it needs all four digits, since "+10 ml of milk" is an event.
 fn read_offset(rest: Str) -> (Str, Str) {
   (first, after_word) = first_word(rest)
   word = first.trim_suffix(":")
   if word is "Z" | "UTC" | "GMT" { return ("Z", after_word) }
+  if abbreviations.has(word) { fail Problem.abbreviated_zone(word) }
 
   signed = word.trim_prefix("UTC").trim_prefix("GMT")
   if signed.get(0) is some('+' | '-') and signed.get(1) is some('0'..='9') {

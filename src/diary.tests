@@ -34,6 +34,7 @@ expect moments("2026-01-03 12:10 am a\n2026-01-03 12:10 pm b")
 
 expect in_london("2026-01-03 03:10 +10 ml of milk")[0].deed == "+10 ml of milk"
 expect in_london("2026-01-03 23:10 am still awake")[0].deed == "am still awake"
+expect in_london("2026-01-03 03:10 -5 outside")[0].deed == "-5 outside"
 expect moments("# A comment\n\n") == []
 
 test "a zone line changes the clock for the lines below it" {
@@ -46,6 +47,7 @@ test "a time that's in doubt is refused" {
   expect moments("2026-10-25 01:30 +01:00 fed her") == [utc("2026-10-25T00:30:00Z")]
   expect problem_with("2026-03-29 01:30 fed her") == :skipped_time
   expect problem_with("2026-01-03 03:10-03:40 fed her") == :span_of_time
+  expect problem_with("2026-01-03 03:10 EST fed her") == :abbreviated_zone("EST")
   expect problem_with("2026-01-03 3:10p fed her") == :bad_time
   expect read("\n2026-01-03 03:10 fed her", none) fails BadLine { number: 2, problem: :no_zone }
 }
