@@ -11,3 +11,16 @@
 4. Every event of mine is on the bill, and no smaller crowd is billed above a grander one.
 5. A seat is lit only if one of my events reached it, and then always. The city that's regretted is one I never reached.
 6. Whatever I write in the log, the poster opens and shows it as words, and my log is never overwritten.
+
+## Other rules
+- An act is billed before one of its three largest waking cities: one where the same words are already billed if there is one, or else the largest that the bill hasn't named yet, or else the largest.
+- Acts with equal crowds keep the log's order.
+- Any act that no city woke for is billed before an ocean, and not just the tiny one.
+- A turn shows the time and the crowd of its grandest performance, by the clock that it was logged in.
+- Crowds are rounded to two figures.
+- The regret is for the largest dark city, whatever hour its dawn was by the log's clock. If no seat is dark, the foot says that there are no regrets.
+- A log with no events is refused, and so is the whole log if one line is bad.
+- A span of time (`03:10-03:40`) and common abbreviations of zones (`03:10 EST`) are refused, since either could be misread.
+- `--out` replaces an existing file, unless that file holds exactly the log.
+- The top three turns are set in ornate type. An event that has a character that it lacks, or is over 160 characters long, is set in a plain bold face.
+- The same log always makes the same poster. The machine's own time zone is never used.
