@@ -1,5 +1,8 @@
 // These tests run the real main on a simulated machine.
 import server/scenarios { CommandResult, read_file, run_command }
+import ./logbook { Jotting }
+import ./model
+import ./proofreader
 
 const bottle: Str = "2026-03-20 00:00 warmed a bottle\n"
 
@@ -48,4 +51,40 @@ test "a bad command is refused, and leaves the log alone" with scenarios {
     expect run_command("log -z UTC -o missing/new.svg").exit_code == 3
     expect read_file("log") == bottle
   })
+}
+
+// Sets the finished poster beside the log that it was made from.
+fn expect_faithful_poster(log: [Jotting]) {
+  printed = run_command("", input: logbook.log_of(log))
+  expect printed.exit_code == 0
+  reading = proofreader.read_poster(printed.stdout)
+  expect reading.turns == model.turns(log)
+  expect reading.foot == model.foot(log)
+}
+
+test "the poster says what its log does" (first: Jotting, rest: List<Jotting>) with scenarios {
+  with_tool(() => expect_faithful_poster([first] + rest))
+}
+
+test "so does a poster with any number of ranks" with scenarios {
+  with_tool(() => expect_faithful_poster(logbook.scattered(each(1, 2, 3, 5, 12, 60))))
+}
+
+// An event every half hour, from midnight on.
+fn vigil(events: Size) -> List<Jotting> {
+  List.filled_by(events, n => {
+    Jotting { town: :london, month: 2, minute: 30 * n, deed: :paced, notation: :by_zone }
+  })
+}
+
+test "so does the poster of a full house, a nearly full one or an empty one" with scenarios {
+  full = vigil(48)
+  (log, words) = each(
+    (full, "YOU REACHED THEM ALL"),
+    (full.filter(jotting => not 1020 <= jotting.minute <= 1140), "YOU PLAYED TO ALL BUT"),
+    (List.filled(3, full[31]), "YOU PLAYED TO AN ESTIMATED NOBODY"),
+  )
+
+  expect model.foot(log).contains(words)
+  with_tool(() => expect_faithful_poster(log))
 }

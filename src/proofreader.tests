@@ -1,0 +1,134 @@
+// Reads a finished poster back from its SVG, as someone looking at it would. It shares no code with
+// what draws the poster.
+
+// An element, with the point that its own coordinates are measured from. `group` counts the groups
+// that are directly on the sheet, and is none outside them.
+data Element { tag: Str, words: Str, x: F64, y: F64, group: Int? }
+
+fn Element.is_a(self, name: Str) -> Bool { @tag.words().first() == name }
+
+fn Element.attribute(self, name: Str) -> Str? {
+  rest = try @tag.cut_text(" {name}=").1
+  rest[1..].cut_text(rest[..1]).0
+}
+
+fn Element.number(self, name: Str) -> F64 { decimal(@attribute(name) else "0") }
+
+fn decimal(text: Str) -> F64 { text.to_float() else panic("'{text}' should be a number") }
+
+// Of a group's transforms, this follows only a translation that comes first.
+fn elements(svg: Str) -> List<Element> {
+  var found = List<Element>(), open = List<Element>(), groups = 0
+  for piece in svg.split('<') {
+    (tag, some(words)) = piece.cut('>') else continue
+    if tag == "/g" { _ = open.pop() else panic("a group should be open") }
+    if tag.starts_with("/") { continue }
+
+    var element = Element { tag, words, x: 0.0, y: 0.0, group: none }
+    if open.last() is some(parent) { element = Element { ..parent, tag, words } }
+    if element.is_a("g") {
+      if open.is_empty() { groups += 1 }
+      element.group = groups
+      if element.attribute("transform")?.strip_prefix("translate(") is some(rest) {
+        element.x += decimal(rest.cut(' ').0)
+        element.y += decimal(between(rest, " ", ")"))
+      }
+
+      open.push(element)
+    }
+
+    found.push(element)
+  }
+
+  found
+}
+
+fn with_id(all: [Element], id: Str) -> Size {
+  all.find_where(element => element.attribute("id") == id) else panic("there should be a {id}")
+}
+
+fn after(text: Str, start: Str) -> Str {
+  text.cut_text(start).1 else panic("'{text}' should have '{start}'")
+}
+
+fn between(text: Str, start: Str, end: Str) -> Str { after(text, start).cut_text(end).0 }
+
+// A line of print, at the middle of its baseline.
+data Line { words: Text, x: F64, y: F64, group: Int? }
+
+// Ornate type is drawn, and has its words in a title.
+fn lines_of(all: [Element]) -> List<Line> {
+  all
+    .filter(element => element.is_a("text") or (element.is_a("title") and element.group != none))
+    .map(element => Line {
+      words: element.words.replace("&#39;", "'").replace("&amp;", "&"),
+      x: element.x + element.number("x"),
+      y: element.y + element.number("y"),
+      group: element.group,
+    })
+}
+
+fn joined(lines: [Line]) -> Text { lines.map(line => line.words).join(" ") }
+
+// One turn as it's printed. `others` are the cities that are named beside its crowd.
+pub data Billing {
+  deed: Text,
+  venue: Text,
+  crowd: Text,
+  others: List<Text>,
+  when: Text,
+  encores: Int,
+}
+
+fn billing(lines: [Line]) -> Billing {
+  last = lines.last() else panic("a turn should have lines")
+  words = joined(lines[..lines.size - 1])
+  venue = between(after(words, " Before the "), " of ", " A house of ")
+  (crowd, others) = after(words, " A house of ").cut_text(", with ")
+  (when, encores) = last.words.cut_text(", and ")
+  Billing {
+    deed: words.cut_text(" Before the ").0,
+    venue: venue.trim_prefix("the "),
+    crowd,
+    others: others.map(names => names.replace(" & ", ", ").split_text(", ").map(name => "{name}"))
+      else [],
+    when,
+    encores: (encores else "0").cut(' ').0.to_int() else panic("encores should be counted"),
+  }
+}
+
+// Whether one turn is wholly below another, or beside it to the right.
+fn is_read_after(later: [Line], earlier: [Line]) -> Bool {
+  if later[0].y > earlier[earlier.size - 1].y { return true }
+  later[later.size - 1].y > earlier[0].y and later[0].x > earlier[0].x
+}
+
+// The turns are in the order that they're read in. `foot` is all the print below the last of them.
+pub data Reading { turns: List<Billing>, foot: Text }
+
+pub fn read_poster(svg: Str) -> Reading {
+  all = elements(svg)
+  tent = with_id(all, "tent")
+  tent_top = all[tent].y
+  tent_bottom = tent_top + all[tent + 1].number("height")
+  lines = lines_of(all)
+  [_, _, width, height] = (all[0].attribute("viewBox") else "").words().map(word => decimal(word))
+    else panic("the sheet should have a size")
+  expect lines.all(line => 0.0 < line.x < width and 0.0 < line.y < height)
+
+  above = lines.filter(line => line.y < tent_top)
+  presents = above.find_where(line => line.words.ends_with("PRESENTS"))
+    else panic("there should be a masthead")
+  below = lines.filter(line => line.y > tent_bottom)
+  var turns: List<List<Line>> = [copy above[presents + 1..]]
+  for cell in below.filter(line => line.group != none).chunks_by(line => line.group) {
+    expect is_read_after(cell, turns[turns.size - 1])
+    turns.push(copy cell)
+  }
+
+  last_turn = turns[turns.size - 1]
+  Reading {
+    turns: turns.map(turn => billing(turn)),
+    foot: joined(below.filter(line => line.y > last_turn[last_turn.size - 1].y)),
+  }
+}
