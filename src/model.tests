@@ -16,7 +16,7 @@ fn cities_of(jotting: Jotting) -> List<City> {
 
 fn millions_of(jotting: Jotting) -> Int { cities_of(jotting).sum(city => city.millions) }
 
-fn water_of(jotting: Jotting) -> oceans.Water { oceans.waking(Dawn(jotting.moment())) }
+pub fn water_of(jotting: Jotting) -> oceans.Water { oceans.waking(Dawn(jotting.moment())) }
 
 fn estimated(millions: Int) -> Text {
   unit = if millions < 100 { 1 } else if millions < 1000 { 10 } else { 100 }
@@ -27,7 +27,7 @@ fn estimated(millions: Int) -> Text {
 }
 
 // Returns the events that get a turn or an encore, with the grandest first, and the tiny act.
-fn ranked(log: [Jotting]) -> (List<Jotting>, Jotting?) {
+pub fn ranked(log: [Jotting]) -> (List<Jotting>, Jotting?) {
   var order = log.map(jotting => (jotting, millions_of(jotting))).sorted_by(pair => -pair.1)
   tiny = if log.size > 1 { order.pop()?.0 } else { none }
   (order.map(pair => pair.0), tiny)
@@ -69,9 +69,9 @@ fn tiny_act(jotting: Jotting) -> Text {
   "{jotting.deed.title}, Before the Open {ocean.title} {jotting.when()}. Estimated attendance: {ocean.patron}{ashore}. "
 }
 
-fn lit(log: [Jotting]) -> Set<City> { Set.of(log.flat_map(jotting => cities_of(jotting))) }
+pub fn lit(log: [Jotting]) -> Set<City> { Set.of(log.flat_map(jotting => cities_of(jotting))) }
 
-fn regret(log: [Jotting]) -> City? {
+pub fn regret(log: [Jotting]) -> City? {
   reached = lit(log)
   City.all.sorted_by(city => -city.millions).first_where(city => not reached.has(city))
 }

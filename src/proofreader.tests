@@ -1,5 +1,6 @@
 // Reads a finished poster back from its SVG, as someone looking at it would. It shares no code with
 // what draws the poster.
+import unicode
 
 // An element, with the point that its own coordinates are measured from. `group` counts the groups
 // that are directly on the sheet, and is none outside them.
@@ -103,8 +104,108 @@ fn is_read_after(later: [Line], earlier: [Line]) -> Bool {
   later[later.size - 1].y > earlier[0].y and later[0].x > earlier[0].x
 }
 
+// Returns the words that are in ornate type, having checked that the drawn letters spell them.
+fn ornate_words(all: [Element]) -> Text {
+  var titles = List<Str>()
+  for at, element in all {
+    if not element.is_a("title") or element.group == none { continue }
+    var spelled = ""
+    for letter in all[at + 1..] {
+      if not letter.is_a("use") and not letter.is_a("path") { break }
+      if letter.attribute("href")?.strip_prefix("#sort")?.to_int() is some(code) {
+        spelled.push_char(Char.of(u32(code)) else panic("a sort should be a character"))
+      }
+    }
+
+    words = unicode.nfd(element.words.replace("&amp;", "&"))
+    expect spelled.char_list() == words.chars.filter(c => c is not ' ' | '\u{300}'..='\u{36f}')
+    titles.push(element.words)
+  }
+
+  titles.join(" ").replace("&amp;", "&")
+}
+
+// A point in the tent, in tenths of a pixel from the middle of the ring.
+pub type Mark = (Int, Int)
+
+pub fn mark(x: F64, y: F64) -> Mark { (tenths(x), tenths(y)) }
+
+fn tenths(pixels: F64) -> Int {
+  (pixels * 10.0).round().to_int() else panic("that's off the sheet")
+}
+
+// Takes path data that's only pairs of numbers, with letters between them.
+fn marks_along(path: Element) -> List<Mark> {
+  steps = (path.attribute("d") else "").replace("h0", "").replace("M", " ")
+  steps.words().map(word => decimal(word)).chunks(2).map(pair => mark(pair[0], pair[1]))
+}
+
+// `flags` has each flag's words, and the foot of its pole.
+pub data Tent {
+  lit: List<Mark>,
+  dark: List<Mark>,
+  glow: List<Mark>,
+  lamps: List<Mark>,
+  dawn: List<Mark>,
+  whales: List<Mark>,
+  flags: List<(Text, Mark)>,
+}
+
+fn read_tent(all: [Element]) -> Tent {
+  ring = all[with_id(all, "map")]
+  inside = all.filter(element => element.group == ring.group)
+  expect_key_to_match(inside)
+
+  // The poles are drawn first, and then a cloth with its words for each.
+  feet = marks_where(inside, ring, "r", "3.5")
+  var flags = List<Text>()
+  for at, element in inside {
+    if element.tag.contains(cloth_outline) { flags.push(inside[at + 1].words) }
+  }
+
+  expect flags.size == feet.size
+  Tent {
+    lit: marks_where(inside, ring, "href", "#lit"),
+    dark: marks_where(inside, ring, "href", "#dark"),
+    glow: paths_where(inside, "filter", "url(#glow)"),
+    lamps: marks_where(inside, ring, "r", "2.2"),
+    dawn: paths_where(inside, "stroke-width", "18"),
+    whales: inside
+      .filter(element => element.tag.contains(whale_outline))
+      .map(whale => mark(whale.x - ring.x, whale.y - ring.y)),
+    flags: List.filled_by(flags.size, n => (flags[n], feet[n])),
+  }
+}
+
+const whale_outline: Str = "M-13 5C"
+const cloth_outline: Str = "l-9 11.5 9 11.5H0Z"
+
+fn marks_where(inside: [Element], ring: Element, name: Str, value: Str) -> List<Mark> {
+  inside.filter(element => element.attribute(name) == value).map(element => {
+    x = element.x + element.number("x") + element.number("cx")
+    y = element.y + element.number("y") + element.number("cy")
+    mark(x - ring.x, y - ring.y)
+  })
+}
+
+fn paths_where(inside: [Element], name: Str, value: Str) -> List<Mark> {
+  inside.filter(element => element.attribute(name) == value).flat_map(path => marks_along(path))
+}
+
+// Each of the key's captions is beside the figure that it describes.
+fn expect_key_to_match(inside: [Element]) {
+  for (id, caption) in [("lit", "Their sun rose"), ("dark", "Never woke")] {
+    figure = inside[with_id(inside, id) + 1].tag
+    line = lines_of(inside).first_where(line => line.words.starts_with(caption))
+      else panic("the key should have a caption")
+    expect inside.any(element => {
+      element.tag == figure and element.x < line.x and (element.y - line.y).abs() < 12.0
+    })
+  }
+}
+
 // The turns are in the order that they're read in. `foot` is all the print below the last of them.
-pub data Reading { turns: List<Billing>, foot: Text }
+pub data Reading { turns: List<Billing>, foot: Text, ornate: Text, tent: Tent }
 
 pub fn read_poster(svg: Str) -> Reading {
   all = elements(svg)
@@ -130,5 +231,7 @@ pub fn read_poster(svg: Str) -> Reading {
   Reading {
     turns: turns.map(turn => billing(turn)),
     foot: joined(below.filter(line => line.y > last_turn[last_turn.size - 1].y)),
+    ornate: ornate_words(all),
+    tent: read_tent(all),
   }
 }
