@@ -227,10 +227,11 @@ pub fn read_poster(svg: Str) -> Reading {
     turns.push(copy cell)
   }
 
-  last_turn = turns[turns.size - 1]
+  // The last turn may be shorter than its neighbors.
+  lowest = turns.map(turn => turn[turn.size - 1].y).max() else panic("there's a headliner")
   Reading {
     turns: turns.map(turn => billing(turn)),
-    foot: joined(below.filter(line => line.y > last_turn[last_turn.size - 1].y)),
+    foot: joined(below.filter(line => line.y > lowest)),
     ornate: ornate_words(all),
     tent: read_tent(all),
   }
