@@ -76,6 +76,27 @@ fn read_event(line: Str, current_zone: Zone?) -> Event {
   deed = unicode.words(words.trim_start_chars(separators).trim_prefix("- ")).join(" ")
   if deed.is_empty() { fail Problem.no_deed }
 
+  event_at(stamp, current_zone, deed)
+}
+
+// An offset that's written after the time overrides the zone.
+fn event_at(stamp: zone.ParsedTime, current_zone: Zone?, take deed: Text) -> Event {
+  claim if succeeds { result.deed == old deed }
+  claim if succeeds and stamp.offset is some(seconds) {
+    result.clock.seconds == seconds and result.moment == stamp.moment()
+  }
+
+  // A time is taken just when the zone's clocks showed it once, and is then kept by that clock.
+  claim if stamp.offset is none {
+    succeeds == (current_zone?.to_moment(stamp.local_time()) is some(:unique(_)))
+  }
+
+  claim if succeeds and stamp.offset is none {
+    current_zone is some(local_zone)
+      and local_zone.to_moment(stamp.local_time()) == :unique(result.moment)
+      and result.clock == local_zone.offset_at(result.moment)
+  }
+
   if stamp.offset is some(seconds) {
     moment = stamp.moment() else fail Problem.bad_time
     return Event { moment, clock: zone.Offset { seconds, name: "" }, deed }

@@ -76,6 +76,42 @@ test "what a clock showed is read as that moment, or refused" (second: RecentSec
   }
 
   expect events.map(event => event.moment) == [moment]
+  expect events[0].clock.format("%F %T", moment) == shown
+}
+
+test "every quarter hour around a clock change is read as its one moment, or refused" {
+  (name, change) = each(
+    ("Europe/London", "2026-03-29T01:00:00Z"),
+    ("Europe/London", "2026-10-25T01:00:00Z"),
+    ("America/St_Johns", "2026-11-01T04:30:00Z"),
+    ("Australia/Lord_Howe", "2026-04-04T15:00:00Z"),
+    ("Australia/Lord_Howe", "2026-10-03T15:30:00Z"),
+    ("Pacific/Apia", "2011-12-30T10:00:00Z"),
+  )
+
+  clocks = zone_named(name)
+  quarters = List.filled_by(400, n => utc(change) + 15m * (n - 200))
+  shown = quarters.map(moment => clocks.format("%F %R", moment))
+  var refused = 0
+  for quarter in quarters[80..320] {
+    wall = zone.format("%F %R", quarter)
+    times_shown = shown.count(text => text == wall)
+    events = read("{wall} woke", clocks) catch bad {
+      expect if times_shown == 0 {
+        bad.problem is :skipped_time
+      } else {
+        times_shown == 2 and bad.problem is :repeated_time(_, _)
+      }
+
+      refused += 1
+      continue
+    }
+
+    expect times_shown == 1 and clocks.format("%F %R", events[0].moment) == wall
+    expect events[0].clock.format("%F %R", events[0].moment) == wall
+  }
+
+  expect refused >= 2
 }
 
 test "a changed byte never causes a panic" (position: u8, byte: u8) {
