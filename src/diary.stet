@@ -11,6 +11,7 @@ pub type Problem =
   | bad_time
   | no_deed
   | span_of_time
+  | stray_word(Text)
   | no_zone
   | abbreviated_zone(Text)
   | unknown_zone(Text)
@@ -23,6 +24,7 @@ pub fn Problem.message(self) -> Text {
     :bad_time => "expected a date, a time and an event, as in: 2026-11-03 03:10 warmed a bottle"
     :no_deed => "there's a time here, but no event"
     :span_of_time => "this looks like a span of time. Give one time, or if that's an offset from UTC, put a space before it"
+    :stray_word(word) => "'{word}' may be part of the time. If so, write it as in 3:10 pm -05:00, or use a 'zone' line. If not, put the event in quotes"
     :no_zone =>
       "which time zone is this? Put a line such as 'zone Europe/London' above it, or use --zone"
     :abbreviated_zone(name) => "'{name}' looks like a time zone. Use an offset such as -05:00, or a line such as 'zone America/New_York'"
@@ -75,6 +77,12 @@ fn read_event(line: Str, current_zone: Zone?) -> Event {
   stamp = zone.parse_iso8601("{date}T{time}{offset}") else fail Problem.bad_time
   deed = unicode.words(words.trim_start_chars(separators).trim_prefix("- ")).join(" ")
   if deed.is_empty() { fail Problem.no_deed }
+
+  refuse_rest_of_time(
+    deed,
+    open_hour: if after_time == after_digits { stamp.local_time().time.hour } else { none },
+    has_offset: not offset.is_empty(),
+  )
 
   event_at(stamp, current_zone, deed)
 }
@@ -158,6 +166,51 @@ fn read_offset(rest: Str) -> (Str, Str) {
   ("", rest)
 }
 
+// A part of the time that wasn't understood, as in "3:10 (pm)" or "3:10 - 3:40 pm", would pass for
+// the start of the event, and leave it hours out. `open_hour` is the hour, if it had no am or pm.
+fn refuse_rest_of_time(deed: Str, open_hour: Int?, has_offset: Bool) {
+  opening = deed.trim_start_chars(brackets)
+  (word, _) = first_word(opening)
+  (sign, unsigned) = unicode.split_prefix_where(word, c => c is '+' | '-' | '−')
+  is_four_digits = unsigned.size == 4 and unsigned.parse_digits(10) is not none
+  if not sign.is_empty() and (is_four_digits or starts_with_time(unsigned)) {
+    fail Problem.stray_word(word)
+  }
+
+  (_, after_dash) = unicode.split_prefix_where(opening, c => c is '-' | '–' | '—' | ' ')
+  if starts_with_time(after_dash.trim_prefix("to ")) { fail Problem.span_of_time }
+
+  (letters, _) = unicode.split_prefix_where(after_dash, c => {
+    unicode.is_letter(c) or c is '.' | '\'' | '’' | '/' | '_'
+  })
+
+  name = letters.replace(".", "").upper_ascii()
+  if open_hour is some(hour) and hour <= 12 {
+    (other_half, spaced) = if hour == 12 { ("AM", "a. m.") } else { ("PM", "p. m.") }
+    if name == other_half { fail Problem.stray_word(letters) }
+    if after_dash.first_bytes(5).equals_no_case_ascii(spaced) { fail Problem.stray_word(spaced) }
+  }
+
+  is_zone = name is "UTC" | "GMT"
+    or abbreviations.has(name)
+    or zone_areas.any(area => name.starts_with(area))
+  if is_zone and not has_offset { fail Problem.stray_word(letters) }
+}
+
+const zone_areas: [Str] = [
+  "AFRICA/", "AMERICA/", "ASIA/", "ATLANTIC/", "AUSTRALIA/", "ETC/", "EUROPE/", "INDIAN/",
+  "PACIFIC/", "US/",
+]
+
+const brackets = ascii_set("([")
+
+fn starts_with_time(text: Str) -> Bool {
+  (hour, some(rest)) = text.first_bytes(5).cut(':') else return false
+  hour.parse_digits(10) is not none
+    and rest.size >= 2
+    and rest.first_bytes(2).parse_digits(10) is not none
+}
+
 fn first_word(text: Str) -> (Str, Str) {
-  unicode.split_prefix_where(unicode.trim(text), c => not c.is_space() and c != ',')
+  unicode.split_prefix_where(unicode.trim(text), c => not c.is_space() and c is not ',' | ';' | '|')
 }

@@ -17,6 +17,10 @@ test "a time may be written in many ways" {
     "2026-07-03 15:10: fed the cat",
     "2026-07-03 15:10 - fed the cat",
     "2026-07-03 3:10pm fed the cat",
+    "2026-07-03 3:10 pm; fed the cat",
+    "2026-07-03 3:10 pm|fed the cat",
+    "2026-07-03 14:10 UTC; fed the cat",
+    "2026-07-03 19:40 +05:30|fed the cat",
     "2026-07-03 3:10\u{202f}P.M., fed the cat",
     "2026-07-03T14:10:00.000Z fed the cat",
     "2026-07-03 14:10 UTC fed the cat",
@@ -50,6 +54,76 @@ test "a time that's in doubt is refused" {
   expect problem_with("2026-01-03 03:10 EST fed her") == :abbreviated_zone("EST")
   expect problem_with("2026-01-03 3:10p fed her") == :bad_time
   expect read("\n2026-01-03 03:10 fed her", none) fails BadLine { number: 2, problem: :no_zone }
+}
+
+test "a part of the time is never taken for the start of the event" {
+  (line, word) = each(
+    ("3:10, pm, fed her", "pm"),
+    ("3:10 (PM) fed her", "PM"),
+    ("3:10 pm—fed her", "pm"),
+    ("3:10 p. m. fed her", "p. m."),
+    ("3:10 pm-3:40 pm fed her", "pm"),
+    ("0:10 pm fed her", "pm"),
+    ("12:10 (a.m.) fed her", "a.m."),
+    ("03:10,UTC,fed her", "UTC"),
+    ("03:10 utc fed her", "utc"),
+    ("3:10 pm est fed her", "est"),
+    ("03:10 [EST] fed her", "EST"),
+    ("03:10 America/New_York fed her", "America/New_York"),
+    ("03:10,-0500,fed her", "-0500"),
+    ("03:10 +5:30 fed her", "+5:30"),
+    ("03:10 −05:00 fed her", "−05:00"),
+    ("03:10 UTC +05:00 fed her", "+05:00"),
+  )
+
+  expect problem_with("2026-01-03 {line}") == :stray_word(word)
+}
+
+test "a span of time is refused however it's joined" {
+  expect problem_with("2026-01-03 3:10{each("-", " - ", "–", " — ", " to ", ",")}3:40 pm fed her")
+    == :span_of_time
+}
+
+test "an event may begin with something that's only like a time" {
+  (time, deed) = each(
+    ("03:10", "\"PM visited\""),
+    ("03:10", "PM's speech"),
+    ("3:10 am", "PM visited"),
+    ("03:10,", "am so tired"),
+    ("03:10 +00:00", "(GMT) fed her"),
+    ("03:10", "estimated the milk"),
+    ("03:10", "w/ the baby"),
+    ("03:10", "1:1 with the cat"),
+    ("03:10", "1000 steps"),
+    ("03:10", "to bed"),
+  )
+
+  expect in_london("2026-01-03 {time} {deed}").map(event => (event.moment, event.deed))
+    == [(utc("2026-01-03T03:10:00Z"), deed)]
+}
+
+// Returns none if the line is refused.
+fn moment_of(line: Str) -> Moment? {
+  moments(line)[0] catch _ { none }
+}
+
+test "whatever punctuation is around a pm or a zone, it's obeyed or the line is refused" {
+  (mark, meant) = each(
+    ("pm", "14:10"),
+    ("P.M.", "14:10"),
+    ("UTC", "03:10"),
+    ("gmt", "03:10"),
+    ("EST", "08:10"),
+    ("-05:00", "08:10"),
+    ("Asia/Dhaka", "21:10"),
+  )
+
+  for before in ["", " ", ",", ", ", ";", " | ", ": ", " - ", " – ", " (", " ["] {
+    for after in [" ", ",", ";", "|", ": ", ". ", "- ", "—", ") ", "] "] {
+      moment = moment_of("2026-07-03 3:10{before}{mark}{after}fed her") else continue
+      expect (before, after, zone.format("%R", moment)) == (before, after, meant)
+    }
+  }
 }
 
 test "a damaged line is refused" {

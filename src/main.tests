@@ -44,6 +44,29 @@ test "a bad log is refused, and leaves an earlier poster alone" with scenarios {
   })
 }
 
+test "a time that's in doubt is refused with what to write" with scenarios {
+  (line, advice) = each(
+    ("2026-10-25 01:30 fed her", "Write +01:00 after it for the first, or +00:00 for the second"),
+    ("2026-03-29 01:30 fed her", "the clocks went forward"),
+    ("2026-01-03 3:10 (pm) fed her", "'pm' may be part of the time"),
+    ("2026-01-03 03:10 EST fed her", "Use an offset such as -05:00"),
+    ("2026-01-03 03:10-03:40 fed her", "Give one time"),
+  )
+
+  with_tool(() => {
+    refused = run_command("-z Europe/London", input: line)
+    expect refused.exit_code == 1 and refused.stdout == "" and refused.stderr.contains(advice)
+  })
+}
+
+test "the machine's own time zone is never used" with scenarios {
+  with_tool(() => {
+    refused = run_command("TZ=Asia/Tokyo log")
+    expect refused.exit_code == 1 and refused.stderr.contains("line 1: which time zone is this?")
+    expect run_command("TZ=Asia/Tokyo log -z UTC") == run_command("log -z UTC")
+  })
+}
+
 test "a bad command is refused, and leaves the log alone" with scenarios {
   with_tool(() => {
     expect run_command("log -z UTC -o ./log") == refusal(2, "--out would overwrite the log")
