@@ -19,6 +19,7 @@
 - A turn shows the time and the crowd of its grandest performance, by the clock that it was logged in.
 - Crowds are rounded to two figures.
 - The regret is for the largest dark city, whatever hour its dawn was by the log's clock. If no seat is dark, the foot says that there are no regrets.
+- A line may end with LF, CR LF or CR.
 - A log with no events is refused, and so is the whole log if one line is bad.
 - A span of time (`03:10-03:40`, `3:10 to 3:40 pm`) and common abbreviations of zones (`03:10 EST`, in either case) are refused, since either could be misread. An abbreviation that isn't on the list is taken as the event's first word.
 - An event that begins with what may be more of its time is refused, as in `3:10 (pm)`, `03:10,UTC`, `03:10 +5:30` or `03:10 Europe/Paris`. An event in quotes may begin with anything.

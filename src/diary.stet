@@ -41,7 +41,7 @@ pub fn zone_named(name: Str) -> Zone { tzdata.load(name) else fail Problem.unkno
 // Times are read in `first_zone` until a line such as "zone Asia/Tokyo" changes it.
 pub fn read(log: [u8], take first_zone: Zone?) -> List<Event> {
   var events = List<Event>(), current_zone = first_zone, number = 0
-  for bytes in (log.strip_prefix("\u{feff}") else log).split('\n') {
+  for bytes in lines_in(log.strip_prefix("\u{feff}") else log) {
     number += 1
     {
       line = unicode.trim(bytes.utf8() else fail Problem.not_utf8)
@@ -57,6 +57,17 @@ pub fn read(log: [u8], take first_zone: Zone?) -> List<Event> {
   }
 
   events
+}
+
+// A line ends with LF, CR LF or CR. If a lone CR were only a space, one event would swallow the
+// rest.
+fn lines_in(log: [u8]) -> List<[u8]> {
+  var lines = List<[u8]>()
+  for piece in log.split('\n') {
+    for line in (piece.strip_suffix("\r") else piece).split('\r') { lines.push(line) }
+  }
+
+  lines
 }
 
 fn read_event(line: Str, current_zone: Zone?) -> Event {

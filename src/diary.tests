@@ -41,6 +41,13 @@ expect in_london("2026-01-03 23:10 am still awake")[0].deed == "am still awake"
 expect in_london("2026-01-03 03:10 -5 outside")[0].deed == "-5 outside"
 expect moments("# A comment\n\n") == []
 
+test "each line is an event, however lines end" {
+  end = each("\n", "\r\n", "\r")
+  log = "# Monday{end}2026-01-03 03:10 fed her{end}{end}2026-01-03 04:10 sang{end}"
+  expect in_london(log).map(event => event.deed) == ["fed her", "sang"]
+  expect in_london("{log}oops") fails BadLine { number: 5, problem: :bad_time }
+}
+
 test "a zone line changes the clock for the lines below it" {
   expect moments("2026-01-03 09:00 packed\nzone Asia/Tokyo\n2026-01-05 09:00 unpacked")
     == [utc("2026-01-03T09:00:00Z"), utc("2026-01-05T00:00:00Z")]
