@@ -23,18 +23,22 @@ pub fn Act.new(take event: Event) -> Act {
   Act { event, millions: audience.millions_in(cities), cities }
 }
 
-pub fn Act.water(self) -> oceans.Water { oceans.waking(Dawn(@event.moment)) }
+pub fn Act.water(self) -> oceans.Water {
+  claim oceans.has_sunrise(result.ocean, Dawn(@event.moment))
+
+  oceans.waking(Dawn(@event.moment))
+}
 
 pub type Venue = city(City) | ocean(Ocean)
 
 // One entry on the bill. Encores did the same deed before the same venue, for no larger a crowd.
 pub data Turn { venue: Venue, act: Act, encores: List<Act> }
 
-// An act may be billed before a city that was waking, or before an ocean if none was.
+// An act may be billed before a city that was waking, or if none was, before an ocean that was.
 spec fn plays_to(act: Act, venue: Venue) -> Bool {
   match venue {
     :city(city) => act.cities.has(city)
-    :ocean(_) => act.cities.is_empty()
+    :ocean(ocean) => act.cities.is_empty() and oceans.has_sunrise(ocean, Dawn(act.event.moment))
   }
 }
 

@@ -12,19 +12,28 @@ pub table Ocean  | title: Str       | latitude: F64 | west: Int | east: Int | pa
   southern       | "Southern Ocean" | -60.0         | -180      | 180       | "a penguin, in evening dress"
 }
 
-pub data Water { ocean: Ocean, spot: Spot }
+// A point on an ocean's stretch.
+pub type Water { pub readonly ocean: Ocean, pub readonly longitude: Int, pub readonly spot: Spot }
+  claim @ocean.west <= @longitude <= @ocean.east
+  claim identical(@spot, Spot(@ocean.latitude, F64(@longitude)))
 
 // Points two degrees apart, where dawn's band is ten degrees wide.
 const waters: List<Water> = Ocean.all.flat_map(ocean => soundings(ocean))
 
 fn soundings(ocean: Ocean) -> List<Water> {
   List.filled_by((ocean.east - ocean.west) / 2 + 1, step => {
-    Water { ocean, spot: Spot(ocean.latitude, F64(ocean.west + 2 * step)) }
+    longitude = ocean.west + 2 * step
+    Water { ocean, longitude, spot: Spot(ocean.latitude, F64(longitude)) }
   })
+}
+
+pub spec fn has_sunrise(ocean: Ocean, dawn: Dawn) -> Bool {
+  any east in ocean.west..=ocean.east { dawn.reaches(Spot(ocean.latitude, F64(east))) }
 }
 
 pub fn waking(dawn: Dawn) -> Water {
   claim dawn.reaches(result.spot)
+  claim has_sunrise(result.ocean, dawn)
 
   waters.first_where(water => dawn.reaches(water.spot))
     else panic("every dawn crosses the Southern Ocean")
