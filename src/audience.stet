@@ -9,6 +9,9 @@ pub fn is_waking(city: City, dawn: Dawn) -> Bool { dawn.reaches(spots[Int(city)]
 // Returns the cities that are near sunrise, with the largest crowd first.
 pub fn waking(dawn: Dawn) -> List<City> {
   claim every city: City { result.has(city) == is_waking(city, dawn) }
+  claim every i in 0..result.size {
+    every j in 0..i { result[j].millions >= result[i].millions }
+  }
 
   // Nobody is counted twice, so no crowd is larger than the whole house.
   claim every city: City { result.count_of(city) <= 1 }

@@ -1,6 +1,7 @@
 import ./almanac { Second, minutes_since_sunrise, utc }
 
 expect millions_in(City.all) == 8000
+expect City.all.all(city => spots[Int(city)] == Spot(city.latitude, city.longitude))
 expect Set.of(City.all.map(city => city.title)).size == City.all.size
 
 test "the same hour finds a different audience in another season" {

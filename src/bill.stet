@@ -14,7 +14,12 @@ pub type Act {
   claim every city: City {
     @cities.has(city) == audience.is_waking(city, Dawn(@event.moment))
   }
+  claim every city: City { @cities.count_of(city) <= 1 }
+  claim every i in 0..@cities.size {
+    every j in 0..i { @cities[j].millions >= @cities[i].millions }
+  }
   claim @millions == @cities.sum(city => city.millions)
+  claim 0 <= @millions <= 8000
 
 pub fn Act.new(take event: Event) -> Act {
   claim result.event == old event
@@ -60,6 +65,10 @@ spec fn performances(turns: [Turn]) -> Int { turns.sum(turn => 1 + turn.encores.
 
 spec fn includes(turn: Turn, act: Act) -> Bool { turn.act == act or turn.encores.has(act) }
 
+spec fn times_billed(turns: [Turn], act: Act) -> Int {
+  turns.sum(turn => (if turn.act == act { 1 } else { 0 }) + turn.encores.count_of(act))
+}
+
 // The turns are in order with the grandest first. The tiny act plays to open ocean.
 pub data Bill { turns: List<Turn>, tiny: Act? }
 
@@ -68,6 +77,11 @@ pub fn draw_up(acts: [Act]) -> Bill {
   claim is_grandest_first(result.turns)
   claim every act in acts {
     result.tiny == act or any turn in result.turns { includes(turn, act) }
+  }
+
+  // An event that's logged twice is billed twice, and nothing is billed that wasn't logged.
+  claim every act: Act {
+    times_billed(result.turns, act) + (if result.tiny == act { 1 } else { 0 }) == acts.count_of(act)
   }
 
   claim (result.tiny is none) == (acts.size < 2)
@@ -93,6 +107,7 @@ fn book(ranked: [Act]) -> List<Turn> {
   }
 
   claim performances(result) == ranked.size
+  claim every act: Act { times_billed(result, act) == ranked.count_of(act) }
 
   var turns = Map<(Text, Venue), Turn>(), named = Set<Venue>()
   for done, act in ranked {
@@ -110,6 +125,9 @@ fn book(ranked: [Act]) -> List<Turn> {
 
     invariant is_grandest_first(turns.values())
     invariant performances(turns.values()) == done
+    invariant every booked: Act {
+      times_billed(turns.values(), booked) == ranked[..done].count_of(booked)
+    }
 
     venues = venues_for(act)
 

@@ -17,6 +17,8 @@ pub fn House.new(acts: [Act]) -> House {
 
 // A city counts once, however many acts it saw.
 pub fn House.lit_millions(self) -> Int {
+  claim result == City.all.filter(city => @lit.has(city)).sum(city => city.millions)
+
   audience.millions_in(City.all.filter(city => @lit.has(city)))
 }
 
