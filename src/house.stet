@@ -5,10 +5,14 @@ import ./cities { City, house_is_eight_billion }
 
 pub type House { pub readonly lit: Set<City> }
 
-pub fn House.new(acts: [Act]) -> House {
-  claim every city: City {
-    result.lit.has(city) == any act in acts { act.cities.has(city) }
+pub spec fn is_house_of(house: House, acts: [Act]) -> Bool {
+  every city: City {
+    house.lit.has(city) == any act in acts { act.cities.has(city) }
   }
+}
+
+pub fn House.new(acts: [Act]) -> House {
+  claim is_house_of(result, acts)
 
   var lit = Set<City>()
   for act in acts { lit.extend(act.cities) }

@@ -4,9 +4,11 @@ import unicode
 import ./big_top
 import ./bill { Act, Bill, Turn }
 import ./globe
-import ./house { House }
+import ./house { House, is_house_of }
+import ./pennants
 import ./ringmaster
 import ./sheet { width }
+import ./stands
 import ./svg { Point, navy, red, soot, teal }
 import ./typesetting { Column, Face, Style }
 import ./wood_type
@@ -25,6 +27,21 @@ const supporting_turns = 6
 
 pub fn draw(acts: [Act]) -> Text {
   require not acts.is_empty()
+
+  // Each turn of the whole log's bill is set once and in order, and then its tiny act.
+  claim before print_headliner(_, turn) { turn == bill.draw_up(acts).turns[0] }
+  claim before print_undercard(_, turns) { turns == bill.draw_up(acts).turns[1..] }
+  claim before print_tiny_act(_, act) { bill.draw_up(acts).tiny == act }
+  claim print_headliner.calls.size == 1 and print_undercard.calls.size == 1
+  claim print_tiny_act.calls.size == min(acts.size - 1, 1)
+
+  // The seats, the lamps, the missed flag and the foot all show the house of the whole log.
+  claim before stands.draw(_, house) { is_house_of(house, acts) }
+  claim before globe.draw(_, house, _) { is_house_of(house, acts) }
+  claim before pennants.draw(_, missed, _) { missed == House(acts).regret() }
+  claim before ringmaster.takings(house) { is_house_of(house, acts) }
+  claim before ringmaster.regret(house) { is_house_of(house, acts) }
+  claim stands.draw called and globe.draw called and pennants.draw called and print_foot called
 
   playbill = bill.draw_up(acts)
   Bill { turns, tiny } = playbill
@@ -53,6 +70,10 @@ pub fn draw(acts: [Act]) -> Text {
   document.xml()
 }
 
+spec fn was_printed(text: Str) -> Bool {
+  any Column.print(_, words, _) returned _ { words == text }
+}
+
 fn print_masthead(edit page: Column) {
   crown = Point { x: page.center, y: page.bottom + 60.0 }
   page.drawing.add(wood_type.line("YOUR AUDIENCE WAS WAKING", crown, 64.0, navy, radius: 1500.0))
@@ -69,6 +90,10 @@ fn print_masthead(edit page: Column) {
 }
 
 fn print_headliner(edit page: Column, turn: Turn) {
+  claim was_printed(unicode.upper(ringmaster.deed(turn.act)))
+  claim was_printed(unicode.upper(ringmaster.name(turn.venue)))
+  claim was_printed(ringmaster.crowd(turn, 3)) and was_printed(ringmaster.performances(turn))
+
   deed = unicode.upper(ringmaster.deed(turn.act))
   size = if deed.char_count() > 70 { 66.0 } else { 120.0 }
   page.print(deed, Face { style: :ornate, size, ink: red })
@@ -98,6 +123,9 @@ fn print_big_top(edit page: Column, playbill: Bill, house: House) {
 }
 
 fn print_undercard(edit page: Column, turns: [Turn]) {
+  claim before set_turn(turn, _, _) { turns.get(set_turn.calls.size) == turn }
+  claim set_turn.calls.size == turns.size
+
   featured = turns.first_items(Rank.featured.across)
   supporting = turns[featured.size..].first_items(supporting_turns)
   company = turns[featured.size + supporting.size..]
@@ -107,14 +135,22 @@ fn print_undercard(edit page: Column, turns: [Turn]) {
 }
 
 fn print_rank(edit page: Column, turns: [Turn], rank: Rank) {
+  claim before set_turn(turn, _, _) { turns.get(set_turn.calls.size) == turn }
+  claim set_turn.calls.size == turns.size
+
   if turns.is_empty() { return }
   if rank == :company {
     page.print("SUPPORTED BY THE ENTIRE COMPANY", Face { style: :bold, size: 19.0, ink: teal })
     page.skip(14.0)
   }
 
-  for row in turns.chunks(rank.across) {
+  var done = 0
+  while done < turns.size {
+    invariant 0 <= done <= turns.size and set_turn.calls.size == done
+
+    row = turns[done..].first_items(rank.across)
     print_row(edit page, row, rank)
+    done += row.size
     page.skip(rank.note_size * 1.2)
   }
 
@@ -124,6 +160,9 @@ fn print_rank(edit page: Column, turns: [Turn], rank: Rank) {
 
 // Shorter turns are centered on the tallest.
 fn print_row(edit page: Column, row: [Turn], rank: Rank) {
+  claim before set_turn(turn, _, _) { row.get(set_turn.calls.size) == turn }
+  claim set_turn.calls.size == row.size
+
   cell_width = page.width / F64(row.size)
   cells = row.map(turn => set_turn(turn, rank, cell_width - 30.0))
   height = cells.map(cell => cell.bottom).max() else return
@@ -140,6 +179,11 @@ fn print_row(edit page: Column, row: [Turn], rank: Rank) {
 }
 
 fn set_turn(turn: Turn, rank: Rank, cell_width: F64) -> Column {
+  claim was_printed(unicode.upper(ringmaster.deed(turn.act)))
+  claim was_printed(unicode.upper(ringmaster.name(turn.venue)))
+  claim was_printed(ringmaster.crowd(turn, rank.names))
+    and was_printed(ringmaster.performances(turn))
+
   var cell = Column { center: 0.0, width: cell_width, bottom: 0.0 }
   note = Face { style: :italic, size: rank.note_size, ink: soot }
   deed = unicode.upper(ringmaster.deed(turn.act))
@@ -162,6 +206,9 @@ fn print_tiny_act(edit page: Column, act: Act) {
 }
 
 fn print_foot(edit page: Column, house: House) {
+  claim was_printed(unicode.upper(ringmaster.takings(house)))
+    and was_printed(ringmaster.regret(house))
+
   page.print(unicode.upper(ringmaster.takings(house)), Face { style: :bold, size: 21.0, ink: red })
   page.skip(6.0)
   page.print(ringmaster.regret(house), Face { style: :italic, size: 29.0, ink: navy })

@@ -45,6 +45,8 @@ pub fn name(venue: Venue) -> Str {
 
 // Rounds to two figures, which is as much as the table can vouch for.
 pub fn estimate(millions: Int) -> Text {
+  claim result.starts_with("an estimated ")
+
   if millions == 0 { return "an estimated nobody" }
   if millions < 100 { return "an estimated {millions} million" }
   if millions < 995 { return "an estimated {(millions + 5) / 10 * 10} million" }
@@ -53,6 +55,8 @@ pub fn estimate(millions: Int) -> Text {
 
 // The crowd is the whole dawn's, so this names some of the other cities that it's drawn from.
 pub fn crowd(turn: Turn, max_names: Size) -> Text {
+  claim result.starts_with("A house of {estimate(turn.act.millions)}")
+
   others = turn.act.cities.filter(city => turn.venue != :city(city))
   if others.is_empty() or max_names == 0 { return "A house of {estimate(turn.act.millions)}" }
   "A house of {estimate(turn.act.millions)}, with {roll_call(others, max_names)}"

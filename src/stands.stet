@@ -11,6 +11,14 @@ const sleepy_blue: Str = "#56708b"
 pub fn position(seat: Seat) -> Point { polar(row_radius(seat.row), seat.degrees) }
 
 pub fn draw(seats: [Seat], house: House) -> Html {
+  claim before spectator(at, is_lit) {
+    any seat in seats {
+      identical(at, position(seat)) and is_lit == house.lit.has(seat.city)
+    }
+  }
+
+  claim spectator.calls.size == seats.size
+
   var glow = "", people = List<Html>()
   for seat in seats.sorted_by(seat => position(seat).y) {
     is_lit = house.lit.has(seat.city)
