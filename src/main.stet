@@ -20,6 +20,9 @@ Options is cli.Cli {
   log as "LOG", zone as "-z --zone NAME", out as "-o --out FILE"
 }
 
+// Nothing else may write a file, so the claims on `run` cover all that's saved.
+claim never uses files except [files.read, run]
+
 // Each case holds the message for the user.
 type Failure = bad_log(Text) | bad_command(Text) | not_written(Text)
 
@@ -39,8 +42,10 @@ fn read_events(log: [u8], options: Options) -> List<diary.Event> {
   events
 }
 
-// This compares contents and not names, since a log that's piped in has no name.
-fn holds(file: Path, log: [u8]) -> Bool {
+// Names are compared because the log may have grown since it was read, and contents because a log
+// that's piped in has no name.
+fn is_the_log(file: Path, log_file: Path?, log: [u8]) -> Bool {
+  if log_file is some(path) and io.is_same_file(file, path) { return true }
   io.stat(file) is some(found)
     and found.kind == :file
     and found.size == log.size
@@ -48,14 +53,32 @@ fn holds(file: Path, log: [u8]) -> Bool {
 }
 
 fn run(options: Options) {
+  // The poster is drawn from just the events that were read.
+  claim before poster.draw(acts) {
+    any diary.read(_, _) returned events { acts.map(act => act.event) == events }
+  }
+
+  claim never uses files except [files.read, io.save_or_print]
+
+  // It's saved only over a file that was found not to be the log that was read.
+  claim before io.save_or_print(out, _) {
+    if out is some(file) {
+      any io.Reader.read_all(_, _) returned log {
+        any is_the_log(checked, _, contents) returned false {
+          identical(checked, file) and contents == log
+        }
+      }
+    }
+  }
+
   log = io.reader_or_stdin(options.log?.path()).read_all() catch e {
     fail Failure.bad_command("{e}")
   }
 
   events = read_events(log, options)
   if options.out?.path() is some(out) {
-    is_the_log = holds(out, log) catch e { fail Failure.bad_command("{e}") }
-    if is_the_log { fail Failure.bad_command("--out would overwrite the log") }
+    is_taken = is_the_log(out, options.log?.path(), log) catch e { fail Failure.bad_command("{e}") }
+    if is_taken { fail Failure.bad_command("--out would overwrite the log") }
   }
 
   picture = poster.draw(events.map(event => Act(event)))

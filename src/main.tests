@@ -1,6 +1,7 @@
 // These tests run the real main on a simulated machine.
+import sim
 import unicode
-import server/scenarios { CommandResult, read_file, run_command }
+import server/scenarios { CommandResult, check_all_or_nothing, read_file, run_command, write_file }
 import ./almanac { minutes_since_sunrise }
 import ./cities { City }
 import ./logbook { Jotting }
@@ -78,6 +79,27 @@ test "a bad command is refused, and leaves the log alone" with scenarios {
     expect run_command("log -z UTC -o missing/new.svg").exit_code == 3
     expect read_file("log") == bottle
   })
+}
+
+test "a log that gains a line during the run still isn't overwritten" with scenarios {
+  with_tool(() => {
+    longer = "{bottle}2026-03-20 03:00 sang\n"
+    operation = each(1..=20)
+    (refused, added) = sim.pause_at_file_operation(
+      operation,
+      1m,
+      () => run_command("log -z UTC -o log"),
+      _ => write_file("log", longer),
+    )
+
+    if operation == 20 { expect added is none }  // So no operation was left out.
+    expect refused == refusal(2, "--out would overwrite the log")
+    expect read_file("log") == if added is none { bottle } else { longer }
+  })
+}
+
+test "a crash or a failing disk leaves the old poster or the new one" with scenarios {
+  with_tool(() => check_all_or_nothing("log -z UTC -o old.svg"))
 }
 
 // Sets the finished poster beside the log that it was made from.

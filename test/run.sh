@@ -19,3 +19,15 @@ expect_words poster.svg 'The Management regrets Shanghai'
 # Markup, control characters and other scripts don't break the file.
 printf '2026-03-20 00:00Z </svg> & "]]>" \001 \357\277\277 夜中 🍼\n' | "$PROGRAM" > odd.svg
 expect_words odd.svg '</svg> & "]]>"'
+
+# No other name for the log is a way to overwrite it.
+cp log original
+ln -s log soft
+ln log hard
+for arguments in 'log -o soft' 'soft -o log' 'log -o hard' '-o log' '- -o soft'; do
+  status=0
+  "$PROGRAM" $arguments < log 2> complaint || status=$?
+  test "$status" = 2
+  grep -q 'would overwrite the log' complaint
+  for name in log soft hard; do cmp "$name" original; done
+done
