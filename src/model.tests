@@ -18,7 +18,7 @@ fn millions_of(jotting: Jotting) -> Int { cities_of(jotting).sum(city => city.mi
 
 pub fn water_of(jotting: Jotting) -> oceans.Water { oceans.waking(Dawn(jotting.moment())) }
 
-fn estimated(millions: Int) -> Text {
+pub fn estimated(millions: Int) -> Text {
   unit = if millions < 100 { 1 } else if millions < 1000 { 10 } else { 100 }
   rounded = (millions + unit / 2) / unit * unit
   if rounded == 0 { return "an estimated nobody" }

@@ -1,4 +1,5 @@
 import ./fixtures { equinox_act }
+import ./model
 
 fn headliner(acts: [Act]) -> Turn { bill.draw_up(acts).turns[0] }
 
@@ -17,6 +18,10 @@ expect [0, 7, 99, 104, 105, 994, 995, 1249, 1250].map(n => estimate(n).replace("
     "nobody", "7 million", "99 million", "100 million", "110 million", "990 million", "1 billion",
     "1.2 billion", "1.3 billion",
   ]
+
+test "every crowd that the house can hold is rounded to two figures" {
+  for millions in 0..=8000 { expect estimate(millions) == model.estimated(millions) }
+}
 
 test "encores are counted" {
   act = equinox_act("00:00", "sang")

@@ -42,6 +42,24 @@ test "dawn agrees with the almanac to within a minute" (second: Second, latitude
   }
 }
 
+// A log may have any year. The two methods drift apart, and neither is exact that far off.
+test "dawn agrees with the almanac to within six minutes in any century" {
+  for year in 0..=9999 by 99 {
+    for step in 0..12 {
+      moment = utc("{year.zero_pad(4)}-01-01T00:00:00Z") + 727h * step
+      dawn = Dawn(moment)
+      for latitude in [-38.0, 0.0, 35.0, 64.1] {
+        for longitude in -180..180 {
+          minutes = minutes_since_sunrise(latitude, F64(longitude), moment).abs()
+          is_reached = dawn.reaches(Spot(latitude, F64(longitude)))
+          if minutes <= 14.0 { expect is_reached }
+          if minutes >= 26.0 { expect not is_reached }
+        }
+      }
+    }
+  }
+}
+
 test "the sun is above the tropic at the solstice" {
   sun = overhead(utc("2026-06-21T12:00:00Z"))
   expect sun.latitude().is_near(23.44, 0.02)

@@ -23,6 +23,13 @@ test "a paragraph is set in bold" {
   expect not column.drawing.text().contains("<use")
 }
 
+test "ornate type takes 160 characters, and no more" {
+  length = each(160, 161)
+  var column = Column { center: 100.0, width: 200.0, bottom: 0.0 }
+  column.print("É".repeat(length), Face { ..face, style: :ornate })
+  expect column.drawing.text().contains("<use") == (length == 160)
+}
+
 type Room = Int where 2 <= it <= 40
 
 test "wrapping loses no character, and overfills no line" (words: List<Text>, room: Room) {
