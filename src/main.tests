@@ -8,6 +8,7 @@ import ./logbook { Jotting }
 import ./model
 import ./proofreader { Billing, Mark, Tent }
 import ./seating { Seat }
+import ./sun
 
 const bottle: Str = "2026-03-20 00:00 warmed a bottle\n"
 
@@ -109,6 +110,10 @@ fn expect_faithful_poster(log: [Jotting]) {
   reading = proofreader.read_poster(printed.stdout)
   expect reading.turns == model.turns(log)
   expect reading.foot == model.foot(log)
+  expect reading.tent.words.contains("An estimated EIGHT BILLION in the house")
+  description = unicode.upper(reading.description)
+  expect description.starts_with("{reading.turns[0].deed}, BEFORE")
+  expect description.ends_with(" {reading.turns[0].venue}.")
   for turn in reading.turns.first_items(3) {
     expect reading.ornate.contains("{turn.deed} {turn.venue}")
   }
@@ -181,7 +186,19 @@ fn latitude_of(mark: Mark) -> F64 { 90.0 - F64(mark.0).hypot(F64(mark.1)) / 2220
 
 fn longitude_of(mark: Mark) -> F64 { F64(-mark.1).atan2(F64(mark.0)).to_degrees() }
 
-// The ring has a lamp for each lit city, the headliner's dawn, and a whale for the tiny act.
+// Counts the outline's crossings of a line that runs down the page from the mark.
+fn is_within(outline: [Mark], mark: Mark) -> Bool {
+  var crossings = 0
+  for at, from in outline {
+    to = outline[(at + 1) % outline.size]
+    if (from.0 <= mark.0) == (to.0 <= mark.0) { continue }
+    if from.1 + (to.1 - from.1) * (mark.0 - from.0) / (to.0 - from.0) > mark.1 { crossings += 1 }
+  }
+
+  crossings % 2 == 1
+}
+
+// The ring has a lamp for each lit city, the headliner's sky, and a whale for the tiny act.
 fn expect_ring(tent: Tent, log: [Jotting]) {
   lamps = model.lit(log).map(city => map_mark(city.latitude, city.longitude))
   expect tent.lamps.sorted() == lamps.sorted()
@@ -190,6 +207,13 @@ fn expect_ring(tent: Tent, log: [Jotting]) {
   dawn = tent.dawn.filter(mark => latitude_of(mark).abs() < 55.0)
   expect dawn.size > 100
   expect dawn.all(mark => is_near_sunrise(latitude_of(mark), longitude_of(mark), billed[0]))
+
+  noon = sun.overhead(billed[0].moment())
+  expect tent.suns == [map_mark(noon.latitude(), noon.longitude())]
+  expect not is_within(tent.night, map_mark(noon.latitude(), noon.longitude()))
+  for latitude in [60.0, 0.0, -60.0] {
+    expect is_within(tent.night, map_mark(latitude, noon.longitude() + 180.0))
+  }
 
   spots = [tiny].filter_map(act => act.map(jotting => model.water_of(jotting).spot))
   expect tent.whales == spots.map(spot => map_mark(spot.latitude(), spot.longitude()))

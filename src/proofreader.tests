@@ -136,7 +136,7 @@ fn tenths(pixels: F64) -> Int {
 
 // Takes path data that's only pairs of numbers, with letters between them.
 fn marks_along(path: Element) -> List<Mark> {
-  steps = (path.attribute("d") else "").replace("h0", "").replace("M", " ")
+  steps = (path.attribute("d") else "").replace("h0", "").replace("M", " ").trim_suffix("Z")
   steps.words().map(word => decimal(word)).chunks(2).map(pair => mark(pair[0], pair[1]))
 }
 
@@ -147,8 +147,11 @@ pub data Tent {
   glow: List<Mark>,
   lamps: List<Mark>,
   dawn: List<Mark>,
+  night: List<Mark>,
+  suns: List<Mark>,
   whales: List<Mark>,
   flags: List<(Text, Mark)>,
+  words: Text,
 }
 
 fn read_tent(all: [Element]) -> Tent {
@@ -170,10 +173,13 @@ fn read_tent(all: [Element]) -> Tent {
     glow: paths_where(inside, "filter", "url(#glow)"),
     lamps: marks_where(inside, ring, "r", "2.2"),
     dawn: paths_where(inside, "stroke-width", "18"),
+    night: paths_where(inside, "opacity", ".5"),
+    suns: marks_where(inside, ring, "r", "13"),
     whales: inside
       .filter(element => element.tag.contains(whale_outline))
       .map(whale => mark(whale.x - ring.x, whale.y - ring.y)),
     flags: List.filled_by(flags.size, n => (flags[n], feet[n])),
+    words: joined(lines_of(inside)),
   }
 }
 
@@ -205,7 +211,7 @@ fn expect_key_to_match(inside: [Element]) {
 }
 
 // The turns are in the order that they're read in. `foot` is all the print below the last of them.
-pub data Reading { turns: List<Billing>, foot: Text, ornate: Text, tent: Tent }
+pub data Reading { description: Text, turns: List<Billing>, foot: Text, ornate: Text, tent: Tent }
 
 pub fn read_poster(svg: Str) -> Reading {
   all = elements(svg)
@@ -230,6 +236,7 @@ pub fn read_poster(svg: Str) -> Reading {
   // The last turn may be shorter than its neighbors.
   lowest = turns.map(turn => turn[turn.size - 1].y).max() else panic("there's a headliner")
   Reading {
+    description: between(svg, "<desc>", "</desc>").replace("&amp;", "&"),
     turns: turns.map(turn => billing(turn)),
     foot: joined(below.filter(line => line.y > lowest)),
     ornate: ornate_words(all),

@@ -10,3 +10,5 @@ test "just the seats of the cities that some act reached are drawn lit" (entries
     expect lines.has("<use href='#{figure}' x='{row_radius(seat.row)}' y='0'/>")
   }
 }
+
+expect figure(true).text().contains(gold) and not figure(false).text().contains(gold)
