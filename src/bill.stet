@@ -119,10 +119,6 @@ fn book(ranked: [Act]) -> List<Turn> {
       every later in ranked[done..] { later.millions <= turn.act.millions }
     }
 
-    invariant every booked in ranked[..done] {
-      any _, turn in turns { includes(turn, booked) }
-    }
-
     invariant is_grandest_first(turns.values())
     invariant performances(turns.values()) == done
     invariant every booked: Act {
