@@ -100,6 +100,7 @@ test "a log that gains a line during the run still isn't overwritten" with scena
 }
 
 test "a crash or a failing disk leaves the old poster or the new one" with scenarios {
+  set_time_limit(120s)
   with_tool(() => check_all_or_nothing("log -z UTC -o old.svg"))
 }
 
@@ -220,6 +221,7 @@ fn expect_ring(tent: Tent, log: [Jotting]) {
 }
 
 test "the poster says what its log does" (first: Jotting, rest: List<Jotting>) with scenarios {
+  set_time_limit(120s)
   with_tool(() => expect_faithful_poster([first] + rest))
 }
 
