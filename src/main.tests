@@ -99,6 +99,16 @@ test "a log that gains a line during the run still isn't overwritten" with scena
   })
 }
 
+test "a log isn't overwritten when only part of it is piped in" with scenarios {
+  with_tool(() => {
+    whole = "{bottle}2026-03-20 03:00 sang\n"
+    write_file("log", whole)
+    refused = run_command("-z UTC -o log", input: bottle)
+    expect read_file("log") == whole
+    expect refused.exit_code == 2
+  })
+}
+
 test "a crash or a failing disk leaves the old poster or the new one" with scenarios {
   set_time_limit(120s)
   with_tool(() => check_all_or_nothing("log -z UTC -o old.svg"))
