@@ -109,6 +109,20 @@ test "a log isn't overwritten when only part of it is piped in" with scenarios {
   })
 }
 
+test "no log is overwritten, whatever is read" (kept: List<Jotting>, fed: Jotting) with scenarios {
+  heading = each("zone UTC\n", "\u{feff}\n# <svg>\n", "date,time,event\n")
+  source = each("", "other")
+  with_tool(() => {
+    log = "{heading}{logbook.log_of(kept)}"
+    input = logbook.log_of([fed])
+    write_file("log", log)
+    write_file("other", input)
+    refused = run_command("{source} -o log", input: input)
+    expect read_file("log") == log
+    expect refused.exit_code == 2
+  })
+}
+
 test "a crash or a failing disk leaves the old poster or the new one" with scenarios {
   set_time_limit(120s)
   with_tool(() => check_all_or_nothing("log -z UTC -o old.svg"))
