@@ -24,6 +24,6 @@
 - A log with no events is refused, and so is the whole log if one line is bad.
 - A span of time (`03:10-03:40`, `3:10 to 3:40 pm`) and common abbreviations of zones (`03:10 EST`, in either case) are refused, since either could be misread. An abbreviation that isn't on the list is taken as the event's first word.
 - An event that begins with what may be more of its time is refused, as in `3:10 (pm)`, `03:10,UTC`, `03:10 +5:30` or `03:10 Europe/Paris`. An event in quotes may begin with anything.
-- `--out` replaces an existing file, unless that file is the log by any name, or holds exactly the log.
+- `--out` replaces only an empty file or one that begins with `<svg`, as a poster does. Any other file might be a log, so it's refused.
 - The top three turns are set in ornate type. An event that has a character that it lacks, or is over 160 characters long, is set in a plain bold face.
 - The same log always makes the same poster. The machine's own time zone is never used.

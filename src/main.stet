@@ -42,15 +42,17 @@ fn read_events(log: [u8], options: Options) -> List<diary.Event> {
   events
 }
 
-// Names are compared because the log may have grown since it was read, and contents because a log
-// that's piped in has no name.
-fn is_the_log(file: Path, log_file: Path?, log: [u8]) -> Bool {
+// What was read may be only a part of some file, or a changed copy, so it can't show which files
+// are logs. Any file that holds something other than an SVG is treated as one.
+fn may_be_a_log(file: Path, log_file: Path?) -> Bool {
   if log_file is some(path) and io.is_same_file(file, path) { return true }
   io.stat(file) is some(found)
     and found.kind == :file
-    and found.size == log.size
-    and io.read(file) == log
+    and found.size > 0
+    and io.open(file).read_exact(0, svg_opening.size) != svg_opening.bytes
 }
+
+const svg_opening: Str = "<svg"
 
 fn run(options: Options) {
   // The poster is drawn from just the events that were read.
@@ -60,14 +62,10 @@ fn run(options: Options) {
 
   claim never uses files except [files.read, io.save_or_print]
 
-  // It's saved only over a file that was found not to be the log that was read.
+  // It's saved only over a file that was found not to be a log.
   claim before io.save_or_print(out, _) {
     if out is some(file) {
-      any io.Reader.read_all(_, _) returned log {
-        any is_the_log(checked, _, contents) returned false {
-          identical(checked, file) and contents == log
-        }
-      }
+      any may_be_a_log(checked, _) returned false { identical(checked, file) }
     }
   }
 
@@ -77,8 +75,10 @@ fn run(options: Options) {
 
   events = read_events(log, options)
   if options.out?.path() is some(out) {
-    is_taken = is_the_log(out, options.log?.path(), log) catch e { fail Failure.bad_command("{e}") }
-    if is_taken { fail Failure.bad_command("--out would overwrite the log") }
+    is_taken = may_be_a_log(out, options.log?.path()) catch e { fail Failure.bad_command("{e}") }
+    if is_taken {
+      fail Failure.bad_command("--out would overwrite the log, or a file that isn't a poster")
+    }
   }
 
   picture = poster.draw(events.map(event => Act(event)))

@@ -11,9 +11,11 @@ import ./seating { Seat }
 import ./sun
 
 const bottle: Str = "2026-03-20 00:00 warmed a bottle\n"
+const old_poster: Str = "<svg>old</svg>"
+const would_overwrite: Str = "--out would overwrite the log, or a file that isn't a poster"
 
 fn with_tool(scene: fn()) {
-  scenarios.run(main, autostart: false, files: [("log", bottle), ("old.svg", "old")], scene)
+  scenarios.run(main, autostart: false, files: [("log", bottle), ("old.svg", old_poster)], scene)
 }
 
 fn refusal(exit_code: u8, message: Str) -> CommandResult {
@@ -30,6 +32,16 @@ test "the poster is printed or saved, from a file or from standard input" with s
   })
 }
 
+test "an earlier poster or an empty file is replaced" with scenarios {
+  with_tool(() => {
+    write_file("new.svg", "")
+    for zone in ["Asia/Tokyo", "Europe/London"] {
+      expect run_command("log -z {zone} -o new.svg") == CommandResult {}
+      expect read_file("new.svg") == run_command("log -z {zone}").stdout
+    }
+  })
+}
+
 test "the same hour in another zone plays to another city" with scenarios {
   with_tool(() => {
     expect run_command("log -z America/New_York").stdout.contains("Millions of Cairo.")
@@ -42,7 +54,7 @@ test "a bad log is refused, and leaves an earlier poster alone" with scenarios {
       == refusal(1, "line 2: there's a time here, but no event")
     expect run_command("-o old.svg", input: "# nothing\n")
       == refusal(1, "the log has no events, so there's nothing to bill")
-    expect read_file("old.svg") == "old"
+    expect read_file("old.svg") == old_poster
   })
 }
 
@@ -71,9 +83,8 @@ test "the machine's own time zone is never used" with scenarios {
 
 test "a bad command is refused, and leaves the log alone" with scenarios {
   with_tool(() => {
-    expect run_command("log -z UTC -o ./log") == refusal(2, "--out would overwrite the log")
-    expect run_command("-z UTC -o log", input: bottle)
-      == refusal(2, "--out would overwrite the log")
+    expect run_command("log -z UTC -o ./log") == refusal(2, would_overwrite)
+    expect run_command("-z UTC -o log", input: bottle) == refusal(2, would_overwrite)
     expect run_command("missing") == refusal(2, "\"missing\": no such file or folder")
     expect run_command("log -z Narnia")
       == refusal(2, "there's no time zone called 'Narnia'. Use a name such as Europe/London")
@@ -94,7 +105,7 @@ test "a log that gains a line during the run still isn't overwritten" with scena
     )
 
     if operation == 20 { expect added is none }  // So no operation was left out.
-    expect refused == refusal(2, "--out would overwrite the log")
+    expect refused == refusal(2, would_overwrite)
     expect read_file("log") == if added is none { bottle } else { longer }
   })
 }
@@ -105,7 +116,7 @@ test "a log isn't overwritten when only part of it is piped in" with scenarios {
     write_file("log", whole)
     refused = run_command("-z UTC -o log", input: bottle)
     expect read_file("log") == whole
-    expect refused.exit_code == 2
+    expect refused == refusal(2, would_overwrite)
   })
 }
 
@@ -119,7 +130,7 @@ test "no log is overwritten, whatever is read" (kept: List<Jotting>, fed: Jottin
     write_file("other", input)
     refused = run_command("{source} -o log", input: input)
     expect read_file("log") == log
-    expect refused.exit_code == 2
+    expect refused == refusal(2, would_overwrite)
   })
 }
 

@@ -31,3 +31,9 @@ for arguments in 'log -o soft' 'soft -o log' 'log -o hard' '-o log' '- -o soft';
   grep -q 'would overwrite the log' complaint
   for name in log soft hard; do cmp "$name" original; done
 done
+
+# Nor is a filter.
+status=0
+head -n 2 log | "$PROGRAM" -o log 2> complaint || status=$?
+test "$status" = 2
+cmp log original
