@@ -86,6 +86,24 @@ test "a part of the time is never taken for the start of the event" {
   expect problem_with("2026-01-03 {line}") == :stray_word(word)
 }
 
+test "a zone or a half of the day isn't ignored for being written another way" {
+  line = each(
+    "2026-07-03T10:10:00,123456789+09:00 fed her",  // This is how `date -Ins` prints a time.
+    "2026-07-03 10:10 SGT fed her",
+    "2026-07-03 10:10 +08 fed her",
+    "2026-07-03 10:10 UTC +8 fed her",
+    "2026-07-03 10:10 am-04:00 fed her",
+    "2026-07-03,10:10,Z,fed her",
+    "2026-07-03 10:10 Canada/Pacific fed her",
+    "2026-07-03 10:10 to 11 pm fed her",
+    "2026-07-03 10:10 until 11:40 pm fed her",
+    "2026-07-03 11:30 at night fed her",
+    "2026-07-03 12:00 midnight fed her",
+  )
+
+  expect problem_with(line) is not none
+}
+
 test "a span of time is refused however it's joined" {
   expect problem_with("2026-01-03 3:10{each("-", " - ", "–", " — ", " to ", ",")}3:40 pm fed her")
     == :span_of_time
