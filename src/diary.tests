@@ -121,6 +121,18 @@ test "an event may begin with something that's only like a time" {
     ("03:10", "1:1 with the cat"),
     ("03:10", "1000 steps"),
     ("03:10", "to bed"),
+    ("03:10", "wet nappy"),
+    ("03:10", "cat sick"),
+    ("03:10", "LEFT side"),
+    ("03:10", "Zzz"),
+    ("03:10", "2 amber teething beads"),
+    ("03:10", "until she slept"),
+    ("03:10", "at night she sings"),
+    ("03:10", "midnight snack"),
+    ("03:10", "🍼 10:30 on the timer"),
+    ("03:10", "– 1000 steps"),
+    ("03:10 UTC", "+120 ml of milk"),
+    ("03:10:00,", "120 ml of milk"),
   )
 
   expect in_london("2026-01-03 {time} {deed}").map(event => (event.moment, event.deed))
@@ -147,6 +159,67 @@ test "whatever punctuation is around a pm or a zone, it's obeyed or the line is 
     for after in [" ", ",", ";", "|", ": ", ". ", "- ", "—", ") ", "] "] {
       moment = moment_of("2026-07-03 3:10{before}{mark}{after}fed her") else continue
       expect (before, after, zone.format("%R", moment)) == (before, after, meant)
+    }
+  }
+}
+
+fn expect_obeyed_or_refused(line: Str, meant: Moment) {
+  if moment_of(line) is some(moment) { expect "{line}: {moment}" == "{line}: {meant}" }
+}
+
+// The spellings come from the time zone database, and not from the parser's lists. NOTES.md asks
+// about the two kinds that are left out, which read as events: "+10 ml" and "Turkey sandwich".
+test "a zone that's given by its name or its abbreviation is obeyed, or the line is refused" {
+  moment = utc(each("2005-01-15T03:10:00Z", "2026-01-15T03:10:00Z", "2026-07-15T03:10:00Z"))
+  for name in tzdata.names() {
+    clocks = zone_named(name)
+    wall = clocks.format("%F %R", moment)
+    if name.has('/') { expect_obeyed_or_refused("{wall} {name} fed her", moment) }
+
+    short = clocks.offset_at(moment).name
+    if (short.to_int() else 0).abs() is not 10..=14 {
+      expect_obeyed_or_refused("{wall} {short} fed her", moment)
+    }
+  }
+}
+
+test "however a morning's time is written, a zone after it is obeyed or the line is refused" {
+  (mark, meant) = each(
+    ("Z", "03:10"),
+    ("UTC", "03:10"),
+    ("UTC +2", "01:10"),
+    ("GMT - 5", "08:10"),
+    ("+02", "01:10"),
+    ("+ 02:00", "01:10"),
+    ("–0500", "08:10"),
+    ("-05:00", "08:10"),
+    ("ET", "07:10"),
+    ("Brazil/East", "06:10"),
+  )
+
+  for time in ["3:10", "03:10:00", "03:10:00.000", "03:10:00,000"] {
+    for half in ["", " am", ", A.M.", " (am)"] {
+      for before in ["", " ", ",", " | ", " — ", " (", " <", " @", " \u{200e}"] {
+        if before == "" and half != "" and mark[0].is_letter() { continue }  // As in "amUTC".
+        line = "2026-07-03 {time}{half}{before}{mark} fed her"
+        expect_obeyed_or_refused(line, utc("2026-07-03T{meant}:00Z"))
+      }
+    }
+  }
+}
+
+test "however an evening's time is written, it's read as the evening or refused" {
+  var evenings: List<Text> = ["pm", "p m", "at night", "in the evening", "Tonight"]
+  for joiner in ["-", "–", "~", "→", "to", "TO", "until", "till", "'til", "through"] {
+    for end in ["11 pm", "11PM", "11:40 pm", "11.40 p.m."] { evenings.push("{joiner} {end}") }
+  }
+
+  for time in ["9:10", "9:10:00", "9:10:00,000"] {
+    for evening in evenings {
+      for before in [" ", ", ", " (", " \u{200e}"] {
+        line = "2026-01-03 {time}{before}{evening} fed her"
+        expect_obeyed_or_refused(line, utc("2026-01-03T21:10:00Z"))
+      }
     }
   }
 }
