@@ -93,6 +93,7 @@ fn read_event(line: Str, current_zone: Zone?) -> Event {
     deed,
     open_hour: if after_time == after_digits { stamp.local_time().time.hour } else { none },
     has_offset: not offset.is_empty(),
+    may_have_fraction: digits.count(":") == 2 and after_digits.starts_with(","),
   )
 
   event_at(stamp, current_zone, deed)
@@ -154,8 +155,16 @@ fn read_time(digits: Str, rest: Str) -> (Text, Str) {
 
 // These would otherwise pass for the event's first word. Several stand for more than one zone.
 const abbreviations: [Str] = [
-  "EST", "EDT", "CST", "CDT", "MST", "MDT", "PST", "PDT", "AKST", "AKDT", "HST", "BST", "CET",
-  "CEST", "EET", "EEST", "MSK", "IST", "JST", "KST", "AEST", "AEDT", "NZST", "NZDT",
+  "EST", "EDT", "CST", "CDT", "MST", "MDT", "PST", "PDT", "AKST", "AKDT", "HST", "HDT", "AST",
+  "ADT", "NST", "NDT", "BRT", "CLT", "BST", "CET", "CEST", "MEST", "EET", "EEST", "MSK", "MSD",
+  "SAST", "IDT", "PKT", "IST", "NPT", "WIB", "WITA", "MYT", "HKT", "PHT", "JST", "KST", "AWST",
+  "AWDT", "ACST", "ACDT", "AEST", "AEDT", "NZST", "NZDT", "CHST", "SST",
+]
+
+// These are everyday words too, as in "wet nappy", so they count only in capitals.
+const capital_abbreviations: [Str] = [
+  "Z", "ET", "CT", "MT", "PT", "ART", "PET", "WET", "WEST", "MET", "WAT", "CAT", "EAT", "GST",
+  "ICT", "SGT", "WIT",
 ]
 
 // Returns the offset from UTC that `rest` begins with, which is empty if there's none, and what's
@@ -163,6 +172,10 @@ const abbreviations: [Str] = [
 fn read_offset(rest: Str) -> (Str, Str) {
   (first, after_word) = first_word(rest)
   word = first.trim_suffix(":")
+  if word is "UTC" | "GMT" and leading_hours(after_word) is some(hours) {
+    fail Problem.stray_word(hours)
+  }
+
   if word is "Z" | "UTC" | "GMT" { return ("Z", after_word) }
   if abbreviations.has(word) { fail Problem.abbreviated_zone(word) }
 
@@ -177,43 +190,120 @@ fn read_offset(rest: Str) -> (Str, Str) {
   ("", rest)
 }
 
+// Returns what may be the rest of an offset after "UTC", as in " +8" or " - 5".
+fn leading_hours(text: Str) -> Str? {
+  trimmed = unicode.trim(text)
+  (sign, unsigned) = unicode.split_prefix_where(trimmed, c => is_sign(c) or c.is_space())
+  (number, _) = unicode.split_prefix_where(unsigned, c => c is '0'..='9' | ':')
+  hours = try number.cut(':').0.to_int()
+  if sign.is_empty() or hours > 14 { none } else { trimmed[..sign.size + number.size] }
+}
+
 // A part of the time that wasn't understood, as in "3:10 (pm)" or "3:10 - 3:40 pm", would pass for
 // the start of the event, and leave it hours out. `open_hour` is the hour, if it had no am or pm.
-fn refuse_rest_of_time(deed: Str, open_hour: Int?, has_offset: Bool) {
-  opening = deed.trim_start_chars(brackets)
-  (word, _) = first_word(opening)
-  (sign, unsigned) = unicode.split_prefix_where(word, c => c is '+' | '-' | '−')
-  is_four_digits = unsigned.size == 4 and unsigned.parse_digits(10) is not none
-  if not sign.is_empty() and (is_four_digits or starts_with_time(unsigned)) {
-    fail Problem.stray_word(word)
+fn refuse_rest_of_time(deed: Str, open_hour: Int?, has_offset: Bool, may_have_fraction: Bool) {
+  // A fraction of a second or a needless "am" does no harm itself, but may hide what does.
+  after_fraction = if may_have_fraction { deed.trim_start_chars(numerals) } else { deed }
+  (letters, after_letters) = first_name(split_marks(after_fraction).1)
+  after_half = if is_am_or_pm(letters) { after_letters } else { after_fraction }
+
+  for rest in [deed, after_fraction, after_half] {
+    (marks, opening) = split_marks(rest)
+    if stray_offset(marks, opening, has_offset) is some(word) { fail Problem.stray_word(word) }
+    if is_end_of_span(opening) { fail Problem.span_of_time }
+    if open_hour is some(hour) and other_half_of_day(opening, hour) is some(words) {
+      fail Problem.stray_word(words)
+    }
+
+    (name, _) = first_name(opening)
+    if is_zone(name) and not has_offset { fail Problem.stray_word(name) }
   }
+}
 
-  (_, after_dash) = unicode.split_prefix_where(opening, c => c is '-' | '–' | '—' | ' ')
-  if starts_with_time(after_dash.trim_prefix("to ")) { fail Problem.span_of_time }
+const numerals = ascii_set("0123456789")
 
-  (letters, _) = unicode.split_prefix_where(after_dash, c => {
-    unicode.is_letter(c) or c is '.' | '\'' | '’' | '/' | '_'
+// Splits off any spaces, punctuation and invisible characters, but never a quote.
+fn split_marks(text: Str) -> (Str, Str) {
+  unicode.split_prefix_where(text, c => match c {
+    '"' | '\'' | '0'..='9' | 'A'..='Z' | 'a'..='z' => false
+    ' '..='~' | '−' | '–' | '—' | '→' => true
+    else => unicode.is_default_ignorable(c)
+  })
+}
+
+fn first_name(text: Str) -> (Str, Str) {
+  unicode.split_prefix_where(text, c => unicode.is_letter(c) or c is '.' | '\'' | '’' | '/' | '_')
+}
+
+fn is_am_or_pm(name: Str) -> Bool { name.replace(".", "").lower_ascii() is "am" | "pm" }
+
+fn is_sign(c: Char) -> Bool { c is '+' | '-' | '−' | '–' }
+
+// Finds an offset such as -0500, +5:30 or +08, whose sign ends `marks`.
+fn stray_offset(marks: Str, opening: Str, has_offset: Bool) -> Text? {
+  (_, sign) = unicode.split_suffix_where(marks, c => is_sign(c))
+  if sign.is_empty() { return none }
+
+  (word, _) = first_word(opening)
+  (number, after_number) = unicode.split_prefix_where(word, c => c is '0'..='9')
+  is_whole = split_marks(after_number).1.is_empty()
+  is_offset = (is_whole and number.size == 4)
+    or (is_whole and number.size == 2 and number.starts_with("0") and not has_offset)
+    or (starts_with_time(word) and sign != "–")  // After an en dash, that's the end of a span.
+  if is_offset { "{sign}{word}" } else { none }
+}
+
+const span_words: [Str] = ["to", "until", "till", "til", "'til", "’til", "through", "thru"]
+
+// As in "3:40", "to 3:40" or "until 4 pm".
+fn is_end_of_span(opening: Str) -> Bool {
+  (word, after_word) = first_name(opening)
+  end = if span_words.has(word.lower_ascii()) { after_word.trim() } else { opening }
+  (hour, after_hour) = unicode.split_prefix_where(end, c => c is '0'..='9' | '.')
+  starts_with_time(end) or (not hour.is_empty() and is_am_or_pm(first_name(after_hour.trim()).0))
+}
+
+// Each would move a time whose hour is from `first` to `last` into the other half of the day.
+table TimeOfDay    | words: Str         | first: Int | last: Int {
+  p_m              | "p m"              | 0          | 11
+  p_m_with_dots    | "p. m."            | 0          | 11
+  in_the_afternoon | "in the afternoon" | 0          | 11
+  in_the_evening   | "in the evening"   | 0          | 11
+  at_night         | "at night"         | 6          | 12
+  tonight          | "tonight"          | 6          | 12
+  midnight         | "midnight"         | 11         | 12
+  in_the_morning   | "in the morning"   | 12         | 12
+  a_m              | "a m"              | 12         | 12
+  a_m_with_dots    | "a. m."            | 12         | 12
+}
+
+fn other_half_of_day(opening: Str, hour: Int) -> Text? {
+  (name, _) = first_name(opening)
+  other_half = if hour == 12 { "am" } else { "pm" }
+  if hour <= 12 and name.replace(".", "").lower_ascii() == other_half { return name }
+
+  found = try TimeOfDay.all.first_where(phrase => {
+    phrase.first <= hour <= phrase.last
+      and opening.first_bytes(phrase.words.size).equals_no_case_ascii(phrase.words)
+      and not (opening.get(phrase.words.size) is some(next) and next.is_letter())
   })
 
-  name = letters.replace(".", "").upper_ascii()
-  if open_hour is some(hour) and hour <= 12 {
-    (other_half, spaced) = if hour == 12 { ("AM", "a. m.") } else { ("PM", "p. m.") }
-    if name == other_half { fail Problem.stray_word(letters) }
-    if after_dash.first_bytes(5).equals_no_case_ascii(spaced) { fail Problem.stray_word(spaced) }
-  }
+  found.words
+}
 
-  is_zone = name is "UTC" | "GMT"
-    or abbreviations.has(name)
-    or zone_areas.any(area => name.starts_with(area))
-  if is_zone and not has_offset { fail Problem.stray_word(letters) }
+fn is_zone(name: Str) -> Bool {
+  undotted = name.replace(".", "")
+  upper = undotted.upper_ascii()
+  upper is "UTC" | "GMT"
+    or abbreviations.has(upper)
+    or capital_abbreviations.has(undotted)
+    or zone_areas.any(area => upper.starts_with(area))
 }
 
 const zone_areas: [Str] = [
-  "AFRICA/", "AMERICA/", "ASIA/", "ATLANTIC/", "AUSTRALIA/", "ETC/", "EUROPE/", "INDIAN/",
-  "PACIFIC/", "US/",
+  "AFRICA/", "AMERICA/", "ANTARCTICA/", "ARCTIC/", "ASIA/", "ATLANTIC/", "AUSTRALIA/", "BRAZIL/",
+  "CANADA/", "CHILE/", "ETC/", "EUROPE/", "INDIAN/", "MEXICO/", "PACIFIC/", "US/",
 ]
-
-const brackets = ascii_set("([")
 
 fn starts_with_time(text: Str) -> Bool {
   (hour, some(rest)) = text.first_bytes(5).cut(':') else return false
