@@ -104,6 +104,19 @@ test "a zone or a half of the day isn't ignored for being written another way" {
   expect problem_with(line) is not none
 }
 
+test "the start of an event or the end of a span isn't taken for an offset" {
+  line = each(
+    "03:10 -1000 steps",
+    "03:10 +2000 steps",
+    "3:10 am Z woke up",
+    "03:10:00-03:40 fed her",
+    "03:10 -03:40 fed her",
+    "3:10 pm -11:00 pm fed her",
+  )
+
+  expect problem_with("2026-07-03 {line}") is not none
+}
+
 test "a span of time is refused however it's joined" {
   expect problem_with("2026-01-03 3:10{each("-", " - ", "–", " — ", " to ", ",")}3:40 pm fed her")
     == :span_of_time
