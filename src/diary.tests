@@ -237,6 +237,43 @@ test "however an evening's time is written, it's read as the evening or refused"
   }
 }
 
+test "an event that begins with a count or an initial keeps it and its time, or is refused" {
+  var words = "ABCDEFGHIJKLMNOPQRSTUVWXYZ".chars.map(letter => "{letter}")
+  for count in 0..=2500 { words.extend(["+{count}", "-{count}"]) }
+
+  time = each("03:10", "03:10:00", "3:10 am")
+  for word in words {
+    events = in_london("2026-07-03 {time} {word} steps") catch _ { continue }
+    expect events.map(event => (event.deed, event.moment))
+      == [("{word} steps", utc("2026-07-03T02:10:00Z"))]
+  }
+}
+
+// NOTES.md asks about a span such as "03:10 -05:00", which is just how an offset is written.
+test "a span is refused, unless its end is all that an offset would be" {
+  for minute in 0..1440 {
+    end = "{(minute / 60).zero_pad(2)}:{(minute % 60).zero_pad(2)}"
+    is_like_offset = minute <= 720 and minute % 30 == 0
+    for start in ["00:00:00", "00:00 ", "12:00 am "] {
+      expect (moment_of("2026-07-03 {start}-{end} fed her") is not none) == is_like_offset
+      expect moment_of("2026-07-03 {start}-{end} am fed her") is none
+    }
+  }
+}
+
+test "every zone's own offset is obeyed" {
+  moment = utc(each("1985-01-15T03:10:00Z", "2026-01-15T03:10:00Z", "2026-07-15T03:10:00Z"))
+  for name in tzdata.names() {
+    clocks = zone_named(name)
+    for pattern in ["%F %R %:z", "%FT%T%z", "%F %T UTC%z"] {
+      expect moments("{clocks.format(pattern, moment)} woke") == [moment]
+    }
+
+    line = "{clocks.format("%F %T %z", moment)} woke"
+    expect read(line, clocks)[0].moment == moment and read(line, none)[0].moment == moment
+  }
+}
+
 test "a damaged line is refused" {
   expect problem_with("2026-02-30 03:10 fed her") == :bad_time
   expect problem_with("2026-02-03 25:10 fed her") == :bad_time
