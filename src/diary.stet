@@ -12,6 +12,7 @@ pub type Problem =
   | no_deed
   | span_of_time
   | stray_word(Text)
+  | unusual_offset(Text)
   | no_zone
   | abbreviated_zone(Text)
   | unknown_zone(Text)
@@ -25,6 +26,7 @@ pub fn Problem.message(self) -> Text {
     :no_deed => "there's a time here, but no event"
     :span_of_time => "this looks like a span of time. Give one time, or if that's an offset from UTC, put a space before it"
     :stray_word(word) => "'{word}' may be part of the time. If so, write it as in 3:10 pm -05:00, or use a 'zone' line. If not, put the event in quotes"
+    :unusual_offset(word) => "'{word}' isn't a usual offset from UTC. Give just one time, and if the event begins that way, put it in quotes"
     :no_zone =>
       "which time zone is this? Put a line such as 'zone Europe/London' above it, or use --zone"
     :abbreviated_zone(name) => "'{name}' looks like a time zone. Use an offset such as -05:00, or a line such as 'zone America/New_York'"
@@ -96,7 +98,35 @@ fn read_event(line: Str, current_zone: Zone?) -> Event {
     may_have_fraction: digits.count(":") == 2 and after_digits.starts_with(","),
   )
 
-  event_at(stamp, current_zone, deed)
+  // In "3:10 -04:00 am", the second time has passed for an offset.
+  if offset.starts_with("-") and not is_timestamp and is_am_or_pm(first_name(deed).0) {
+    fail Problem.span_of_time
+  }
+
+  event = event_at(stamp, current_zone, deed)
+  if not offset.is_empty() { refuse_false_offset(event, after_time, current_zone) }
+  event
+}
+
+// What was read as an offset may be the start of the event, as in "03:10 +1000 steps", or the end
+// of a span. That can't move the event if the log's zone has the same offset.
+fn refuse_false_offset(event: Event, after_time: Str, current_zone: Zone?) {
+  if current_zone?.offset_at(event.moment).seconds == event.clock.seconds { return }
+
+  word = first_word(after_time).0.trim_suffix(":")
+  if not is_usual_offset(event.clock.seconds) { fail Problem.unusual_offset(word) }
+
+  is_count_or_initial = word == "Z" or (word.to_int() is some(count) and count.abs() >= 1000)
+  is_detached = not after_time.starts_with(word)
+  if is_count_or_initial and is_detached and current_zone is not none {
+    fail Problem.stray_word(word)
+  }
+}
+
+// Every zone has kept to these since 1980.
+fn is_usual_offset(seconds: zone.OffsetSeconds) -> Bool {
+  step = if seconds < 0 { 30m } else { 15m }
+  -12h <= Duration.from_seconds(seconds) <= 14h and seconds % step.seconds() == 0
 }
 
 // An offset that's written after the time overrides the zone.

@@ -274,6 +274,12 @@ test "every zone's own offset is obeyed" {
   }
 }
 
+test "an unusual offset is obeyed if it's the zone's own" {
+  line = "1974-01-15 03:10 -03:45 woke"
+  expect moments("zone America/Guyana\n{line}") == [utc("1974-01-15T06:55:00Z")]
+  expect problem_with(line) == :unusual_offset("-03:45")
+}
+
 test "a damaged line is refused" {
   expect problem_with("2026-02-30 03:10 fed her") == :bad_time
   expect problem_with("2026-02-03 25:10 fed her") == :bad_time

@@ -65,6 +65,8 @@ test "a time that's in doubt is refused with what to write" with scenarios {
     ("2026-01-03 3:10 (pm) fed her", "'pm' may be part of the time"),
     ("2026-01-03 03:10 EST fed her", "Use an offset such as -05:00"),
     ("2026-01-03 03:10-03:40 fed her", "Give one time"),
+    ("2026-01-03 03:10 +1000 steps", "'+1000' may be part of the time"),
+    ("2026-01-03 03:10 +2000 steps", "'+2000' isn't a usual offset"),
   )
 
   with_tool(() => {
