@@ -48,6 +48,10 @@ test "each line is an event, however lines end" {
   expect in_london("{log}oops") fails BadLine { number: 5, problem: :bad_time }
 }
 
+test "an event isn't swallowed after a word processor's line break" {
+  expect in_london("2026-01-03 03:10 fed her\u{2028}2026-01-03 04:10 sang").size == 2
+}
+
 test "a zone line changes the clock for the lines below it" {
   expect moments("2026-01-03 09:00 packed\nzone Asia/Tokyo\n2026-01-05 09:00 unpacked")
     == [utc("2026-01-03T09:00:00Z"), utc("2026-01-05T00:00:00Z")]
