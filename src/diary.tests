@@ -52,6 +52,15 @@ test "an event isn't swallowed after a word processor's line break" {
   expect in_london("2026-01-03 03:10 fed her\u{2028}2026-01-03 04:10 sang").size == 2
 }
 
+test "no space but a tab or a blank joins two events, or hides one in a comment" {
+  for code in 0..0x10000 {
+    c = Char.of(u32(code)) else continue
+    if not c.is_space() or c == '\t' or unicode.category(c).label == "Zs" { continue }
+    log = "# Monday{c}2026-01-03 03:10 fed her{c}2026-01-03 04:10 sang{c}"
+    expect in_london(log).map(event => event.deed) == ["fed her", "sang"]
+  }
+}
+
 test "a zone line changes the clock for the lines below it" {
   expect moments("2026-01-03 09:00 packed\nzone Asia/Tokyo\n2026-01-05 09:00 unpacked")
     == [utc("2026-01-03T09:00:00Z"), utc("2026-01-05T00:00:00Z")]
