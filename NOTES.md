@@ -21,7 +21,7 @@
 - A turn shows the time and the crowd of its grandest performance, by the clock that it was logged in.
 - Crowds are rounded to two figures.
 - The regret is for the largest dark city, whatever hour its dawn was by the log's clock. If no seat is dark, the foot says that there are no regrets.
-- A line may end with LF, CR LF or CR.
+- A line may end with LF, CR LF, CR or any other of Unicode's line breaks. Line numbers count only the first three.
 - A log with no events is refused, and so is the whole log if one line is bad.
 - A span of time (`03:10-03:40`, `3:10 until 4 pm`) and abbreviations of zones (`03:10 EST`) are refused, since either could be misread. That covers the tz database's abbreviations and some other common ones. One that's also a word, such as WET or CAT, counts only in capitals.
 - An event that begins with what may be more of its time is refused, as in `3:10 (pm)`, `03:10,UTC`, `03:10 +08`, `03:10 UTC - 5`, `03:10:00,250Z`, `11:30 at night` or `03:10 Europe/Paris`. An event in quotes may begin with anything.

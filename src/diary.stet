@@ -46,12 +46,15 @@ pub fn read(log: [u8], take first_zone: Zone?) -> List<Event> {
   for bytes in lines_in(log.strip_prefix("\u{feff}") else log) {
     number += 1
     {
-      line = unicode.trim(bytes.utf8() else fail Problem.not_utf8)
-      (word, rest) = first_word(line)
-      if word.trim_suffix(":").equals_no_case_ascii("zone") {
-        current_zone = zone_named(unicode.trim(rest))
-      } else if not line.is_empty() and not line.starts_with("#") {
-        events.push(read_event(line, current_zone))
+      text = bytes.utf8() else fail Problem.not_utf8
+      for piece in unicode.split_where(text, c => is_unnumbered_break(c)) {
+        line = unicode.trim(piece)
+        (word, rest) = first_word(line)
+        if word.trim_suffix(":").equals_no_case_ascii("zone") {
+          current_zone = zone_named(unicode.trim(rest))
+        } else if not line.is_empty() and not line.starts_with("#") {
+          events.push(read_event(line, current_zone))
+        }
       }
     } catch problem {
       fail BadLine { number, problem }
@@ -70,6 +73,11 @@ fn lines_in(log: [u8]) -> List<[u8]> {
   }
 
   lines
+}
+
+// These end a line too, but most editors don't count them, so a message doesn't either.
+fn is_unnumbered_break(c: Char) -> Bool {
+  c is '\u{b}' | '\u{c}' | '\u{85}' | '\u{2028}' | '\u{2029}'
 }
 
 fn read_event(line: Str, current_zone: Zone?) -> Event {
