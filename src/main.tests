@@ -48,6 +48,13 @@ test "the same hour in another zone plays to another city" with scenarios {
   })
 }
 
+test "micrograms aren't billed as milligrams" with scenarios {
+  with_tool(() => {
+    printed = run_command("-z UTC", input: "2026-03-20 00:00 gave her 10 µg").stdout
+    expect proofreader.read_poster(printed).turns[0].deed == "GAVE HER 10 µg"
+  })
+}
+
 test "a bad log is refused, and leaves an earlier poster alone" with scenarios {
   with_tool(() => {
     expect run_command("-z UTC -o old.svg", input: "{bottle}2026-03-20 04:00\n")
