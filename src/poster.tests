@@ -27,3 +27,10 @@ test "the poster names no city that wasn't waking, apart from the one it regrets
     }
   }
 }
+
+test "nothing that's measured in micros gains an M, wherever it's billed" {
+  measure = "{each("", "10", "10 ", "(")}{each("\u{b5}", "\u{3bc}")}{each("g", "L")}"
+  picture = draw(List.filled_by(12, n => equinox_act("00:00", "{measure} no. {n}")))
+  expect picture.count("\u{39c}") == 0
+  expect picture.count(measure) == 13  // The description repeats the headliner.
+}
