@@ -28,5 +28,6 @@
 - Straight after a time, `am`, `pm`, `UTC` and an offset are taken as part of it. But a word that could be a count or an initial (`03:10 +1000 steps`, `03:10 Z woke`) is refused if the log's zone has another offset.
 - An offset that isn't from -12:00 to +14:00, in half hours west of UTC or quarters east of it, is refused unless it's the zone's own.
 - `--out` replaces only an empty file or one that begins with `<svg`, as a poster does. Any other file might be a log, so it's refused.
+- A turn's words are set in capitals, except for a word with a micro sign, since `µg` would read as `MG`.
 - The top three turns are set in ornate type. An event that has a character that it lacks, or is over 160 characters long, is set in a plain bold face.
 - The same log always makes the same poster. The machine's own time zone is never used.

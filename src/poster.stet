@@ -90,11 +90,11 @@ fn print_masthead(edit page: Column) {
 }
 
 fn print_headliner(edit page: Column, turn: Turn) {
-  claim was_printed(unicode.upper(ringmaster.deed(turn.act)))
+  claim was_printed(ringmaster.deed_in_capitals(turn.act))
   claim was_printed(unicode.upper(ringmaster.name(turn.venue)))
   claim was_printed(ringmaster.crowd(turn, 3)) and was_printed(ringmaster.performances(turn))
 
-  deed = unicode.upper(ringmaster.deed(turn.act))
+  deed = ringmaster.deed_in_capitals(turn.act)
   size = if deed.char_count() > 70 { 66.0 } else { 120.0 }
   page.print(deed, Face { style: :ornate, size, ink: red })
   page.skip(8.0)
@@ -179,14 +179,14 @@ fn print_row(edit page: Column, row: [Turn], rank: Rank) {
 }
 
 fn set_turn(turn: Turn, rank: Rank, cell_width: F64) -> Column {
-  claim was_printed(unicode.upper(ringmaster.deed(turn.act)))
+  claim was_printed(ringmaster.deed_in_capitals(turn.act))
   claim was_printed(unicode.upper(ringmaster.name(turn.venue)))
   claim was_printed(ringmaster.crowd(turn, rank.names))
     and was_printed(ringmaster.performances(turn))
 
   var cell = Column { center: 0.0, width: cell_width, bottom: 0.0 }
   note = Face { style: :italic, size: rank.note_size, ink: soot }
-  deed = unicode.upper(ringmaster.deed(turn.act))
+  deed = ringmaster.deed_in_capitals(turn.act)
   venue = unicode.upper(ringmaster.name(turn.venue))
   cell.print(deed, Face { style: rank.style, size: rank.deed_size, ink: red })
   cell.print(ringmaster.before(turn.venue), Face { ..note, size: rank.note_size * 1.15 })

@@ -13,10 +13,22 @@ pub fn deed(act: Act) -> Text {
   var titled = List<Text>()
   for index, word in words {
     is_minor = 0 < index < words.size - 1 and minor_words.has(word)
-    titled.push(if is_minor or word != unicode.lower(word) { word } else { capitalized(word) })
+    is_kept = is_minor or word != unicode.lower(word) or has_micro_sign(word)
+    titled.push(if is_kept { word } else { capitalized(word) })
   }
 
   titled.join(" ")
+}
+
+pub fn deed_in_capitals(act: Act) -> Text {
+  act.event.deed.split(' ')
+    .map(word => if has_micro_sign(word) { "{word}" } else { unicode.upper(word) })
+    .join(" ")
+}
+
+// Its capital looks like an M, so µg would read as MG. The Greek letter is often typed for it.
+fn has_micro_sign(word: Str) -> Bool {
+  word.contains("\u{b5}") or (word.contains("\u{3bc}") and word.bytes.any(b => b.is_letter()))
 }
 
 const minor_words: [Str] = [

@@ -13,6 +13,8 @@ test "the spec's own act" {
 expect deed(equinox_act("00:00", "a look at émile's iPad to go to"))
   == "A Look at Émile's iPad to Go To"
 
+expect deed_in_capitals(equinox_act("00:00", "μωρό 5 μg")) == "ΜΩΡΌ 5 μg"
+
 expect [0, 7, 99, 104, 105, 994, 995, 1249, 1250].map(n => estimate(n).replace("an estimated ", ""))
   == [
     "nobody", "7 million", "99 million", "100 million", "110 million", "990 million", "1 billion",
