@@ -55,6 +55,19 @@ test "micrograms aren't billed as milligrams" with scenarios {
   })
 }
 
+test "the first and last minutes of the calendar are billed by the log's clock" with scenarios {
+  (time, shown) = each(
+    ("0000-01-01 00:00", "12:00 am, 1 January 0000"),
+    ("9999-12-31 23:59", "11:59 pm, 31 December 9999"),
+  )
+
+  town = each(logbook.Town.all)
+  with_tool(() => {
+    printed = run_command("-z {town.zone}", input: "{time} woke").stdout
+    expect proofreader.read_poster(printed).turns[0].when == shown
+  })
+}
+
 test "a bad log is refused, and leaves an earlier poster alone" with scenarios {
   with_tool(() => {
     expect run_command("-z UTC -o old.svg", input: "{bottle}2026-03-20 04:00\n")
