@@ -1,5 +1,6 @@
 // The ringmaster's wording. Every crowd goes through `estimate`, so none is billed as exact.
 import unicode
+import zone
 import ./bill { Act, Turn, Venue }
 import ./cities { City }
 import ./house { House }
@@ -81,8 +82,9 @@ fn roll_call(cities: [City], max_names: Size) -> Text {
   if names.is_empty() { last } else { "{names.join(", ")} & {last}" }
 }
 
+// The clock's own `format` would clamp a moment that's outside the years 0 to 9999 by UTC.
 pub fn when(act: Act) -> Text {
-  act.event.clock.format("%-I:%M %P, %-d %B %Y", act.event.moment)
+  zone.format("%-I:%M %P, %-d %B %Y", act.event.moment + 1s * act.event.clock.seconds)
 }
 
 pub fn performances(turn: Turn) -> Text {
