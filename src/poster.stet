@@ -35,6 +35,9 @@ pub fn draw(acts: [Act]) -> Text {
   claim print_headliner.calls.size == 1 and print_undercard.calls.size == 1
   claim print_tiny_act.calls.size == min(acts.size - 1, 1)
 
+  // The flags, the ring's sky and the whale are drawn from that bill too.
+  claim before big_top.draw(shown, _) { shown == bill.draw_up(acts) }
+
   // The seats, the lamps, the missed flag and the foot all show the house of the whole log.
   claim before stands.draw(_, house) { is_house_of(house, acts) }
   claim before globe.draw(_, house, _) { is_house_of(house, acts) }
@@ -197,6 +200,9 @@ fn set_turn(turn: Turn, rank: Rank, cell_width: F64) -> Column {
 }
 
 fn print_tiny_act(edit page: Column, act: Act) {
+  claim was_printed(ringmaster.tiny_billing(act))
+  claim was_printed("{ringmaster.when(act)}. {ringmaster.tiny_crowd(act)}")
+
   page.drawing.add(svg.moved(Point { x: page.center, y: page.bottom + 12.0 }, globe.whale(teal)))
   page.skip(23.0)
   page.print(ringmaster.tiny_billing(act), Face { style: :bold, size: 13.0, ink: teal })
