@@ -29,7 +29,7 @@ pub fn Problem.message(self) -> Text {
     :unusual_offset(word) => "'{word}' isn't a usual offset from UTC. Give just one time, and if the event begins that way, put it in quotes"
     :no_zone =>
       "which time zone is this? Put a line such as 'zone Europe/London' above it, or use --zone"
-    :abbreviated_zone(name) => "'{name}' looks like a time zone. Use an offset such as -05:00, or a line such as 'zone America/New_York'"
+    :abbreviated_zone(name) => "'{name}' looks like a time zone. Use an offset such as -05:00, or a line such as 'zone America/New_York'. If it isn't one, put the event in quotes"
     :unknown_zone(name) => "there's no time zone called '{name}'. Use a name such as Europe/London"
     :repeated_time(first, second) => "the clocks went back, so this time came twice. Write {first} after it for the first, or {second} for the second"
     :skipped_time => "the clocks went forward, and skipped this time"
@@ -245,7 +245,9 @@ fn refuse_rest_of_time(deed: Str, open_hour: Int?, has_offset: Bool, may_have_fr
   (letters, after_letters) = first_name(split_marks(after_fraction).1)
   after_half = if is_am_or_pm(letters) { after_letters } else { after_fraction }
 
-  for rest in [deed, after_fraction, after_half] {
+  var rests: List<Str> = [deed, after_fraction, after_half]
+  rests.dedup()
+  for rest in rests {
     (marks, opening) = split_marks(rest)
     if stray_offset(marks, opening, has_offset) is some(word) { fail Problem.stray_word(word) }
     if is_end_of_span(opening) { fail Problem.span_of_time }
@@ -288,7 +290,7 @@ fn stray_offset(marks: Str, opening: Str, has_offset: Bool) -> Text? {
   is_offset = (is_whole and number.size == 4)
     or (is_whole and number.size == 2 and number.starts_with("0") and not has_offset)
     or (starts_with_time(word) and sign != "–")  // After an en dash, that's the end of a span.
-  if is_offset { "{sign}{word}" } else { none }
+  if is_offset { "{sign}{if is_whole { number } else { word }}" } else { none }
 }
 
 const span_words: [Str] = ["to", "until", "till", "til", "'til", "’til", "through", "thru"]
