@@ -4,6 +4,8 @@
 - **What if no event falls on an empty dawn?** The spec has one tiny act play to open ocean. Every dawn crosses some ocean, so the event with the smallest crowd takes that part, before an ocean where the sun really was rising, and the poster owns up to any crowd ashore. A log of one event has a headliner and no tiny act.
 - **Is `22:00 -06:00 night shift` a span, or an offset?** It's read as an offset, as is `22:00:00-06:00`, since that's how one is written. Refusing those wherever the log's zone disagrees would be safe, but then an offset couldn't override a zone.
 - **Should every line have to mark where its time ends?** It needn't today, so a zone that looks like an event is printed as one, and the time is read by the log's zone: `03:10 +10`, `03:10 Tokyo time`, `03:10 Singapore`. Refusing those would refuse `+10 ml`, `tummy time` and `Turkey sandwich` too.
+- **Should `zone EST` mean New York's clocks?** A zone's name means just what the tz database says. So `EST` and `MST` have no summer time, and `Etc/GMT+5` is five hours behind UTC. Refusing those names would be safer, but would turn away anyone who meant them.
+- **Must the regretted city's dawn fall in the night?** It's the largest dark city, whatever the hour. So a London log of every night hour regrets Mexico City, "whose every sunrise you slept through", though that's at midday. The log doesn't say when its writer slept.
 - **How near is "near sunrise"?** Within 20 minutes, before or after.
 
 ## Rules that must always hold
@@ -20,7 +22,7 @@
 - Any act that no city woke for is billed before an ocean, and not just the tiny one.
 - A turn shows the time and the crowd of its grandest performance, by the clock that it was logged in.
 - Crowds are rounded to two figures.
-- The regret is for the largest dark city, whatever hour its dawn was by the log's clock. If no seat is dark, the foot says that there are no regrets.
+- If no seat is dark, the foot says that there are no regrets.
 - A line may end with LF, CR LF, CR or any other of Unicode's line breaks. Line numbers count only the first three.
 - A log with no events is refused, and so is the whole log if one line is bad.
 - A span of time (`03:10-03:40`, `3:10 until 4 pm`) and abbreviations of zones (`03:10 EST`) are refused, since either could be misread. That covers the tz database's abbreviations and some other common ones. One that's also a word, such as WET or CAT, counts only in capitals.
