@@ -5,7 +5,7 @@
 - **Is `22:00 -06:00 night shift` a span, or an offset?** It's read as an offset, as is `22:00:00-06:00`, since that's how one is written. Refusing those wherever the log's zone disagrees would be safe, but then an offset couldn't override a zone.
 - **Should every line have to mark where its time ends?** It needn't today, so a zone that looks like an event is printed as one, and the time is read by the log's zone: `03:10 +10`, `03:10 Tokyo time`, `03:10 Singapore`. Refusing those would refuse `+10 ml`, `tummy time` and `Turkey sandwich` too.
 - **Should `zone EST` mean New York's clocks?** A zone's name means just what the tz database says. So `EST` and `MST` have no summer time, and `Etc/GMT+5` is five hours behind UTC. Refusing those names would be safer, but would turn away anyone who meant them.
-- **Must the regretted city's dawn fall in the night?** It's the largest dark city, whatever the hour. So a London log of every night hour regrets Mexico City, "whose every sunrise you slept through", though that's at midday. The log doesn't say when its writer slept.
+- **Must the regretted city's dawn fall in the night?** It's the largest dark city, whatever the hour. So a year of night feeds in London can regret Mexico City, "whose every sunrise you slept through", though that's at midday. The log doesn't say when its writer slept.
 - **How near is "near sunrise"?** Within 20 minutes, before or after.
 
 ## Rules that must always hold
