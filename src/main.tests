@@ -95,6 +95,31 @@ test "a time that's in doubt is refused with what to write" with scenarios {
   })
 }
 
+test "a zone whose name is in doubt is refused, and a place is asked for" with scenarios {
+  (name, reason) = each(
+    ("EST", "summer time"),
+    ("MST", "summer time"),
+    ("Etc/GMT+5", "ahead of UTC or behind it"),
+    ("Etc/GMT-14", "ahead of UTC or behind it"),
+  )
+
+  with_tool(() => {
+    feed = "2026-07-03 01:10 fed her\n"
+    for (arguments, log, exit_code, place) in [
+      ("--zone {name}", feed, 2, ""),
+      ("", "zone {name}\n{feed}", 1, "line 1: "),
+      ("", "zone America/Denver\n{feed}zone {name}\n{feed}", 1, "line 3: "),
+    ] {
+      refused = run_command(arguments, input: log)
+      expect refused.exit_code == exit_code and refused.stdout == ""
+      expect refused.stderr.starts_with("audience: {place}'{name}'")
+      expect refused.stderr.contains(reason) and refused.stderr.contains("America/New_York")
+    }
+
+    expect run_command("--zone America/New_York", input: feed).stdout.contains("Millions of Kano.")
+  })
+}
+
 test "the machine's own time zone is never used" with scenarios {
   with_tool(() => {
     refused = run_command("TZ=Asia/Tokyo log")
