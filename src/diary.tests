@@ -2,6 +2,9 @@ import ./almanac { Second, utc }
 
 fn in_london(log: Str) -> List<Event> { read(log, zone_named("Europe/London")) }
 
+// This has every zone of the database, whether or not a log may name it.
+fn clocks_of(name: Str) -> Zone { tzdata.load(name) else panic("{name} should be a zone") }
+
 fn moments(log: Str) -> List<Moment> { in_london(log).map(event => event.moment) }
 
 fn problem_with(line: Str) -> Problem? {
@@ -64,6 +67,28 @@ test "no space but a tab or a blank joins two events, or hides one in a comment"
 test "a zone line changes the clock for the lines below it" {
   expect moments("2026-01-03 09:00 packed\nzone Asia/Tokyo\n2026-01-05 09:00 unpacked")
     == [utc("2026-01-03T09:00:00Z"), utc("2026-01-05T00:00:00Z")]
+}
+
+// A name misleads if its number isn't its hours ahead of UTC, or if it has no summer time although
+// a place that goes by it in winter does. NOTES.md has GMT and HST mean no summer time.
+test "a zone is refused if its name would mislead, and is otherwise read by its own clocks" {
+  january = utc("2026-01-15T03:10:00Z")
+  july = utc("2026-07-15T03:10:00Z")
+  seasons = tzdata.names().map(name => {
+    (name, clocks_of(name).offset_at(january), clocks_of(name).offset_at(july))
+  })
+
+  for (name, winter, summer) in seasons {
+    stated_hours = name.cut_text("GMT").1?.to_int()
+    has_wrong_hours = stated_hours is some(hours) and hours * 3600 != winter.seconds
+    lacks_summer = name is not "GMT" | "HST"
+      and winter == summer
+      and seasons.any(((_, first, second)) => first.name == name and second.dst)
+
+    log = "zone {name}\n{clocks_of(name).format("%F %R", july)} woke"
+    expect (name, moment_of(log))
+      == (name, if has_wrong_hours or lacks_summer { none } else { july })
+  }
 }
 
 test "a time that's in doubt is refused" {
@@ -198,7 +223,7 @@ fn expect_obeyed_or_refused(line: Str, meant: Moment) {
 test "a zone that's given by its name or its abbreviation is obeyed, or the line is refused" {
   moment = utc(each("2005-01-15T03:10:00Z", "2026-01-15T03:10:00Z", "2026-07-15T03:10:00Z"))
   for name in tzdata.names() {
-    clocks = zone_named(name)
+    clocks = clocks_of(name)
     wall = clocks.format("%F %R", moment)
     if name.has('/') { expect_obeyed_or_refused("{wall} {name} fed her", moment) }
 
@@ -277,7 +302,7 @@ test "a span is refused, unless its end is all that an offset would be" {
 test "every zone's own offset is obeyed" {
   moment = utc(each("1985-01-15T03:10:00Z", "2026-01-15T03:10:00Z", "2026-07-15T03:10:00Z"))
   for name in tzdata.names() {
-    clocks = zone_named(name)
+    clocks = clocks_of(name)
     for pattern in ["%F %R %:z", "%FT%T%z", "%F %T UTC%z"] {
       expect moments("{clocks.format(pattern, moment)} woke") == [moment]
     }
