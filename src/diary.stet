@@ -16,6 +16,8 @@ pub type Problem =
   | no_zone
   | abbreviated_zone(Text)
   | unknown_zone(Text)
+  | zone_without_summer(Text)
+  | backward_zone(Text)
   | repeated_time(first: Text, second: Text)
   | skipped_time
 
@@ -31,6 +33,9 @@ pub fn Problem.message(self) -> Text {
       "which time zone is this? Put a line such as 'zone Europe/London' above it, or use --zone"
     :abbreviated_zone(name) => "'{name}' looks like a time zone. Use an offset such as -05:00, or a line such as 'zone America/New_York'. If it isn't one, put the event in quotes"
     :unknown_zone(name) => "there's no time zone called '{name}'. Use a name such as Europe/London"
+    :zone_without_summer(name) =>
+      "'{name}' could be meant with summer time or without it. Use a place such as America/New_York"
+    :backward_zone(name) => "'{name}' could be meant as ahead of UTC or behind it, since such names have their signs reversed. Use a place such as America/New_York"
     :repeated_time(first, second) => "the clocks went back, so this time came twice. Write {first} after it for the first, or {second} for the second"
     :skipped_time => "the clocks went forward, and skipped this time"
   }
@@ -38,7 +43,16 @@ pub fn Problem.message(self) -> Text {
 
 pub data BadLine { number: Int, problem: Problem }
 
-pub fn zone_named(name: Str) -> Zone { tzdata.load(name) else fail Problem.unknown_zone(name) }
+// The tz database has a few names that don't mean what most people would mean by them.
+pub fn zone_named(name: Str) -> Zone {
+  if name is "EST" | "MST" { fail Problem.zone_without_summer(name) }
+  if name.starts_with("Etc/GMT+") or name.starts_with("Etc/GMT-") {
+    hours = name.trim_prefix("Etc/GMT").to_int()
+    if hours is not none and hours != 0 { fail Problem.backward_zone(name) }
+  }
+
+  tzdata.load(name) else fail Problem.unknown_zone(name)
+}
 
 // Times are read in `first_zone` until a line such as "zone Asia/Tokyo" changes it.
 pub fn read(log: [u8], take first_zone: Zone?) -> List<Event> {
