@@ -133,6 +133,9 @@ fn read_event(line: Str, current_zone: Zone?) -> Event {
 // What was read as an offset may be the start of the event, as in "03:10 +1000 steps", or the end
 // of a span. That can't move the event if the log's zone has the same offset.
 fn refuse_false_offset(event: Event, after_time: Str, current_zone: Zone?) {
+  // The zone's own offset is the way to write a time in the hour that the clocks repeat.
+  claim if current_zone?.offset_at(event.moment).seconds == event.clock.seconds { succeeds }
+
   if current_zone?.offset_at(event.moment).seconds == event.clock.seconds { return }
 
   word = first_word(after_time).0.trim_suffix(":")

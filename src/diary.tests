@@ -312,6 +312,33 @@ test "every zone's own offset is obeyed" {
   }
 }
 
+// Returns the times in a year at which the clocks change.
+fn changes_in(year: Int, clocks: Zone) -> List<Moment> {
+  var changes = List<Moment>(), after = utc("{year}-01-01T00:00:00Z")
+  while clocks.next_change(after) is some(change) and change < utc("{year + 1}-01-01T00:00:00Z") {
+    changes.push(change)
+    after = change
+  }
+
+  changes
+}
+
+test "every zone's own offset is obeyed on both sides of a clock change" {
+  pattern = each("%F %R %z", "%F %R %:z", "%F %T %z")
+  for name in tzdata.names() {
+    clocks = clocks_of(name)
+    for change in changes_in(2026, clocks) {
+      for minutes in [-61, -60, -30, -1, 0, 30, 59, 60] {
+        moment = change + 1m * minutes
+        expect read("{clocks.format(pattern, moment)} woke", clocks)[0].moment == moment
+      }
+    }
+  }
+}
+
+expect moments("zone Australia/Sydney\n2026-04-05 02:30 +1100 fed her")
+  == [utc("2026-04-04T15:30:00Z")]
+
 test "an unusual offset is obeyed if it's the zone's own" {
   line = "1974-01-15 03:10 -03:45 woke"
   expect moments("zone America/Guyana\n{line}") == [utc("1974-01-15T06:55:00Z")]
