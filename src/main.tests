@@ -95,6 +95,48 @@ test "a time that's in doubt is refused with what to write" with scenarios {
   })
 }
 
+test "the end of a shift isn't taken for an offset" with scenarios {
+  time = each("22:00", "10:00 pm")
+  with_tool(() => {
+    refused = run_command("", input: "zone Europe/London\n2026-07-03 {time} -06:00 night shift\n")
+    expect refused.exit_code == 1 and refused.stdout == "" and refused.stderr.contains("line 2: ")
+    expect refused.stderr.contains("Give one time") and refused.stderr.contains("UTC-06:00")
+  })
+}
+
+fn poster_of(log: Str) -> proofreader.Reading {
+  expect run_command("-o poster.svg", input: log) == CommandResult {}
+  proofreader.read_poster(read_file("poster.svg") else panic("the poster should be saved"))
+}
+
+test "an offset that can't be the end of a shift overrides the zone" with scenarios {
+  times = [" 22:00 UTC-06:00", " 22:00 -0600", " 22:00:00 -06:00", "T22:00-06:00"]
+  lines = times.map(time => "2026-07-03{time} landed\n").join("")
+  with_tool(() => {
+    reading = poster_of("zone Europe/London\n{lines}")
+    expect reading.turns.map(turn => (turn.deed, turn.venue, turn.crowd, turn.when, turn.encores))
+      == [("LANDED", "KAMPALA", "an estimated 370 million", "10:00 pm, 3 July 2026", 2)]
+    expect reading.foot.starts_with("Landed, Before the Open")
+  })
+}
+
+test "the zone's own offset picks one of the times that came twice" with scenarios {
+  with_tool(() => {
+    both = poster_of(
+      "zone America/New_York\n2026-11-01 01:30 -04:00 fed her\n2026-11-01 01:30 -05:00 sang\n"
+    )
+
+    expect both.turns.map(turn => (turn.deed, turn.venue, turn.crowd))
+      == [("FED HER", "LAGOS", "an estimated 470 million")]
+    expect both.foot.starts_with("Sang, ")
+      and both.foot.contains("ashore, an estimated 320 million")
+
+    first = poster_of("zone Australia/Sydney\n2026-04-05 02:30 +1100 fed her\n")
+    expect first.description == "Fed Her, Before the Early Risers of Anchorage."
+    expect first.turns[0].when == "2:30 am, 5 April 2026"
+  })
+}
+
 test "a zone whose name is in doubt is refused, and a place is asked for" with scenarios {
   (name, reason) = each(
     ("EST", "summer time"),
