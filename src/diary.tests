@@ -287,14 +287,34 @@ test "an event that begins with a count or an initial keeps it and its time, or 
   }
 }
 
-// NOTES.md asks about a span such as "03:10 -05:00", which is just how an offset is written.
-test "a span is refused, unless its end is all that an offset would be" {
+test "a span is refused, unless it has seconds and its end is all that an offset would be" {
   for minute in 0..1440 {
     end = "{(minute / 60).zero_pad(2)}:{(minute % 60).zero_pad(2)}"
     is_like_offset = minute <= 720 and minute % 30 == 0
     for start in ["00:00:00", "00:00 ", "12:00 am "] {
-      expect (moment_of("2026-07-03 {start}-{end} fed her") is not none) == is_like_offset
+      expect (moment_of("2026-07-03 {start}-{end} fed her") is not none)
+        == (is_like_offset and start == "00:00:00")
       expect moment_of("2026-07-03 {start}-{end} am fed her") is none
+    }
+  }
+}
+
+// Read as a span, the line's time is one that the zone's clocks showed.
+test "what may be a shift is accepted just when it's the same moment as a span and as an offset" {
+  name = each("Europe/London", "America/New_York", "America/St_Johns", "Pacific/Pago_Pago")
+  pattern = each("%F %R ", "%F %-I:%M %p ", "%F,%-I:%M%P\t", "%F %R: ")
+  clocks = clocks_of(name)
+  for day in [utc("2026-07-03T22:00:00Z")] + changes_in(2026, clocks) {
+    for moment in [day - 61m, day - 1m, day, day + 59m] {
+      for half_hours in 0..=24 {
+        clock = zone.Offset { seconds: -1800 * half_hours, name: "" }
+        start = clock.format(pattern, moment)
+        end = "{(half_hours / 2).zero_pad(2)}:{(half_hours % 2 * 30).zero_pad(2)}"
+        log = "zone {name}\n{start}-{end} night shift"
+        is_same = clocks.format(pattern, moment) == start
+        expect (log, moment_of(log)) == (log, if is_same { moment } else { none })
+        expect read("{start}-{end} landed", none)[0].moment == moment
+      }
     }
   }
 }
