@@ -2,7 +2,6 @@
 
 ## Open questions
 - **What if no event falls on an empty dawn?** The spec has one tiny act play to open ocean. Every dawn crosses some ocean, so the event with the smallest crowd takes that part, before an ocean where the sun really was rising, and the poster owns up to any crowd ashore. A log of one event has a headliner and no tiny act.
-- **Is `22:00 -06:00 night shift` a span, or an offset?** It's read as an offset, as is `22:00:00-06:00`, since that's how one is written. Refusing those wherever the log's zone disagrees would be safe, but then an offset couldn't override a zone.
 - **Should every line have to mark where its time ends?** It needn't today, so a zone that looks like an event is printed as one, and the time is read by the log's zone: `03:10 +10`, `03:10 Tokyo time`, `03:10 Singapore`. Refusing those would refuse `+10 ml`, `tummy time` and `Turkey sandwich` too.
 - **Must the regretted city's dawn fall in the night?** It's the largest dark city, whatever the hour. So a year of night feeds in London can regret Mexico City, "whose every sunrise you slept through", though that's at midday. The log doesn't say when its writer slept.
 - **How near is "near sunrise"?** Within 20 minutes, before or after.
@@ -28,6 +27,7 @@
 - The zones `EST` and `MST` are refused, since they may be meant with summer time. So is `Etc/GMT+N` or `Etc/GMT-N` unless N is 0, since its sign is reversed. Any other name means what the tz database says, so `GMT` and `HST` have no summer time.
 - An event that begins with what may be more of its time is refused, as in `3:10 (pm)`, `03:10,UTC`, `03:10 +08`, `03:10 UTC - 5`, `03:10:00,250Z`, `11:30 at night` or `03:10 Europe/Paris`. An event in quotes may begin with anything.
 - Straight after a time, `am`, `pm`, `UTC` and an offset are taken as part of it. But a word that could be a count or an initial (`03:10 +1000 steps`, `03:10 Z woke`) is refused if the log's zone has another offset.
+- A bare `-HH:MM` after a time with no seconds and no `T` may be the end of a shift, as in `22:00 -06:00` or `10:00 pm -06:00`. It's refused if the log has a zone there with another offset at that moment. `UTC-06:00`, `-0600`, `+08:00` and `22:00:00-06:00` are offsets.
 - An offset that isn't from -12:00 to +14:00, in half hours west of UTC or quarters east of it, is refused unless it's the zone's own.
 - `--out` replaces only an empty file or one that begins with `<svg`, as a poster does. Any other file might be a log, so it's refused.
 - A turn's words are set in capitals, except for a word with a micro sign, since `µg` would read as `MG`.

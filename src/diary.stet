@@ -11,6 +11,7 @@ pub type Problem =
   | bad_time
   | no_deed
   | span_of_time
+  | span_or_offset(Text)
   | stray_word(Text)
   | unusual_offset(Text)
   | no_zone
@@ -27,6 +28,7 @@ pub fn Problem.message(self) -> Text {
     :bad_time => "expected a date, a time and an event, as in: 2026-11-03 03:10 warmed a bottle"
     :no_deed => "there's a time here, but no event"
     :span_of_time => "this looks like a span of time. Give one time, or if that's an offset from UTC, put a space before it"
+    :span_or_offset(end) => "this looks like a span of time. Give one time, or if that's an offset from UTC, write it as UTC{end}"
     :stray_word(word) => "'{word}' may be part of the time. If so, write it as in 3:10 pm -05:00, or use a 'zone' line. If not, put the event in quotes"
     :unusual_offset(word) => "'{word}' isn't a usual offset from UTC. Give just one time, and if the event begins that way, put it in quotes"
     :no_zone =>
@@ -126,13 +128,18 @@ fn read_event(line: Str, current_zone: Zone?) -> Event {
   }
 
   event = event_at(stamp, current_zone, deed)
-  if not offset.is_empty() { refuse_false_offset(event, after_time, current_zone) }
+  may_start_span = not is_timestamp and time.count(":") == 1
+  if not offset.is_empty() {
+    refuse_false_offset(event, after_time, current_zone, may_start_span)
+  }
+
   event
 }
 
 // What was read as an offset may be the start of the event, as in "03:10 +1000 steps", or the end
-// of a span. That can't move the event if the log's zone has the same offset.
-fn refuse_false_offset(event: Event, after_time: Str, current_zone: Zone?) {
+// of a span, as in "22:00 -06:00 night shift". That can't move the event if the log's zone has the
+// same offset.
+fn refuse_false_offset(event: Event, after_time: Str, current_zone: Zone?, may_start_span: Bool) {
   // The zone's own offset is the way to write a time in the hour that the clocks repeat.
   claim if current_zone?.offset_at(event.moment).seconds == event.clock.seconds { succeeds }
 
@@ -141,11 +148,14 @@ fn refuse_false_offset(event: Event, after_time: Str, current_zone: Zone?) {
   word = first_word(after_time).0.trim_suffix(":")
   if not is_usual_offset(event.clock.seconds) { fail Problem.unusual_offset(word) }
 
+  if current_zone is none { return }
+  if may_start_span and word.strip_prefix("-") is some(end) and starts_with_time(end) {
+    fail Problem.span_or_offset(word)
+  }
+
   is_count_or_initial = word == "Z" or (word.to_int() is some(count) and count.abs() >= 1000)
   is_detached = not after_time.starts_with(word)
-  if is_count_or_initial and is_detached and current_zone is not none {
-    fail Problem.stray_word(word)
-  }
+  if is_count_or_initial and is_detached { fail Problem.stray_word(word) }
 }
 
 // Every zone has kept to these since 1980.

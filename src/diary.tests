@@ -323,12 +323,16 @@ test "every zone's own offset is obeyed" {
   moment = utc(each("1985-01-15T03:10:00Z", "2026-01-15T03:10:00Z", "2026-07-15T03:10:00Z"))
   for name in tzdata.names() {
     clocks = clocks_of(name)
-    for pattern in ["%F %R %:z", "%FT%T%z", "%F %T UTC%z"] {
+    var patterns: List<Str> = ["%F %R UTC%:z", "%F %T %:z", "%FT%R %:z", "%FT%T%z", "%F %T UTC%z"]
+    if clocks.offset_at(moment).seconds >= 0 { patterns.push("%F %R %:z") }
+    for pattern in patterns {
       expect moments("{clocks.format(pattern, moment)} woke") == [moment]
     }
 
-    line = "{clocks.format("%F %T %z", moment)} woke"
-    expect read(line, clocks)[0].moment == moment and read(line, none)[0].moment == moment
+    for pattern in ["%F %R %:z", "%F %T %z"] {
+      line = "{clocks.format(pattern, moment)} woke"
+      expect read(line, clocks)[0].moment == moment and read(line, none)[0].moment == moment
+    }
   }
 }
 

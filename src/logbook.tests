@@ -49,7 +49,7 @@ const months: [Str] = [
 pub fn Jotting.when(self) -> Text { "{@twelve_hour()}, 15 {months[@month]} 2026" }
 
 fn Jotting.lines(self) -> Text {
-  sign = if @offset() < 0 { "-" } else { "+" }
+  sign = if @offset() < 0 { "UTC-" } else { "+" }
   match @notation {
     :by_zone => "zone {@town.zone}\n{@date()} {digital(@minute)} {@deed.words}\n"
     :by_zone_with_am_or_pm => "zone {@town.zone}\n{@date()} {@twelve_hour()} {@deed.words}\n"
