@@ -83,7 +83,11 @@ test "a time that's in doubt is refused with what to write" with scenarios {
     ("2026-10-25 01:30 fed her", "Write +01:00 after it for the first, or +00:00 for the second"),
     ("2026-03-29 01:30 fed her", "the clocks went forward"),
     ("2026-01-03 3:10 (pm) fed her", "'pm' may be part of the time"),
-    ("2026-01-03 03:10 EST fed her", "Use an offset such as -05:00"),
+    ("2026-01-03 03:10 EST fed her", "Use an offset such as UTC-05:00"),
+    ("2026-01-03 3:10 (pm) fed her", "as in 3:10 pm UTC-05:00"),
+    ("2026-07-03 22:00-06:00 night shift", "write it as UTC-06:00"),
+    ("2026-07-03 03:10 15:00 min feed", "can go in quotes"),
+    ("zone America/New_York\n1883-11-18 12:01 fed her", "1883-11-18T16:57:02Z for the first"),
     ("2026-01-03 03:10-03:40 fed her", "Give one time"),
     ("2026-01-03 03:10 +1000 steps", "'+1000' may be part of the time"),
     ("2026-01-03 03:10 +2000 steps", "'+2000' isn't a usual offset"),
