@@ -304,7 +304,7 @@ test "what may be a shift is accepted just when it's the same moment as a span a
   name = each("Europe/London", "America/New_York", "America/St_Johns", "Pacific/Pago_Pago")
   pattern = each("%F %R ", "%F %-I:%M %p ", "%F,%-I:%M%P\t", "%F %R: ")
   clocks = clocks_of(name)
-  for day in [utc("2026-07-03T22:00:00Z")] + changes_in(2026, clocks) {
+  for day in [utc("2026-07-03T22:00:00Z")] + changes_since(2026, clocks) {
     for moment in [day - 61m, day - 1m, day, day + 59m] {
       for half_hours in 0..=24 {
         clock = zone.Offset { seconds: -1800 * half_hours, name: "" }
@@ -336,10 +336,11 @@ test "every zone's own offset is obeyed" {
   }
 }
 
-// Returns the times in a year at which the clocks change.
-fn changes_in(year: Int, clocks: Zone) -> List<Moment> {
+// Returns the times at which the clocks change, from the start of `year` to the end of 2026.
+fn changes_since(year: Int, clocks: Zone) -> List<Moment> {
+  end = utc("2027-01-01T00:00:00Z")
   var changes = List<Moment>(), after = utc("{year}-01-01T00:00:00Z")
-  while clocks.next_change(after) is some(change) and change < utc("{year + 1}-01-01T00:00:00Z") {
+  while clocks.next_change(after) is some(change) and change < end {
     changes.push(change)
     after = change
   }
@@ -351,7 +352,7 @@ test "every zone's own offset is obeyed on both sides of a clock change" {
   pattern = each("%F %R %z", "%F %R %:z", "%F %T %z")
   for name in tzdata.names() {
     clocks = clocks_of(name)
-    for change in changes_in(2026, clocks) {
+    for change in changes_since(2026, clocks) {
       for minutes in [-61, -60, -30, -1, 0, 30, 59, 60] {
         moment = change + 1m * minutes
         expect read("{clocks.format(pattern, moment)} woke", clocks)[0].moment == moment
@@ -367,6 +368,64 @@ test "an unusual offset is obeyed if it's the zone's own" {
   line = "1974-01-15 03:10 -03:45 woke"
   expect moments("zone America/Guyana\n{line}") == [utc("1974-01-15T06:55:00Z")]
   expect problem_with(line) == :unusual_offset("-03:45")
+}
+
+// Returns the offsets that a message advises. One that it objects to is in quotes, so isn't found.
+fn advised_offsets(message: Str) -> List<Str> {
+  message.words()
+    .map(word => word.trim_chars(ascii_set(",.")))
+    .filter(word => { word.trim_prefix("UTC").get(0) is some('+' | '-') })
+}
+
+// Puts an event in quotes if the message gives it as an example of one that needs them.
+fn as_advised(deed: Str, message: Str) -> Text {
+  if message.contains("\"{deed}\"") { "\"{deed}\"" } else { deed }
+}
+
+test "a line that's mended in any way that its message advises is accepted" {
+  time = each("2026-07-03 22:00", "2026-07-03 10:00 pm", "2026-07-03 22:00:00", "2026-07-03T22:00")
+  deed = each("fed her", "am so tired")
+  var marks: List<Text> = ["EST", "[MST]", "Etc/GMT+5", "Z", "UTC - 5", "to 11 pm", "15:00 min"]
+  for sign in ["-", "+", "–", "UTC-"] {
+    for end in ["00:00", "03:40", "05:00", "6:00", "06", "0600", "1000", "12:00", "17:00"] {
+      marks.push("{sign}{end}")
+    }
+  }
+
+  for mark in marks {
+    for gap in ["", " ", ", ", " - "] {
+      message = (problem_with("{time}{gap}{mark} {deed}") else continue).message()
+      event = as_advised(deed, message)
+      var mended = advised_offsets(message).map(offset => "{time} {offset} {event}")
+      if message.contains("one time") { mended.push("{time} {event}") }
+      if message.contains("quotes") { mended.push("{time} \"{mark} {deed}\"") }
+      if message.cut_text("'zone").1 is some(rest) {
+        mended.push("zone{rest.cut('\'').0}\n{time} {event}")
+      }
+
+      for line in mended {
+        expect (message, line, problem_with(line)) == (message, line, none)
+      }
+    }
+  }
+}
+
+test "each time that ever came twice can be told apart as its message advises" {
+  deed = each("fed her", "am so tired")
+  for name in tzdata.names() {
+    clocks = clocks_of(name)
+    for change in changes_since(1800, clocks) {
+      wall = clocks.format("%F %T", change)
+      :ambiguous(first, second) = clocks.to_moment(clocks.to_local(change)) else continue
+      message = read("{wall}, {deed}", clocks)[0].deed catch bad { bad.problem.message() }
+
+      // It advises either an offset to add, or a whole time to write.
+      times = advised_offsets(message).map(offset => "{wall} {offset}")
+        + message.words().filter(word => word.ends_with("Z")).map(word => "{word}")
+      log = times.map(time => "{time}, {as_advised(deed, message)}\n").join("")
+      expect read(log, clocks).map(event => event.moment) == [first, second]
+    }
+  }
 }
 
 test "a damaged line is refused" {
