@@ -13,6 +13,7 @@
 4. Every event of mine is on the bill, and no smaller crowd is billed above a grander one.
 5. A seat is lit only if one of my events reached it, and then always. The city that's regretted is one I never reached.
 6. Whatever I write in the log, the poster opens and shows it as words, and my log is never overwritten.
+7. If I mend a line as its message tells me to, it's accepted.
 
 ## Other rules
 - An act is billed before one of its three largest waking cities: one where the same words are already billed if there is one, or else the largest that the bill hasn't named yet, or else the largest.
@@ -22,13 +23,14 @@
 - Crowds are rounded to two figures.
 - If no seat is dark, the foot says that there are no regrets.
 - A line may end with LF, CR LF, CR or any other of Unicode's line breaks. Line numbers count only the first three.
-- A log with no events is refused, and so is the whole log if one line is bad.
+- A log with no events is refused, and so is the whole log if one line is bad. Only the first mistake is reported, even if its line has another.
 - A span of time (`03:10-03:40`, `3:10 until 4 pm`) and abbreviations of zones (`03:10 EST`) are refused, since either could be misread. That covers the tz database's abbreviations and some other common ones. One that's also a word, such as WET or CAT, counts only in capitals.
 - The zones `EST` and `MST` are refused, since they may be meant with summer time. So is `Etc/GMT+N` or `Etc/GMT-N` unless N is 0, since its sign is reversed. Any other name means what the tz database says, so `GMT` and `HST` have no summer time.
 - An event that begins with what may be more of its time is refused, as in `3:10 (pm)`, `03:10,UTC`, `03:10 +08`, `03:10 UTC - 5`, `03:10:00,250Z`, `11:30 at night` or `03:10 Europe/Paris`. An event in quotes may begin with anything.
 - Straight after a time, `am`, `pm`, `UTC` and an offset are taken as part of it. But a word that could be a count or an initial (`03:10 +1000 steps`, `03:10 Z woke`) is refused if the log's zone has another offset.
 - A bare `-HH:MM` after a time with no seconds and no `T` may be the end of a shift, as in `22:00 -06:00` or `10:00 pm -06:00`. It's refused if the log has a zone there with another offset at that moment. `UTC-06:00`, `-0600`, `+08:00` and `22:00:00-06:00` are offsets.
 - An offset that isn't from -12:00 to +14:00, in half hours west of UTC or quarters east of it, is refused unless it's the zone's own.
+- A time that came twice is told apart by the zone's own offsets. If one of them has seconds, as in New York in 1883, the message gives both times in UTC instead.
 - `--out` replaces only an empty file or one that begins with `<svg`, as a poster does. Any other file might be a log, so it's refused.
 - A turn's words are set in capitals, except for a word with a micro sign, since `µg` would read as `MG`.
 - The top three turns are set in ornate type. An event that has a character that it lacks, or is over 160 characters long, is set in a plain bold face.

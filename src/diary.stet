@@ -20,25 +20,31 @@ pub type Problem =
   | zone_without_summer(Text)
   | backward_zone(Text)
   | repeated_time(first: Text, second: Text)
+  | repeated_odd_time(first: Text, second: Text)
   | skipped_time
+
+// Any message that advises a new time or offset needs this, since an event can look like more of
+// that when it didn't before: "23:10 am so tired" is accepted, and "23:10 UTC-05:00 am" is a span.
+const quotes_advice: Str = `An event such as "15:00 min feed" or "am so tired" can go in quotes`
 
 pub fn Problem.message(self) -> Text {
   match self {
     :not_utf8 => "this isn't UTF-8 text"
     :bad_time => "expected a date, a time and an event, as in: 2026-11-03 03:10 warmed a bottle"
     :no_deed => "there's a time here, but no event"
-    :span_of_time => "this looks like a span of time. Give one time, or if that's an offset from UTC, put a space before it"
-    :span_or_offset(end) => "this looks like a span of time. Give one time, or if that's an offset from UTC, write it as UTC{end}"
-    :stray_word(word) => "'{word}' may be part of the time. If so, write it as in 3:10 pm -05:00, or use a 'zone' line. If not, put the event in quotes"
+    :span_of_time => "this looks like a span of time. Give one time. {quotes_advice}"
+    :span_or_offset(end) => "this looks like a span of time. Give one time, or if that's an offset from UTC, write it as UTC{end}. {quotes_advice}"
+    :stray_word(word) => "'{word}' may be part of the time. If so, write it as in 3:10 pm UTC-05:00, or replace a zone with a line such as 'zone America/New_York'. If not, put the event in quotes. {quotes_advice} too"
     :unusual_offset(word) => "'{word}' isn't a usual offset from UTC. Give just one time, and if the event begins that way, put it in quotes"
     :no_zone =>
       "which time zone is this? Put a line such as 'zone Europe/London' above it, or use --zone"
-    :abbreviated_zone(name) => "'{name}' looks like a time zone. Use an offset such as -05:00, or a line such as 'zone America/New_York'. If it isn't one, put the event in quotes"
+    :abbreviated_zone(name) => "'{name}' looks like a time zone. Use an offset such as UTC-05:00 in its place, or replace it with a line such as 'zone America/New_York'. If it isn't one, put the event in quotes. {quotes_advice} too"
     :unknown_zone(name) => "there's no time zone called '{name}'. Use a name such as Europe/London"
     :zone_without_summer(name) =>
       "'{name}' could be meant with summer time or without it. Use a place such as America/New_York"
     :backward_zone(name) => "'{name}' could be meant as ahead of UTC or behind it, since such names have their signs reversed. Use a place such as America/New_York"
-    :repeated_time(first, second) => "the clocks went back, so this time came twice. Write {first} after it for the first, or {second} for the second"
+    :repeated_time(first, second) => "the clocks went back, so this time came twice. Write {first} after it for the first, or {second} for the second, with spaces around it. {quotes_advice}"
+    :repeated_odd_time(first, second) => "the clocks went back, so this time came twice. Replace the date and time with {first} for the first, or {second} for the second. {quotes_advice}"
     :skipped_time => "the clocks went forward, and skipped this time"
   }
 }
@@ -106,7 +112,7 @@ fn read_event(line: Str, current_zone: Zone?) -> Event {
 
   // In "03:10-03:40 fed her", the second time would pass for an offset.
   if after_digits.starts_with("-") and not is_timestamp and digits.count(":") == 1 {
-    if after_digits.get(1) is some(next) and next.is_digit() { fail Problem.span_of_time }
+    if after_digits.get(1) is some(next) and next.is_digit() { fail span_problem(after_digits) }
   }
 
   (time, after_time) = read_time(digits.trim_suffix(":"), after_digits)
@@ -124,7 +130,7 @@ fn read_event(line: Str, current_zone: Zone?) -> Event {
 
   // In "3:10 -04:00 am", the second time has passed for an offset.
   if offset.starts_with("-") and not is_timestamp and is_am_or_pm(first_name(deed).0) {
-    fail Problem.span_of_time
+    fail span_problem(after_time)
   }
 
   event = event_at(stamp, current_zone, deed)
@@ -156,6 +162,16 @@ fn refuse_false_offset(event: Event, after_time: Str, current_zone: Zone?, may_s
   is_count_or_initial = word == "Z" or (word.to_int() is some(count) and count.abs() >= 1000)
   is_detached = not after_time.starts_with(word)
   if is_count_or_initial and is_detached { fail Problem.stray_word(word) }
+}
+
+// Offers to read the end of a span as an offset only if it would then be accepted.
+fn span_problem(after_time: Str) -> Problem {
+  end = first_word(after_time).0.trim_suffix(":")
+  if zone.parse("%z", end)?.offset is some(seconds) and is_usual_offset(seconds) {
+    return :span_or_offset(end)
+  }
+
+  :span_of_time
 }
 
 // Every zone has kept to these since 1980.
@@ -198,10 +214,18 @@ const separators = ascii_set(",;:| \t")
 fn only_moment(wall: zone.LocalTime, local_zone: Zone) -> Moment {
   match local_zone.to_moment(wall) {
     :unique(moment) => moment
-    :ambiguous(first, second) =>
-      fail Problem.repeated_time(local_zone.format("%:z", first), local_zone.format("%:z", second))
+    :ambiguous(first, second) => fail repetition_problem(first, second, local_zone)
     :skipped(_, _) => fail Problem.skipped_time
   }
+}
+
+// Some old offsets have seconds, which a log can't write, so those times have to be given in UTC.
+fn repetition_problem(first: Moment, second: Moment, local_zone: Zone) -> Problem {
+  if [first, second].any(moment => local_zone.offset_at(moment).seconds % 60 != 0) {
+    return :repeated_odd_time(zone.format("%FT%TZ", first), zone.format("%FT%TZ", second))
+  }
+
+  :repeated_time(local_zone.format("%:z", first), local_zone.format("%:z", second))
 }
 
 // Returns the time as a 24-hour clock shows it, and what's left of `rest` after any am or pm.

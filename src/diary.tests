@@ -415,7 +415,7 @@ test "each time that ever came twice can be told apart as its message advises" {
   for name in tzdata.names() {
     clocks = clocks_of(name)
     for change in changes_since(1800, clocks) {
-      wall = clocks.format("%F %T", change)
+      wall = clocks.format("%F %I:%M:%S %p", change)
       :ambiguous(first, second) = clocks.to_moment(clocks.to_local(change)) else continue
       message = read("{wall}, {deed}", clocks)[0].deed catch bad { bad.problem.message() }
 
