@@ -1,10 +1,7 @@
 # Notes
 
 ## Open questions
-- **What if no event falls on an empty dawn?** The spec has one tiny act play to open ocean. Every dawn crosses some ocean, so the event with the smallest crowd takes that part, before an ocean where the sun really was rising, and the poster owns up to any crowd ashore. A log of one event has a headliner and no tiny act.
-- **Should every line have to mark where its time ends?** It needn't today, so a zone that looks like an event is printed as one, and the time is read by the log's zone: `03:10 +10`, `03:10 Tokyo time`, `03:10 Singapore`. Refusing those would refuse `+10 ml`, `tummy time` and `Turkey sandwich` too.
-- **Must the regretted city's dawn fall in the night?** It's the largest dark city, whatever the hour. So a year of night feeds in London can regret Mexico City, "whose every sunrise you slept through", though that's at midday. The log doesn't say when its writer slept.
-- **How near is "near sunrise"?** Within 20 minutes, before or after.
+None.
 
 ## Rules that must always hold
 1. Any place that's named with my event really was near sunrise at that moment, in that season.
@@ -16,6 +13,9 @@
 7. If I mend a line as its message tells me to, it's accepted.
 
 ## Other rules
+- Near sunrise means within 20 minutes, before or after.
+- The tiny act is the event with the smallest crowd. It plays to an ocean where the sun really was rising, and the poster owns up to any crowd ashore. A log of one event has a headliner and no tiny act.
+- The regret is the largest dark city, at whatever hour its dawn falls.
 - An act is billed before one of its three largest waking cities: one where the same words are already billed if there is one, or else the largest that the bill hasn't named yet, or else the largest.
 - Acts with equal crowds keep the log's order.
 - Any act that no city woke for is billed before an ocean, and not just the tiny one.
@@ -24,6 +24,7 @@
 - If no seat is dark, the foot says that there are no regrets.
 - A line may end with LF, CR LF, CR or any other of Unicode's line breaks. Line numbers count only the first three.
 - A log with no events is refused, and so is the whole log if one line is bad. Only the first mistake is reported, even if its line has another.
+- A line needn't mark where its time ends, so `03:10 Tokyo time`, `03:10 Singapore` and `03:10 +10` are events in the log's zone.
 - A span of time (`03:10-03:40`, `3:10 until 4 pm`) and abbreviations of zones (`03:10 EST`) are refused, since either could be misread. That covers the tz database's abbreviations and some other common ones. One that's also a word, such as WET or CAT, counts only in capitals.
 - The zones `EST` and `MST` are refused, since they may be meant with summer time. So is `Etc/GMT+N` or `Etc/GMT-N` unless N is 0, since its sign is reversed. Any other name means what the tz database says, so `GMT` and `HST` have no summer time.
 - An event that begins with what may be more of its time is refused, as in `3:10 (pm)`, `03:10,UTC`, `03:10 +08`, `03:10 UTC - 5`, `03:10:00,250Z`, `11:30 at night` or `03:10 Europe/Paris`. An event in quotes may begin with anything.

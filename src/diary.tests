@@ -218,8 +218,8 @@ fn expect_obeyed_or_refused(line: Str, meant: Moment) {
   if moment_of(line) is some(moment) { expect "{line}: {moment}" == "{line}: {meant}" }
 }
 
-// The spellings come from the time zone database, and not from the parser's lists. NOTES.md asks
-// about the two kinds that are left out, which read as events: "+10 ml" and "Turkey sandwich".
+// The spellings come from the time zone database, and not from the parser's lists. By NOTES.md, the
+// two kinds that are left out are events: "+10 ml" and "Turkey sandwich".
 test "a zone that's given by its name or its abbreviation is obeyed, or the line is refused" {
   moment = utc(each("2005-01-15T03:10:00Z", "2026-01-15T03:10:00Z", "2026-07-15T03:10:00Z"))
   for name in tzdata.names() {
