@@ -11,6 +11,8 @@ None.
 5. A seat is lit only if one of my events reached it, and then always. The city that's regretted is one I never reached.
 6. Whatever I write in the log, the poster opens and shows it as words, and my log is never overwritten.
 7. If I mend a line as its message tells me to, it's accepted.
+8. Laid in order, my sheets bill every event exactly once, and sheet 1 counts the rest truly.
+9. Every word on a sheet is inside its border, clear of other words, and at least 6 points.
 
 ## Other rules
 - Near sunrise means within 20 minutes, before or after.
@@ -36,3 +38,11 @@ None.
 - A turn's words are set in capitals, except for a word with a micro sign, since `µg` would read as `MG`.
 - The top three turns are set in ornate type. An event that has a character that it lacks, or is over 160 characters long, is set in a plain bold face.
 - The same log always makes the same poster. The machine's own time zone is never used.
+- The star's name is set in capitals as an event is, and any run of spaces or line breaks in it is one space.
+- The run counts every event, and gives the earliest and the latest date as they're written. So `2026-11-02 24:00` counts as 2 November, though its turn shows 12:00 am on the 3rd.
+- The limits of 60 characters for a name and 200 for an event count Unicode's code points, so an accent that's typed separately is one more.
+- On paper, only background lies within 6 mm of an edge, nothing is stretched, and the picture is at least three fifths of the sheet's width. The turns, their order, their words and the lit seats are those of the poster without `--paper`.
+- With events of a few words, one sheet holds the sample fortnight on A4, 30 turns on A3 and 220 on A1, even with a star's name.
+- Sheet 1 always has the title, the headliner, the picture, the tiny act and the foot, all for the whole log, and then the grandest turns that fit. Its count of more performances includes encores.
+- Later sheets have the border, the title, any star's name and "Sheet 2 of 3", but no picture. None is empty, and no turn is split between two.
+- An event of up to 200 characters always fits. A longer one that can't is refused whichever sheet was asked for, even one past the end.
