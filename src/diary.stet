@@ -1,10 +1,12 @@
 // Reads the user's log, whose lines are events such as "2026-11-03 03:10 warmed a bottle".
+import time { Date }
 import tzdata
 import unicode
 import zone { Zone }
 
-// `clock` is the offset from UTC that the event was logged in.
-pub data Event { moment: Moment, clock: zone.Offset, deed: Text }
+// `clock` is the offset from UTC that the event was logged in. `date` is as it was written, which
+// for 24:00 is the day before the one that the clock shows.
+pub data Event { moment: Moment, clock: zone.Offset, date: Date, deed: Text }
 
 pub type Problem =
   | not_utf8
@@ -133,7 +135,8 @@ fn read_event(line: Str, current_zone: Zone?) -> Event {
     fail span_problem(after_time)
   }
 
-  event = event_at(stamp, current_zone, deed)
+  day = zone.parse_iso8601(date) else fail Problem.bad_time
+  event = event_at(stamp, current_zone, day.local_time().date, deed)
   may_start_span = not is_timestamp and time.count(":") == 1
   if not offset.is_empty() {
     refuse_false_offset(event, after_time, current_zone, may_start_span)
@@ -181,8 +184,8 @@ fn is_usual_offset(seconds: zone.OffsetSeconds) -> Bool {
 }
 
 // An offset that's written after the time overrides the zone.
-fn event_at(stamp: zone.ParsedTime, current_zone: Zone?, take deed: Text) -> Event {
-  claim if succeeds { result.deed == old deed }
+fn event_at(stamp: zone.ParsedTime, current_zone: Zone?, date: Date, take deed: Text) -> Event {
+  claim if succeeds { result.deed == old deed and result.date == date }
   claim if succeeds and stamp.offset is some(seconds) {
     result.clock.seconds == seconds and result.moment == stamp.moment()
   }
@@ -200,12 +203,12 @@ fn event_at(stamp: zone.ParsedTime, current_zone: Zone?, take deed: Text) -> Eve
 
   if stamp.offset is some(seconds) {
     moment = stamp.moment() else fail Problem.bad_time
-    return Event { moment, clock: zone.Offset { seconds, name: "" }, deed }
+    return Event { moment, clock: zone.Offset { seconds, name: "" }, date, deed }
   }
 
   local_zone = current_zone else fail Problem.no_zone
   moment = only_moment(stamp.local_time(), local_zone)
-  Event { moment, clock: local_zone.offset_at(moment), deed }
+  Event { moment, clock: local_zone.offset_at(moment), date, deed }
 }
 
 const separators = ascii_set(",;:| \t")

@@ -1,14 +1,15 @@
+import time
 import zone
 import ./almanac { utc }
 import ./bill { Act }
 import ./diary { Event }
 
 pub fn act_at(moment: Moment, deed: Str) -> Act {
-  Act(Event { moment, clock: zone.Offset { seconds: 0, name: "" }, deed })
+  Act(Event { moment, clock: zone.Offset { seconds: 0, name: "" }, date: time.date(moment), deed })
 }
 
 // Takes a time in UTC on the day of an equinox.
-pub fn equinox_act(time: Str, deed: Str) -> Act { act_at(utc("2026-03-20T{time}:00Z"), deed) }
+pub fn equinox_act(clock: Str, deed: Str) -> Act { act_at(utc("2026-03-20T{clock}:00Z"), deed) }
 
 // Few deeds and few hours, so that generated events often share a turn or tie.
 pub data Entry { month: Month, half_hour: HalfHour, is_feed: Bool }

@@ -4,6 +4,7 @@ import system
 import ./bill { Act }
 import ./diary
 import ./poster
+import ./star { Star }
 
 // Turns a log of small events into a circus poster, as SVG.
 //
@@ -11,13 +12,14 @@ import ./poster
 // "2026-11-03 03:10 warmed a bottle". A line such as "zone Europe/London" gives the time zone of
 // the lines below it.
 data Options {
-  log: cli.FileOrDash?,  // the log, or standard input if it's left out
-  zone: Text?,           // the time zone that the log starts in, such as Europe/London
-  out: cli.FileOrDash?,  // save the poster here instead of printing it
+  log: cli.FileOrDash?,    // the log, or standard input if it's left out
+  zone: Text?,             // the time zone that the log starts in, such as Europe/London
+  out: cli.FileOrDash?,    // save the poster here instead of printing it
+  starring: cli.AnyText?,  // whose poster it is, in up to 60 characters
 }
 
 Options is cli.Cli {
-  log as "LOG", zone as "-z --zone NAME", out as "-o --out FILE"
+  log as "LOG", zone as "-z --zone NAME", out as "-o --out FILE", starring as "--starring NAME"
 }
 
 // Nothing else may write a file, so the claims on `run` cover all that's saved.
@@ -25,6 +27,12 @@ claim never uses files except [files.read, run]
 
 // Each case holds the message for the user.
 type Failure = bad_log(Text) | bad_command(Text) | not_written(Text)
+
+fn read_star(name: Str) -> Star {
+  text = system.raw_name_bytes(name).into_text()
+    else fail Failure.bad_command("--starring needs a name in UTF-8")
+  star.named(text) else fail Failure.bad_command("--starring needs a name of 1 to 60 characters")
+}
 
 fn read_events(log: [u8], options: Options) -> List<diary.Event> {
   first_zone = options.zone.map(name => diary.zone_named(name)) catch problem {
@@ -56,7 +64,7 @@ const svg_opening: Str = "<svg"
 
 fn run(options: Options) {
   // The poster is drawn from just the events that were read.
-  claim before poster.draw(acts) {
+  claim before poster.draw(acts, _) {
     any diary.read(_, _) returned events { acts.map(act => act.event) == events }
   }
 
@@ -69,6 +77,7 @@ fn run(options: Options) {
     }
   }
 
+  starring = options.starring.map(name => read_star(name.text()))
   log = io.reader_or_stdin(options.log?.path()).read_all() catch e {
     fail Failure.bad_command("{e}")
   }
@@ -81,7 +90,7 @@ fn run(options: Options) {
     }
   }
 
-  picture = poster.draw(events.map(event => Act(event)))
+  picture = poster.draw(events.map(event => Act(event)), starring)
   io.save_or_print(options.out?.path(), add => add(picture)) catch e {
     fail Failure.not_written("couldn't write the poster: {e}")
   }

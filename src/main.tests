@@ -232,6 +232,50 @@ test "a crash or a failing disk leaves the old poster or the new one" with scena
   with_tool(() => check_all_or_nothing("log -z UTC -o old.svg"))
 }
 
+fn expect_billing(name: Str, log: Str, words: Str) {
+  printed = run_command("--starring '{name}'", input: log)
+  expect printed.exit_code == 0 and printed.stderr == ""
+  expect proofreader.words_of(printed.stdout).contains("PROUDLY PRESENTS {words}")
+}
+
+test "the star and the run come between the masthead and the headliner" with scenarios {
+  (name, shown) =
+    each(("  Mum ", "MUM"), ("Mum & <Dad>", "MUM & <DAD>"), ("--zoë", "--ZOË"), ("5 µg", "5 µg"))
+  with_tool(() => {
+    expect_billing(
+      name,
+      "2026-07-03 03:10Z fed her",
+      "{shown} One performance only, 3 July 2026 FED HER Before",
+    )
+  })
+}
+
+test "the run counts every event, and has the dates that were written" with scenarios {
+  (log, words) = each(
+    (
+      "zone Pacific/Auckland\n2026-11-03 01:00 packed\nzone America/Los_Angeles\n2026-11-02 20:00 unpacked\n",
+      "2 performances, 2 November 2026 to 3 November 2026 ",
+    ),
+    (
+      "2026-02-01 00:00Z a\n2027-01-09 00:00Z a\n2025-12-31 00:00Z a\n2026-02-01 00:00Z a\n",
+      "4 performances, 31 December 2025 to 9 January 2027 A ",
+    ),
+    ("2026-07-03 00:00+14:00 a\n2026-07-03 23:59Z a\n", "2 performances, 3 July 2026 A "),
+    ("2026-07-03 24:00Z a\n2026-07-03 23:59:60Z a\n", "2 performances, 3 July 2026 A "),
+  )
+
+  with_tool(() => expect_billing("Mum", log, "MUM {words}"))
+}
+
+test "a star's name that's blank or too long is refused" with scenarios {
+  name = each("", "   ", "x".repeat(61))
+  with_tool(() => {
+    expect run_command("log -z UTC -o old.svg --starring '{name}'")
+      == refusal(2, "--starring needs a name of 1 to 60 characters")
+    expect read_file("old.svg") == old_poster
+  })
+}
+
 // Sets the finished poster beside the log that it was made from.
 fn expect_faithful_poster(log: [Jotting]) {
   printed = run_command("", input: logbook.log_of(log))

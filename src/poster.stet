@@ -9,6 +9,7 @@ import ./pennants
 import ./ringmaster
 import ./sheet { width }
 import ./stands
+import ./star { Star }
 import ./svg { Point, navy, red, soot, teal }
 import ./typesetting { Column, Face, Style }
 import ./wood_type
@@ -25,7 +26,7 @@ table Rank | across: Size | style: Style | deed_size: F64 | venue_size: F64 | no
 
 const supporting_turns = 6
 
-pub fn draw(acts: [Act]) -> Text {
+pub fn draw(acts: [Act], star: Star? = none) -> Text {
   require not acts.is_empty()
 
   // Each turn of the whole log's bill is set once and in order, and then its tiny act.
@@ -51,6 +52,7 @@ pub fn draw(acts: [Act]) -> Text {
   house = House(acts)
   var page = Column { center: width / 2.0, width: text_width, bottom: 70.0 }
   print_masthead(edit page)
+  if star is some(who) { print_star(edit page, who, acts) }
   print_headliner(edit page, turns[0])
   glory = Point { x: page.center, y: page.bottom.ceil() + 30.0 }
   print_big_top(edit page, playbill, house)
@@ -89,6 +91,14 @@ fn print_masthead(edit page: Column) {
 
   page.skip(10.0)
   page.print("THE MANAGEMENT PROUDLY PRESENTS", Face { style: :bold, size: 20.0, ink: teal })
+  page.skip(20.0)
+}
+
+fn print_star(edit page: Column, star: Star, acts: [Act]) {
+  claim was_printed(ringmaster.capitals(star.name)) and was_printed(ringmaster.run(acts))
+
+  page.print(ringmaster.capitals(star.name), Face { style: :ornate, size: 76.0, ink: navy })
+  page.print(ringmaster.run(acts), Face { style: :italic, size: 23.0, ink: soot })
   page.skip(20.0)
 }
 

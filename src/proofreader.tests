@@ -62,12 +62,19 @@ fn lines_of(all: [Element]) -> List<Line> {
   all
     .filter(element => element.is_a("text") or (element.is_a("title") and element.group != none))
     .map(element => Line {
-      words: element.words.replace("&#39;", "'").replace("&amp;", "&"),
+      words: unescaped(element.words),
       x: element.x + element.number("x"),
       y: element.y + element.number("y"),
       group: element.group,
     })
 }
+
+pub fn unescaped(words: Str) -> Text {
+  words.replace("&#39;", "'").replace("&lt;", "<").replace("&gt;", ">").replace("&amp;", "&")
+}
+
+// Every line of print, in the order that it's drawn.
+pub fn words_of(svg: Str) -> Text { joined(lines_of(elements(svg))) }
 
 fn joined(lines: [Line]) -> Text { lines.map(line => line.words).join(" ") }
 

@@ -1,4 +1,5 @@
 // The ringmaster's wording. Every crowd goes through `estimate`, so none is billed as exact.
+import time { Date }
 import unicode
 import zone
 import ./bill { Act, Turn, Venue }
@@ -21,8 +22,10 @@ pub fn deed(act: Act) -> Text {
   titled.join(" ")
 }
 
-pub fn deed_in_capitals(act: Act) -> Text {
-  act.event.deed.split(' ')
+pub fn deed_in_capitals(act: Act) -> Text { capitals(act.event.deed) }
+
+pub fn capitals(words: Str) -> Text {
+  words.split(' ')
     .map(word => if has_micro_sign(word) { "{word}" } else { unicode.upper(word) })
     .join(" ")
 }
@@ -91,6 +94,16 @@ pub fn performances(turn: Turn) -> Text {
   if turn.encores.is_empty() { return when(turn.act) }
   "{when(turn.act)}, and {turn.encores.size.with_noun("encore", "encores")}"
 }
+
+// As in "12 performances, 2 November 2026 to 15 November 2026".
+pub fn run(acts: [Act]) -> Text {
+  dates = acts.map(act => act.event.date)
+  (some(first), some(last)) = (dates.min(), dates.max()) else panic("a run has a performance")
+  count = if acts.size == 1 { "One performance only" } else { acts.size.with_noun("performance") }
+  if first == last { "{count}, {day(first)}" } else { "{count}, {day(first)} to {day(last)}" }
+}
+
+fn day(date: Date) -> Text { zone.format("%-d %B %Y", date.start_of_day()) }
 
 pub fn tiny_billing(act: Act) -> Text { "{deed(act)}, Before the Open {act.water().ocean.title}" }
 
