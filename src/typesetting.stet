@@ -15,8 +15,18 @@ const least_shrink = 0.66
 // A whole paragraph of ornate type is hard to read and slow to show, so it's set in bold.
 const longest_ornate = 160
 
-// `bottom` is where the next line will go.
-pub data Column { center: F64, width: F64, bottom: F64, drawing: Html = "" }
+// On paper, a word of up to this many ems shrinks further, so that a narrow column won't break it.
+const longest_whole_word = 12.0
+
+// `bottom` is where the next line will go. Only a column on paper has a `least_size`, which no
+// words are set below, whatever their face asks for.
+pub data Column {
+  center: F64,
+  width: F64,
+  bottom: F64,
+  least_size: F64? = none,
+  drawing: Html = "",
+}
 
 pub fn Column.skip(edit self, height: F64) { @bottom += height }
 
@@ -26,10 +36,11 @@ pub fn Column.print(edit self, words: Str, face: Face) {
     return @print(words, Face { ..face, style: :bold })
   }
 
-  lines = balanced_lines(words, face.style, @width / (face.size * least_shrink))
+  lines = @lines(words, face)
   widest = lines.map(line => ems(line, face.style)).max() else return
-  size = min(face.size, @width / widest)
+  size = max(min(face.size, @width / widest), @least_size else 0.0)
   for line in lines {
+    if @least_size is not none and face.style == :ornate { @skip(wood_type.headroom(line) * size) }
     middle = Point { x: @center, y: @bottom + 0.86 * size }
     if face.style == :ornate {
       @drawing.add(wood_type.line(line, middle, size, face.ink))
@@ -39,6 +50,23 @@ pub fn Column.print(edit self, words: Str, face: Face) {
       @bottom += 1.16 * size
     }
   }
+}
+
+fn Column.lines(self, words: Str, face: Face) -> List<Text> {
+  room = @width / (face.size * least_shrink)
+  least = @least_size else return balanced_lines(words, face.style, room)
+
+  longest = words.split(' ').map(word => ems(word, face.style)).max() else return []
+  legible_room = min(max(room, min(longest, longest_whole_word)), @width / least)
+  balanced_lines(words, face.style, legible_room)
+    .flat_map(line => cut_to_fit(line, face.style, legible_room))
+}
+
+// What counts as one letter, such as a chain of joined emoji, may be wider than a whole line.
+fn cut_to_fit(line: Str, style: Style, room: F64) -> List<Text> {
+  if ems(line, style) <= room or unicode.grapheme_count(line) > 1 { return [line] }
+  wrap(line.chars.map(character => "{character}").join(" "), style, room)
+    .map(piece => piece.replace(" ", ""))
 }
 
 // The viewer picks the font, so `textLength` holds the line to the width that was measured.
@@ -98,7 +126,7 @@ fn wrap(words: Str, style: Style, room: F64) -> List<Text> {
 }
 
 // Returns the width of the words, as a multiple of their size.
-fn ems(words: Str, style: Style) -> F64 {
+pub fn ems(words: Str, style: Style) -> F64 {
   if style == :ornate { return wood_type.ems(words) }
   var width = 0.0
   for character in words.chars { width += times_width(character) }

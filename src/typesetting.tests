@@ -41,3 +41,31 @@ test "wrapping loses no character, and overfills no line" (words: List<Text>, ro
     expect ems(line, style) <= F64(room) + 0.001 or unicode.grapheme_count(line) == 1
   }
 }
+
+fn on_paper(width: F64, words: Str, style: Style, size: F64) -> Column {
+  var column = Column { center: 0.0, width, bottom: 0.0, least_size: 10.0 }
+  column.print(words, Face { ..face, style, size })
+  column
+}
+
+fn numbers(column: Column, attribute: Str) -> List<F64> {
+  column.drawing.text().split_text(" {attribute}=\"").filter_map(rest => rest.cut('"').0.to_float())
+}
+
+expect numbers(on_paper(200.0, "fed", :bold, 4.0), "font-size") == [10.0]
+
+test "on paper, words wrap before they're too small or too wide" (words: Text, room: Room) {
+  text = each(words, "a {"👩\u{200d}".repeat(50)}🍼 b", "\u{1100}".repeat(200))
+  column = on_paper(10.0 * F64(room), text, each(Style.bold, Style.italic), each(4.0, 12.0, 50.0))
+  expect numbers(column, "font-size").all(size => size >= 10.0)
+  expect numbers(column, "textLength").all(length => length <= column.width)
+}
+
+test "a narrow column on paper keeps a word whole" {
+  expect on_paper(150.0, "STERILISED IT", :ornate, 50.0).drawing.text().contains(">STERILISED<")
+}
+
+test "on paper, an accent is kept clear of the line above" {
+  expect on_paper(200.0, "É", :ornate, 50.0).bottom
+    > on_paper(200.0, "E", :ornate, 50.0).bottom + 8.0
+}

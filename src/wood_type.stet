@@ -69,6 +69,12 @@ pub fn ems(words: Str) -> F64 {
   units / units_per_em
 }
 
+// Returns how far the words' accents rise above a line of plain capitals, as a multiple of their
+// size.
+pub fn headroom(words: Str) -> F64 {
+  if unicode.nfd(words).chars.any(c => accent(c) is not none) { 22.0 / units_per_em } else { 0.0 }
+}
+
 // Sets one line, centered on `middle` at its baseline. With a `radius`, the line is arched.
 pub fn line(words: Str, middle: Point, size: F64, ink: Str, radius: F64? = none) -> Html {
   require can_set(words)
