@@ -6,7 +6,7 @@ import ./house { House }
 import ./pennants
 import ./seating
 import ./stands
-import ./svg { Point, gold, navy, paper, polar, red }
+import ./svg { Area, Point, gold, navy, paper, polar, red, short }
 import ./typesetting { Column, Face }
 
 pub const width = 1100.0
@@ -17,12 +17,14 @@ const ring = Point { x: 550.0, y: 626.0 }
 
 const flagged_turns = 3
 
-pub fn draw(bill: Bill, house: House) -> Html {
+// On paper, no lettering is smaller than `least_size`, and the flags keep clear of the signs.
+pub fn draw(bill: Bill, house: House, least_size: F64? = none) -> Html {
   seats = seating.plan()
   billed = bill.turns.first_items(flagged_turns).filter_map(turn => {
     if turn.venue is :city(city) { city } else { none }
   })
 
+  limits = least_size.map(least => flag_limits(least))
   """
     <clipPath id="tent"><rect width="{width}" height="{height}"/></clipPath>
     <g clip-path="url(#tent)">
@@ -33,13 +35,18 @@ pub fn draw(bill: Bill, house: House) -> Html {
     </g>
     {svg.moved(ring, stands.draw(seats, house))}
     {svg.moved(ring, globe.draw(bill.turns[0].act, house, bill.tiny))}
-    {svg.moved(ring, Html.join(Gallery.all.map(gallery => sign(gallery))))}
-    {svg.moved(ring, pennants.draw(billed, house.regret(), seats))}
-    {key()}
-    {svg.moved(Point { x: width - 122.0, y: height - 118.0 }, rosette())}
+    {svg.moved(ring, Html.join(Gallery.all.map(gallery => sign(gallery, least_size))))}
+    {svg.moved(ring, pennants.draw(billed, house.regret(), seats, limits))}
+    {key(least_size)}
+    {svg.moved(Point { x: width - 122.0, y: height - 118.0 }, rosette(least_size))}
     <rect width="{width}" height="{height}" fill="none" stroke="{gold}" stroke-width="4"/>
 
     """
+}
+
+fn flag_limits(least_size: F64) -> pennants.Limits {
+  signs = Gallery.all.map(gallery => sign_area(gallery, least_size))
+  pennants.Limits { least_size, roof: 20.0 - ring.y, signs }
 }
 
 // Signs behind the stands. `turn` is the lettering's angle, clockwise.
@@ -50,10 +57,33 @@ table Gallery       | words: Str                    | degrees: F64 | radius: F64
   europe_and_africa | "E U R O P E  &  A F R I C A" | -4.0         | 466.0       | 94.0
 }
 
-fn sign(gallery: Gallery) -> Html {
-  """
-    <text class="bold" transform="translate({polar(gallery.radius, gallery.degrees).pair()}) rotate({gallery.turn})" font-size="15" fill="#a9b7b8">{gallery.words.replace(" ", "\u{a0}")}</text>
+const sign_size = 15.0
+
+fn Gallery.length(self) -> F64 { typesetting.ems(@words, :bold) * sign_size }
+
+// On paper a sign is held to its length, so larger letters only stand closer together.
+fn sign(gallery: Gallery, least_size: F64?) -> Html {
+  placing = "translate({polar(gallery.radius, gallery.degrees).pair()}) rotate({gallery.turn})"
+  words = gallery.words.replace(" ", "\u{a0}")
+  least = least_size else return """
+    <text class="bold" transform="{placing}" font-size="{sign_size}" fill="#a9b7b8">{words}</text>
     """
+  """
+    <text class="bold" transform="{placing}" font-size="{max(sign_size, least)}" fill="#a9b7b8" textLength="{short(gallery.length())}">{words}</text>
+    """
+}
+
+fn sign_area(gallery: Gallery, least_size: F64) -> Area {
+  middle = polar(gallery.radius, gallery.degrees)
+  along = polar(gallery.length() / 2.0, gallery.turn)
+  up = polar(max(sign_size, least_size), gallery.turn + 90.0)
+  (half_width, half_height) = (along.x.abs() + up.x.abs(), along.y.abs() + up.y.abs())
+  Area {
+    left: middle.x - half_width,
+    top: middle.y - half_height,
+    width: 2.0 * half_width,
+    height: 2.0 * half_height,
+  }
 }
 
 fn curtain() -> Html {
@@ -76,9 +106,18 @@ fn valance() -> Html {
   "<g stroke='{gold}' stroke-width='2'>{scallops}</g>"
 }
 
-fn key() -> Html {
+// Where its lettering has to be larger, the key grows upward and to the right.
+fn key(least_size: F64?) -> Html {
   note = Face { style: :italic, size: 16.0, ink: paper }
-  var column = Column { center: 150.0, width: 200.0, bottom: height - 132.0 }
+  growth = max((least_size else 0.0) - 13.0, 0.0)
+  top = height - 132.0 - 6.0 * growth
+  var column = Column {
+    center: 150.0 + 3.5 * growth,
+    width: 200.0 + 7.0 * growth,
+    bottom: top,
+    least_size,
+  }
+
   column.print("Their sun rose as you performed", note)
   column.skip(12.0)
   column.print("Never woke for one of your acts", note)
@@ -88,16 +127,16 @@ fn key() -> Html {
     Face { ..note, size: 20.0, ink: "#a9b7b8" },
   )
   """
-    <g transform="translate(32 {height - 124.0}) scale(2)">{stands.figure(true)}</g>
-    <g transform="translate(32 {height - 94.0}) scale(2)">{stands.figure(false)}</g>
+    <g transform="translate(32 {top + 8.0 + 0.4 * growth}) scale(2)">{stands.figure(true)}</g>
+    <g transform="translate(32 {top + 38.0 + growth}) scale(2)">{stands.figure(false)}</g>
     {column.drawing}
     """
 }
 
-fn rosette() -> Html {
+fn rosette(least_size: F64?) -> Html {
   points =
     List.filled_by(64, step => polar(if step % 2 == 0 { 98.0 } else { 87.0 }, 5.625 * F64(step)))
-  var words = Column { center: 0.0, width: 124.0, bottom: -60.0 }
+  var words = Column { center: 0.0, width: 124.0, bottom: -60.0, least_size }
   words.print("An estimated", Face { style: :italic, size: 17.0, ink: navy })
   words.skip(2.0)
   words.print("EIGHT", Face { style: :ornate, size: 39.0, ink: red })

@@ -4,36 +4,65 @@ import unicode
 import ./cities { City }
 import ./seating { Seat }
 import ./stands
-import ./svg { Point, navy, paper, red, short }
+import ./svg { Area, Point, navy, paper, red, short }
 import ./typesetting { Column, Face }
 
 const cloth_height = 23.0
+const label_size = 15.0
 
-data Pennant { words: Text, foot: Point, top: F64, length: F64, is_lit: Bool }
-
-// A flag flies away from the middle of the tent, where it's less likely to hide a neighbor's pole.
-// At the far right it turns back, to keep clear of the sign there.
-fn Pennant.flies_left(self) -> Bool { @foot.x < 0.0 or @foot.x > 320.0 }
+data Pennant { words: Text, foot: Point, top: F64, length: F64, is_lit: Bool, flies_left: Bool }
 
 fn Pennant.left(self) -> F64 {
-  if @flies_left() { @foot.x - @length } else { @foot.x }
+  if @flies_left { @foot.x - @length } else { @foot.x }
 }
 
-pub fn draw(billed: [City], regret: City?, seats: [Seat]) -> Html {
-  pennants = plant(billed, regret, seats)
-  Html.join(pennants.map(pennant => pole(pennant)) + pennants.map(pennant => flag(pennant)))
+// What the flags have to allow for on paper: how small their words may be, how high they may fly,
+// and what they mustn't hide.
+pub data Limits { least_size: F64, roof: F64, signs: List<Area> }
+
+fn Pennant.hides_a_sign(self, limits: Limits?) -> Bool {
+  cloth = Area { left: @left(), top: @top, width: @length, height: cloth_height }
+  limits is some(Limits { signs, .. }) and signs.any(sign => sign.meets(cloth))
 }
 
-fn plant(billed: [City], regret: City?, seats: [Seat]) -> List<Pennant> {
+fn style(is_lit: Bool) -> typesetting.Style {
+  if is_lit { :bold } else { :italic }
+}
+
+pub fn draw(billed: [City], regret: City?, seats: [Seat], limits: Limits?) -> Html {
+  pennants = plant(billed, regret, seats, limits)
+  Html.join(
+    pennants.map(pennant => pole(pennant))
+      + pennants.map(pennant => flag(pennant, limits?.least_size))
+  )
+}
+
+fn plant(billed: [City], regret: City?, seats: [Seat], limits: Limits? = none) -> List<Pennant> {
   var wanted = Set.of(billed), planted = List<Pennant>()
   if regret is some(city) { wanted.add(city) }
   for city in wanted {
     is_lit = regret != city
     words = if is_lit { unicode.upper(city.title) } else { "{city.title}, missed" }
     foot = middle_seat(city, seats)
-    length = 30.0 + (if is_lit { 10.0 } else { 6.6 }) * F64(words.char_count())
-    var pennant = Pennant { words, foot, top: foot.y - 44.0, length, is_lit }
-    while planted.any(other => overlaps(pennant, other)) { pennant.top -= 4.0 }
+    length = max(
+      30.0 + (if is_lit { 10.0 } else { 6.6 }) * F64(words.char_count()),
+      21.0 + typesetting.ems(words, style(is_lit)) * (limits?.least_size else 0.0),
+    )
+
+    // A flag flies away from the middle of the tent, where it's less likely to hide a neighbor's
+    // pole. At the far right it turns back, to keep clear of the sign there, and on paper it does
+    // so for any sign.
+    flies_left = foot.x < 0.0 or foot.x > 320.0
+    var pennant = Pennant { words, foot, top: foot.y - 44.0, length, is_lit, flies_left }
+    if pennant.hides_a_sign(limits) { pennant.flies_left = foot.x > 0.0 }
+
+    // It's raised until it's clear, or lowered if it comes to the roof first.
+    var step = -4.0
+    while pennant.hides_a_sign(limits) or planted.any(other => overlaps(pennant, other)) {
+      if limits?.roof is some(roof) and pennant.top + step < roof { step = 4.0 }
+      pennant.top += step
+    }
+
     planted.push(pennant)
   }
 
@@ -59,12 +88,18 @@ fn pole(pennant: Pennant) -> Html {
     """
 }
 
-fn flag(pennant: Pennant) -> Html {
-  direction = if pennant.flies_left() { -1.0 } else { 1.0 }
+fn flag(pennant: Pennant, least_size: F64?) -> Html {
+  direction = if pennant.flies_left { -1.0 } else { 1.0 }
   length = short(pennant.length)
-  var label = Column { center: direction * (length / 2.0 - 4.0), width: length - 20.0, bottom: 3.5 }
-  style: typesetting.Style = if pennant.is_lit { :bold } else { :italic }
-  label.print(pennant.words, Face { style, size: 15.0, ink: paper })
+  bottom = 3.5 - 0.6 * max((least_size else 0.0) - label_size, 0.0)
+  var label = Column {
+    center: direction * (length / 2.0 - 4.0),
+    width: length - 20.0,
+    bottom,
+    least_size,
+  }
+
+  label.print(pennant.words, Face { style: style(pennant.is_lit), size: label_size, ink: paper })
   half = cloth_height / 2.0
   svg.moved(Point { x: pennant.foot.x, y: pennant.top }, """
     <path d="M0 0H{length}l-9 {half} 9 {half}H0Z" transform="scale({direction} 1)" fill="{if pennant.is_lit { red } else { navy }}" stroke="{paper}" stroke-width="1.3"/>

@@ -37,12 +37,12 @@ pub fn draw(acts: [Act], star: Star? = none) -> Text {
   claim print_tiny_act.calls.size == min(acts.size - 1, 1)
 
   // The flags, the ring's sky and the whale are drawn from that bill too.
-  claim before big_top.draw(shown, _) { shown == bill.draw_up(acts) }
+  claim before big_top.draw(shown, _, _) { shown == bill.draw_up(acts) }
 
   // The seats, the lamps, the missed flag and the foot all show the house of the whole log.
   claim before stands.draw(_, house) { is_house_of(house, acts) }
   claim before globe.draw(_, house, _) { is_house_of(house, acts) }
-  claim before pennants.draw(_, missed, _) { missed == House(acts).regret() }
+  claim before pennants.draw(_, missed, _, _) { missed == House(acts).regret() }
   claim before ringmaster.takings(house) { is_house_of(house, acts) }
   claim before ringmaster.regret(house) { is_house_of(house, acts) }
   claim stands.draw called and globe.draw called and pennants.draw called and print_foot called

@@ -10,6 +10,15 @@ pub const soot: Str = "#33241f"
 
 pub data Point { x: F64, y: F64 }
 
+pub data Area { left: F64, top: F64, width: F64, height: F64 }
+
+pub fn Area.meets(self, other: Area) -> Bool {
+  @left < other.left + other.width
+    and other.left < @left + @width
+    and @top < other.top + other.height
+    and other.top < @top + @height
+}
+
 // Angles are in degrees, counterclockwise from the right, as longitude is when seen from above the
 // North Pole.
 pub fn polar(radius: F64, degrees: F64) -> Point {
