@@ -124,7 +124,7 @@ fn key(least_size: F64?) -> Html {
   column.skip(14.0)
   column.print(
     "Up to {seating.millions_per_seat} million to a seat. The ring shows the dawn of the headline act.",
-    Face { ..note, size: 20.0, ink: "#a9b7b8" },
+    Face { ..note, size: if growth > 0.0 { 13.0 } else { 20.0 }, ink: "#a9b7b8" },
   )
   """
     <g transform="translate(32 {top + 8.0 + 0.4 * growth}) scale(2)">{stands.figure(true)}</g>

@@ -3,7 +3,9 @@ import io
 import system
 import ./bill { Act }
 import ./diary
+import ./paper { Paper }
 import ./poster
+import ./press
 import ./star { Star }
 
 // Turns a log of small events into a circus poster, as SVG.
@@ -15,11 +17,16 @@ data Options {
   log: cli.FileOrDash?,    // the log, or standard input if it's left out
   zone: Text?,             // the time zone that the log starts in, such as Europe/London
   out: cli.FileOrDash?,    // save the poster here instead of printing it
+  paper: Text?,            // fit it to A4, A3, A2, A1, letter, tabloid, 18x24 or 24x36
   starring: cli.AnyText?,  // whose poster it is, in up to 60 characters
 }
 
 Options is cli.Cli {
-  log as "LOG", zone as "-z --zone NAME", out as "-o --out FILE", starring as "--starring NAME"
+  log as "LOG",
+  zone as "-z --zone NAME",
+  out as "-o --out FILE",
+  paper as "--paper SIZE",
+  starring as "--starring NAME"
 }
 
 // Nothing else may write a file, so the claims on `run` cover all that's saved.
@@ -27,6 +34,11 @@ claim never uses files except [files.read, run]
 
 // Each case holds the message for the user.
 type Failure = bad_log(Text) | bad_command(Text) | not_written(Text)
+
+fn read_paper(name: Str) -> Paper {
+  sizes = Paper.all.map(size => size.title).join(", ")
+  paper.named(name) else fail Failure.bad_command("--paper takes one of {sizes}")
+}
 
 fn read_star(name: Str) -> Star {
   text = system.raw_name_bytes(name).into_text()
@@ -77,6 +89,7 @@ fn run(options: Options) {
     }
   }
 
+  size = options.paper.map(name => read_paper(name))
   starring = options.starring.map(name => read_star(name.text()))
   log = io.reader_or_stdin(options.log?.path()).read_all() catch e {
     fail Failure.bad_command("{e}")
@@ -90,7 +103,14 @@ fn run(options: Options) {
     }
   }
 
-  picture = poster.draw(events.map(event => Act(event)), starring)
+  acts = events.map(event => Act(event))
+  picture = match size {
+    none => poster.draw(acts, starring)
+    some(chosen) => press.draw(acts, starring, chosen) catch _ {
+      fail Failure.bad_log("the bill is too long for one sheet. Leave out --paper")
+    }
+  }
+
   io.save_or_print(options.out?.path(), add => add(picture)) catch e {
     fail Failure.not_written("couldn't write the poster: {e}")
   }

@@ -276,6 +276,30 @@ test "a star's name that's blank or too long is refused" with scenarios {
   })
 }
 
+test "a size of paper may be written in either case" with scenarios {
+  (name, size) = each(
+    ("a3", `width="297mm" height="420mm"`),
+    ("Letter", `width="8.5in" height="11in"`),
+    ("18X24", `width="18in" height="24in"`),
+  )
+
+  with_tool(() => {
+    printed = run_command("log -z UTC --paper {name}")
+    expect printed.exit_code == 0 and printed.stderr == "" and printed.stdout.contains(size)
+    expect run_command("log -z UTC --paper {name} -o old.svg") == CommandResult {}
+    expect read_file("old.svg") == printed.stdout
+    expect run_command("log -z UTC --paper {name} -o log") == refusal(2, would_overwrite)
+  })
+}
+
+test "any other size is refused with the list" with scenarios {
+  name = each("A5", "''", "24x18", "inches_18x24")
+  with_tool(() => {
+    expect run_command("log -z UTC --paper {name}")
+      == refusal(2, "--paper takes one of A4, A3, A2, A1, letter, tabloid, 18x24, 24x36")
+  })
+}
+
 // Sets the finished poster beside the log that it was made from.
 fn expect_faithful_poster(log: [Jotting]) {
   printed = run_command("", input: logbook.log_of(log))

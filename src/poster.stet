@@ -14,10 +14,10 @@ import ./svg { Point, navy, red, soot, teal }
 import ./typesetting { Column, Face, Style }
 import ./wood_type
 
-const text_width = 1020.0
+pub const text_width = 1020.0
 
 // The ranks below the headliner. `names` is how many of an act's other cities are listed.
-table Rank | across: Size | style: Style | deed_size: F64 | venue_size: F64 | note_size: F64
+pub table Rank | across: Size | style: Style | deed_size: F64 | venue_size: F64 | note_size: F64
     | names: Size {
   featured   | 2 | :ornate | 50.0 | 42.0 | 17.0 | 2
   supporting | 3 | :bold   | 24.0 | 22.0 | 15.0 | 0
@@ -25,6 +25,12 @@ table Rank | across: Size | style: Style | deed_size: F64 | venue_size: F64 | no
 }
 
 const supporting_turns = 6
+
+// The headliner is at place 0.
+pub fn rank_at(place: Int) -> Rank {
+  if place <= Rank.featured.across { return :featured }
+  if place <= Rank.featured.across + supporting_turns { :supporting } else { :company }
+}
 
 pub fn draw(acts: [Act], star: Star? = none) -> Text {
   require not acts.is_empty()
@@ -79,7 +85,7 @@ spec fn was_printed(text: Str) -> Bool {
   any Column.print(_, words, _) returned _ { words == text }
 }
 
-fn print_masthead(edit page: Column) {
+pub fn print_masthead(edit page: Column) {
   crown = Point { x: page.center, y: page.bottom + 60.0 }
   page.drawing.add(wood_type.line("YOUR AUDIENCE WAS WAKING", crown, 64.0, navy, radius: 1500.0))
   page.skip(102.0)
@@ -94,7 +100,7 @@ fn print_masthead(edit page: Column) {
   page.skip(20.0)
 }
 
-fn print_star(edit page: Column, star: Star, acts: [Act]) {
+pub fn print_star(edit page: Column, star: Star, acts: [Act]) {
   claim was_printed(ringmaster.capitals(star.name)) and was_printed(ringmaster.run(acts))
 
   page.print(ringmaster.capitals(star.name), Face { style: :ornate, size: 76.0, ink: navy })
@@ -102,7 +108,7 @@ fn print_star(edit page: Column, star: Star, acts: [Act]) {
   page.skip(20.0)
 }
 
-fn print_headliner(edit page: Column, turn: Turn) {
+pub fn print_headliner(edit page: Column, turn: Turn) {
   claim was_printed(ringmaster.deed_in_capitals(turn.act))
   claim was_printed(unicode.upper(ringmaster.name(turn.venue)))
   claim was_printed(ringmaster.crowd(turn, 3)) and was_printed(ringmaster.performances(turn))
@@ -136,7 +142,7 @@ fn print_big_top(edit page: Column, playbill: Bill, house: House) {
 }
 
 fn print_undercard(edit page: Column, turns: [Turn]) {
-  claim before set_turn(turn, _, _) { turns.get(set_turn.calls.size) == turn }
+  claim before set_turn(turn, _, _, _, _) { turns.get(set_turn.calls.size) == turn }
   claim set_turn.calls.size == turns.size
 
   featured = turns.first_items(Rank.featured.across)
@@ -148,14 +154,11 @@ fn print_undercard(edit page: Column, turns: [Turn]) {
 }
 
 fn print_rank(edit page: Column, turns: [Turn], rank: Rank) {
-  claim before set_turn(turn, _, _) { turns.get(set_turn.calls.size) == turn }
+  claim before set_turn(turn, _, _, _, _) { turns.get(set_turn.calls.size) == turn }
   claim set_turn.calls.size == turns.size
 
   if turns.is_empty() { return }
-  if rank == :company {
-    page.print("SUPPORTED BY THE ENTIRE COMPANY", Face { style: :bold, size: 19.0, ink: teal })
-    page.skip(14.0)
-  }
+  if rank == :company { print_company_heading(edit page) }
 
   var done = 0
   while done < turns.size {
@@ -167,17 +170,26 @@ fn print_rank(edit page: Column, turns: [Turn], rank: Rank) {
     page.skip(rank.note_size * 1.2)
   }
 
+  print_rule(edit page)
+}
+
+pub fn print_company_heading(edit page: Column) {
+  page.print("SUPPORTED BY THE ENTIRE COMPANY", Face { style: :bold, size: 19.0, ink: teal })
+  page.skip(14.0)
+}
+
+pub fn print_rule(edit page: Column) {
   page.drawing.add(sheet.rule(page.bottom + 2.0))
   page.skip(26.0)
 }
 
-// Shorter turns are centered on the tallest.
-fn print_row(edit page: Column, row: [Turn], rank: Rank) {
-  claim before set_turn(turn, _, _) { row.get(set_turn.calls.size) == turn }
+// Shorter turns are centered on the tallest. `scale` shrinks their type.
+pub fn print_row(edit page: Column, row: [Turn], rank: Rank, scale: F64 = 1.0, gutter: F64 = 30.0) {
+  claim before set_turn(turn, _, _, _, _) { row.get(set_turn.calls.size) == turn }
   claim set_turn.calls.size == row.size
 
   cell_width = page.width / F64(row.size)
-  cells = row.map(turn => set_turn(turn, rank, cell_width - 30.0))
+  cells = row.map(turn => set_turn(turn, rank, cell_width - gutter, page.least_size, scale))
   height = cells.map(cell => cell.bottom).max() else return
   for index, cell in cells {
     left = page.center - page.width / 2.0 + cell_width * F64(index)
@@ -191,25 +203,25 @@ fn print_row(edit page: Column, row: [Turn], rank: Rank) {
   page.skip(height)
 }
 
-fn set_turn(turn: Turn, rank: Rank, cell_width: F64) -> Column {
+fn set_turn(turn: Turn, rank: Rank, cell_width: F64, least_size: F64?, scale: F64) -> Column {
   claim was_printed(ringmaster.deed_in_capitals(turn.act))
   claim was_printed(unicode.upper(ringmaster.name(turn.venue)))
   claim was_printed(ringmaster.crowd(turn, rank.names))
     and was_printed(ringmaster.performances(turn))
 
-  var cell = Column { center: 0.0, width: cell_width, bottom: 0.0 }
-  note = Face { style: :italic, size: rank.note_size, ink: soot }
+  var cell = Column { center: 0.0, width: cell_width, bottom: 0.0, least_size }
+  note = Face { style: :italic, size: rank.note_size * scale, ink: soot }
   deed = ringmaster.deed_in_capitals(turn.act)
   venue = unicode.upper(ringmaster.name(turn.venue))
-  cell.print(deed, Face { style: rank.style, size: rank.deed_size, ink: red })
-  cell.print(ringmaster.before(turn.venue), Face { ..note, size: rank.note_size * 1.15 })
-  cell.print(venue, Face { style: rank.style, size: rank.venue_size, ink: navy })
+  cell.print(deed, Face { style: rank.style, size: rank.deed_size * scale, ink: red })
+  cell.print(ringmaster.before(turn.venue), Face { ..note, size: note.size * 1.15 })
+  cell.print(venue, Face { style: rank.style, size: rank.venue_size * scale, ink: navy })
   cell.print(ringmaster.crowd(turn, rank.names), note)
   cell.print(ringmaster.performances(turn), note)
   cell
 }
 
-fn print_tiny_act(edit page: Column, act: Act) {
+pub fn print_tiny_act(edit page: Column, act: Act) {
   claim was_printed(ringmaster.tiny_billing(act))
   claim was_printed("{ringmaster.when(act)}. {ringmaster.tiny_crowd(act)}")
 
@@ -221,7 +233,7 @@ fn print_tiny_act(edit page: Column, act: Act) {
   page.skip(22.0)
 }
 
-fn print_foot(edit page: Column, house: House) {
+pub fn print_foot(edit page: Column, house: House) {
   claim was_printed(unicode.upper(ringmaster.takings(house)))
     and was_printed(ringmaster.regret(house))
 

@@ -81,6 +81,8 @@ fn around(patches: [Patch]) -> Area {
 // Lines of one `group` are directly in the same element.
 pub data Line { words: Text, size: F64, group: Int, area: Area, patches: List<Patch> }
 
+pub fn area_of(lines: [Line]) -> Area { around(lines.flat_map(line => line.patches)) }
+
 // `rectangles` has the tag of each.
 pub data Survey { lines: List<Line>, rectangles: List<(Text, Area)> }
 

@@ -37,6 +37,10 @@ pub fn moved(to: Point, drawing: Html) -> Html {
   "<g transform='translate({to.pair()})'>{drawing}</g>"
 }
 
+pub fn scaled(to: Point, scale: F64, drawing: Html) -> Html {
+  "<g transform='translate({to.pair()}) scale({scale.round_to(6)})'>{drawing}</g>"
+}
+
 pub fn star(center: Point, radius: F64, ink: Str) -> Html {
   corners = List.filled_by(10, step => {
     offset = polar(if step % 2 == 0 { radius } else { radius * 0.42 }, 90.0 + 36.0 * F64(step))

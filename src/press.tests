@@ -1,0 +1,107 @@
+// These tests read finished sheets back, and set them beside the long poster of the same log.
+import ./almanac { utc }
+import ./fixtures { act_at }
+import ./proofreader
+import ./surveyor { Area, Survey, attribute }
+
+// The width and height as the SVG should give them, and then in millimetres.
+table true_size(size: Paper) -> (Str, Str, F64, F64) {
+  :a4           => ("210mm", "297mm", 210.0, 297.0)
+  :a3           => ("297mm", "420mm", 297.0, 420.0)
+  :a2           => ("420mm", "594mm", 420.0, 594.0)
+  :a1           => ("594mm", "841mm", 594.0, 841.0)
+  :letter       => ("8.5in", "11in", 215.9, 279.4)
+  :tabloid      => ("11in", "17in", 279.4, 431.8)
+  :inches_18x24 => ("18in", "24in", 457.2, 609.6)
+  :inches_24x36 => ("24in", "36in", 609.6, 914.4)
+}
+
+fn rectangle(measured: Survey, mark: Str) -> Area? {
+  measured.rectangles.first_where(rectangle => rectangle.0.contains(mark))?.1
+}
+
+fn picture_of(measured: Survey) -> Area? {
+  rectangle(measured, `width="1100" height="1040" fill="none"`)
+}
+
+fn expect_well_printed(printed: Str, size: Paper) {
+  (width_text, height_text, width, height) = true_size(size)
+  root = printed.cut('>').0
+  expect attribute(root, "width") == width_text and attribute(root, "height") == height_text
+  expect attribute(root, "viewBox") == "0 0 {width} {height}"
+
+  // The wash covers all but the background, which is the first rectangle.
+  measured = surveyor.survey(printed)
+  wash = rectangle(measured, "url(#browning)") else panic("the sheet should be weathered")
+  expect [wash.left, wash.top, width - wash.right, height - wash.bottom].all(
+    margin => 6.0 < margin < 8.0
+  )
+  border = rectangle(measured, `x="41" y="41"`) else panic("the sheet should have a border")
+  expect wash.holds(border) and (width - border.right).is_near(height - border.bottom, 0.1)
+  expect measured.misprints(border, 6.0 * 25.4 / 72.0) == []
+
+  if picture_of(measured) is some(picture) {
+    expect border.holds(picture) and picture.right - picture.left >= 0.6 * width
+    expect measured.lines.all(line => picture.holds(line.area) or not picture.meets(line.area))
+  }
+
+  expect_turns_in_reading_order(measured, picture_of(measured))
+}
+
+// Each turn is below the one before, or beside it to the right. None is on the picture.
+fn expect_turns_in_reading_order(measured: Survey, picture: Area?) {
+  turns = measured.lines
+    .chunks_by(line => line.group)
+    .filter(lines => lines.any(line => line.words.starts_with("A house of")))
+    .map(lines => surveyor.area_of(lines))
+  for index, turn in turns {
+    expect not (picture?.meets(turn) else false)
+    if turns.get(index - 1) is some(before) {
+      expect turn.top >= before.bottom or (turn.left >= before.right and turn.bottom > before.top)
+    }
+  }
+}
+
+// Lines may break in other places, so spaces are left out.
+fn squeezed_words(printed: Str) -> Text { proofreader.words_of(printed).replace(" ", "") }
+
+fn seats_of(printed: Str) -> List<Str> {
+  printed.split('<').filter(tag => tag.contains("href='#lit'") or tag.contains("href='#dark'"))
+}
+
+fn expect_one_faithful_sheet(acts: [Act], name: Str, size: Paper) -> Survey {
+  printed = draw(acts, star.named(name), size)
+  long = poster.draw(acts, star.named(name))
+  expect_well_printed(printed, size)
+  expect squeezed_words(printed) == squeezed_words(long)
+  expect seats_of(printed) == seats_of(long) and seats_of(printed).size > 2000
+  surveyor.survey(printed)
+}
+
+const chores: [Str] = [
+  "warmed a bottle",
+  "changed a nappy in the dark",
+  "hummed the same song twice",
+  "found the other sock",
+  "ate toast over the sink",
+  "paced the landing",
+  "folded very small clothes",
+]
+
+// No two are alike, so each but the tiny act is a turn.
+fn different_acts(count: Size) -> List<Act> {
+  List.filled_by(count, n => {
+    act_at(utc("2026-11-02T00:30:00Z") + 157m * n, "{chores[n % chores.size]} {n}")
+  })
+}
+
+test "a short bill fills a sheet of any size, with a large picture" {
+  size = each(Paper.all)
+  (count, name) = each((1, ""), (3, "Zoë"))
+  measured = expect_one_faithful_sheet(different_acts(count), name, size)
+  (_, _, width, height) = true_size(size)
+  picture = picture_of(measured) else panic("there should be a picture")
+  expect picture.right - picture.left > 0.65 * width
+  printed = surveyor.area_of(measured.lines)
+  expect printed.top < 0.09 * height and printed.bottom > 0.91 * height
+}
