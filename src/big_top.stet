@@ -112,8 +112,8 @@ fn key(least_size: F64?) -> Html {
   growth = max((least_size else 0.0) - 13.0, 0.0)
   top = height - 132.0 - 6.0 * growth
   var column = Column {
-    center: 150.0 + 3.5 * growth,
-    width: 200.0 + 7.0 * growth,
+    center: 150.0 + 4.0 * growth,
+    width: 200.0 + 8.0 * growth,
     bottom: top,
     least_size,
   }

@@ -83,6 +83,7 @@ pub fn draw(acts: [Act], star: Star? = none) -> Text {
 
 spec fn was_printed(text: Str) -> Bool {
   any Column.print(_, words, _) returned _ { words == text }
+    or any Column.print_run_in(_, _, _, words, _) returned _ { words == text }
 }
 
 pub fn print_masthead(edit page: Column) {
@@ -203,7 +204,7 @@ pub fn print_row(edit page: Column, row: [Turn], rank: Rank, scale: F64 = 1.0, g
   page.skip(height)
 }
 
-fn set_turn(turn: Turn, rank: Rank, cell_width: F64, least_size: F64?, scale: F64) -> Column {
+pub fn set_turn(turn: Turn, rank: Rank, cell_width: F64, least_size: F64?, scale: F64) -> Column {
   claim was_printed(ringmaster.deed_in_capitals(turn.act))
   claim was_printed(unicode.upper(ringmaster.name(turn.venue)))
   claim was_printed(ringmaster.crowd(turn, rank.names))
@@ -214,8 +215,15 @@ fn set_turn(turn: Turn, rank: Rank, cell_width: F64, least_size: F64?, scale: F6
   deed = ringmaster.deed_in_capitals(turn.act)
   venue = unicode.upper(ringmaster.name(turn.venue))
   cell.print(deed, Face { style: rank.style, size: rank.deed_size * scale, ink: red })
-  cell.print(ringmaster.before(turn.venue), Face { ..note, size: note.size * 1.15 })
-  cell.print(venue, Face { style: rank.style, size: rank.venue_size * scale, ink: navy })
+  before_face = Face { ..note, size: note.size * 1.15 }
+  venue_face = Face { style: rank.style, size: rank.venue_size * scale, ink: navy }
+  if rank == :company {
+    cell.print_run_in(ringmaster.before(turn.venue), before_face, venue, venue_face)
+  } else {
+    cell.print(ringmaster.before(turn.venue), before_face)
+    cell.print(venue, venue_face)
+  }
+
   cell.print(ringmaster.crowd(turn, rank.names), note)
   cell.print(ringmaster.performances(turn), note)
   cell

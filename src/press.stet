@@ -18,24 +18,36 @@ const picture_gap = 12.0
 
 // Each is a share of the size on the long poster. `scale` is for all the type, and `company`
 // shrinks the lowest rank further. `picture` is the least that's wanted.
-data Setting { scale: F64, company: F64, picture: F64 }
+// With wings, the grandest turns after the headliner stand on either side of the picture.
+data Setting { scale: F64, company: F64 = 1.0, picture: F64 = 0.0, has_wings: Bool = false }
 
 // The first that holds the bill is used.
 const settings: [Setting] = [
-  Setting { scale: 1.0, company: 1.0, picture: 0.95 },
-  Setting { scale: 0.9, company: 1.0, picture: 0.92 },
-  Setting { scale: 0.8, company: 1.0, picture: 0.88 },
-  Setting { scale: 0.7, company: 1.0, picture: 0.82 },
-  Setting { scale: 0.62, company: 1.0, picture: 0.76 },
-  Setting { scale: 0.55, company: 1.0, picture: 0.76 },
-  Setting { scale: 0.6, company: 0.7, picture: 0.0 },
+  Setting { scale: 1.0, picture: 0.95 },
+  Setting { scale: 0.9, picture: 0.92 },
+  Setting { scale: 0.8, picture: 0.88 },
+  Setting { scale: 0.7, picture: 0.82 },
+  Setting { scale: 0.62, picture: 0.76 },
+  Setting { scale: 0.55, picture: 0.76 },
+  Setting { scale: 1.0, company: 1.0, has_wings: true },
+  Setting { scale: 0.9, company: 1.0, has_wings: true },
+  Setting { scale: 0.8, company: 0.9, has_wings: true },
+  Setting { scale: 0.7, company: 0.85, has_wings: true },
+  Setting { scale: 0.65, company: 0.8, has_wings: true },
+  Setting { scale: 0.6, company: 0.75, has_wings: true },
+  Setting { scale: 0.55, company: 0.7, has_wings: true },
+  Setting { scale: 0.5, company: 0.65, has_wings: true },
+  Setting { scale: 0.45, company: 0.6, has_wings: true },
+  Setting { scale: 0.4, company: 0.6, has_wings: true },
+  Setting { scale: 0.35, company: 0.6, has_wings: true },
 ]
 
 // Everything that a sheet is printed from.
 data Job { paper: Paper, acts: [Act], star: Star?, playbill: Bill, house: House }
 
-// `picture` is the picture's scale, and `spare` is the page's height that's left over.
-data Plan { setting: Setting, picture: F64, spare: F64 }
+// `picture` is the picture's scale, and `spare` is the page's height that's left over. The
+// turns below the picture begin at `wings_end`.
+data Plan { setting: Setting, picture: F64, spare: F64, wings_end: Size }
 
 pub type TooLong {}
 
@@ -74,14 +86,18 @@ fn Job.plan(self) -> Plan {
     @print_tail(edit page)
     least = @least_picture(setting)
     page.skip((least * big_top.height + 2.0 * picture_gap) / setting.scale)
-    end = fill(edit page, turns, 1, setting, @page_height(setting))
+    wings_end = if setting.has_wings { fill_wings(page, turns, least, setting) } else { 1 }
+    end = fill(edit page, turns, wings_end, setting, @page_height(setting))
     spare = @page_height(setting) - page.bottom
     if end < turns.size or spare < 0.0 { continue }
 
-    picture = min(1.0, least + (spare * setting.scale / big_top.height * 1000.0).floor() / 1000.0)
+    largest = if wings_end > 1 { least } else { 1.0 }
+    picture =
+      min(largest, least + (spare * setting.scale / big_top.height * 1000.0).floor() / 1000.0)
     return Plan {
       setting,
       picture,
+      wings_end,
       spare: spare - (picture - least) * big_top.height / setting.scale,
     }
   }
@@ -104,8 +120,57 @@ fn fill(edit page: Column, turns: [Turn], from: Size, setting: Setting, limit: F
   at
 }
 
-// The longest date with its encores takes about this many ems, with the space beside it.
-const company_ems = 19.0
+// These are in the frame's units.
+const wings_span = 1096.0
+const least_wing_gap = 20.0
+
+// Returns where the turns end that fit in the wings, which take no member of the company.
+fn fill_wings(page: Column, turns: [Turn], picture: F64, setting: Setting) -> Size {
+  var end = 1, room = (big_top.height * picture + least_wing_gap) / setting.scale
+  while end + 2 <= turns.size and poster.rank_at(end) != :company {
+    room -= set_pair(page, turns, end, picture, setting).bottom + least_wing_gap / setting.scale
+    if room < 0.0 { break }
+    end += 2
+  }
+
+  end
+}
+
+// Sets the turn at `place` in the left wing, and the next one level with it in the right.
+fn set_pair(page: Column, turns: [Turn], place: Size, picture: F64, setting: Setting) -> Column {
+  width = ((wings_span - big_top.width * picture) / 2.0 - picture_gap) / setting.scale
+  reach = wings_span / 2.0 / setting.scale - width / 2.0
+  left = poster.set_turn(turns[place], poster.rank_at(place), width, page.least_size, 1.0)
+  right = poster.set_turn(turns[place + 1], poster.rank_at(place + 1), width, page.least_size, 1.0)
+  var pair = Column { center: 0.0, width, bottom: max(left.bottom, right.bottom) }
+  for (x, cell) in [(-reach, left), (reach, right)] {
+    pair.drawing.add(svg.moved(Point { x, y: (pair.bottom - cell.bottom) / 2.0 }, cell.drawing))
+  }
+
+  pair
+}
+
+// Spreads the pairs down the sides of a picture whose top is at `top`.
+fn print_wings(edit page: Column, turns: [Turn], top: F64, plan: Plan) {
+  var pairs = List<Column>(), free = big_top.height * plan.picture / plan.setting.scale, at = 1
+  while at < plan.wings_end {
+    pair = set_pair(page, turns, at, plan.picture, plan.setting)
+    free -= pair.bottom
+    pairs.push(pair)
+    at += 2
+  }
+
+  between = max(free / F64(pairs.size), least_wing_gap / plan.setting.scale)
+  var y = top + (free - between * F64(pairs.size - 1)) / 2.0
+  for pair in pairs {
+    page.drawing.add(svg.moved(Point { x: page.center, y }, pair.drawing))
+    y += pair.bottom + between
+  }
+}
+
+// "Before the Waking Millions of" and most cities take no more ems than this, with the space beside
+// them.
+const company_ems = 21.0
 
 fn company_size(page: Column, setting: Setting) -> F64 {
   max(Rank.company.note_size * setting.company, page.least_size else 0.0)
@@ -136,7 +201,7 @@ fn print_row(edit page: Column, row: [Turn], place: Size, setting: Setting) {
   if rank == :company {
     size = company_size(page, setting)
     poster.print_row(edit page, row, rank, setting.company, gutter: size)
-    page.skip(size * 0.6)
+    page.skip(size * 0.45)
   } else {
     poster.print_row(edit page, row, rank)
     page.skip(rank.note_size * 1.2)
@@ -172,6 +237,7 @@ fn Job.print_picture(self, edit page: Column, plan: Plan) {
   corner = Point { x: page.center - big_top.width * scale / 2.0, y: page.bottom }
   picture = big_top.draw(@playbill, @house, @paper.least_size(plan.picture))
   page.drawing.add(svg.scaled(corner, scale, picture))
+  print_wings(edit page, @playbill.turns, corner.y, plan)
   page.skip(big_top.height * scale + picture_gap / plan.setting.scale)
 }
 
@@ -185,7 +251,7 @@ fn Job.first_sheet(self, plan: Plan) -> Text {
   horizon = page.bottom
   @print_picture(edit page, plan)
   page.skip(gap)
-  print_rows(edit page, turns, 1, plan.setting)
+  print_rows(edit page, turns, plan.wings_end, plan.setting)
   page.skip(gap)
   @print_tail(edit page)
   @framed(page, plan.setting, horizon, ringmaster.announce(turns[0]))

@@ -1,5 +1,6 @@
 // These tests read finished sheets back, and set them beside the long poster of the same log.
 import ./almanac { utc }
+import ./diary
 import ./fixtures { act_at }
 import ./proofreader
 import ./surveyor { Area, Survey, attribute }
@@ -80,7 +81,7 @@ fn expect_one_faithful_sheet(acts: [Act], name: Str, size: Paper) -> Survey {
 
 const chores: [Str] = [
   "warmed a bottle",
-  "changed a nappy in the dark",
+  "changed a nappy in the dark, number",
   "hummed the same song twice",
   "found the other sock",
   "ate toast over the sink",
@@ -104,4 +105,39 @@ test "a short bill fills a sheet of any size, with a large picture" {
   expect picture.right - picture.left > 0.65 * width
   printed = surveyor.area_of(measured.lines)
   expect printed.top < 0.09 * height and printed.bottom > 0.91 * height
+}
+
+const fortnight: Str = """
+  zone Europe/London
+  2026-11-02 00:10 warmed a bottle
+  2026-11-02 03:40 changed a nappy in the dark
+  2026-11-03 01:35 hummed the same song twice
+  2026-11-04 04:15 found the other sock
+  2026-11-05 05:50 ate toast over the sink
+  2026-11-06 00:10 warmed a bottle
+  2026-11-07 02:45 paced the landing
+  2026-11-08 23:20 folded very small clothes
+  2026-11-11 00:00 warmed a bottle
+  2026-11-12 04:20 achieved a burp
+  2026-11-13 11:45 reheated the same tea
+  2026-11-15 16:00 sat down
+  """
+
+const names: [Str] = ["", "Mum", "Grandmother Wilhelmina Featherstonehaugh-Cholmondeley of Kew"]
+
+test "the sample fortnight fits one sheet of any size" {
+  acts = diary.read(fortnight, none).map(event => Act(event))
+  _ = expect_one_faithful_sheet(acts, each(names), each(Paper.all))
+}
+
+test "so does a bill that ends anywhere in the wings or the first rows" {
+  _ = expect_one_faithful_sheet(different_acts(each(2..=14)), "Mum", :a4)
+}
+
+test "A3 holds 30 turns and A1 holds 220, even with a star and encores" {
+  (size, turns) = each((Paper.a3, 30), (Paper.a1, 220))
+  once = different_acts(turns)
+  acts = each(different_acts(turns + 1), once + once + once)
+  expect bill.draw_up(acts).turns.size == turns
+  _ = expect_one_faithful_sheet(acts, each(names), size)
 }

@@ -52,6 +52,30 @@ pub fn Column.print(edit self, words: Str, face: Face) {
   }
 }
 
+// Sets two phrases in plain faces on one line, no larger than the second's size. If they'd then be
+// too small, or this isn't on paper, they take a line each.
+pub fn Column.print_run_in(
+  edit self,
+  first: Str,
+  first_face: Face,
+  second: Str,
+  second_face: Face,
+) {
+  (first_ems, second_ems) = (ems(first, first_face.style), ems(second, second_face.style))
+  total = first_ems + 0.3 + second_ems
+  if @least_size is some(least) and total * least <= @width {
+    size = max(min(second_face.size, @width / total), least)
+    left = Point { x: @center + (first_ems - total) * size / 2.0, y: @bottom + 0.86 * size }
+    right = Point { ..left, x: @center + (total - second_ems) * size / 2.0 }
+    @drawing.add(plain_line(first, left, Face { ..first_face, size }))
+    @drawing.add(plain_line(second, right, Face { ..second_face, size }))
+    @bottom += 1.16 * size
+  } else {
+    @print(first, first_face)
+    @print(second, second_face)
+  }
+}
+
 fn Column.lines(self, words: Str, face: Face) -> List<Text> {
   room = @width / (face.size * least_shrink)
   least = @least_size else return balanced_lines(words, face.style, room)
