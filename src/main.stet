@@ -18,6 +18,7 @@ data Options {
   zone: Text?,             // the time zone that the log starts in, such as Europe/London
   out: cli.FileOrDash?,    // save the poster here instead of printing it
   paper: Text?,            // fit it to A4, A3, A2, A1, letter, tabloid, 18x24 or 24x36
+  sheet: Text?,            // which sheet of a bill that takes several, counting from 1
   starring: cli.AnyText?,  // whose poster it is, in up to 60 characters
 }
 
@@ -26,6 +27,7 @@ Options is cli.Cli {
   zone as "-z --zone NAME",
   out as "-o --out FILE",
   paper as "--paper SIZE",
+  sheet as "--sheet N",
   starring as "--starring NAME"
 }
 
@@ -38,6 +40,24 @@ type Failure = bad_log(Text) | bad_command(Text) | not_written(Text)
 fn read_paper(name: Str) -> Paper {
   sizes = Paper.all.map(size => size.title).join(", ")
   paper.named(name) else fail Failure.bad_command("--paper takes one of {sizes}")
+}
+
+fn read_sheet_number(options: Options) -> Int {
+  digits = options.sheet else return 1
+  if options.paper is none { fail Failure.bad_command("--sheet needs --paper") }
+  if not digits.bytes.all(b => b.is_digit()) or digits.bytes.all(b => b == '0') {
+    fail Failure.bad_command("--sheet takes a whole number from 1")
+  }
+
+  digits.to_int() else Int.max_value()  // One that's too large to hold is past the end too.
+}
+
+fn explain(refusal: press.Refusal) -> Failure {
+  match refusal {
+    :too_long => :bad_log("an event is too long for a sheet. Shorten it, or leave out --paper")
+    :no_such_sheet(count) =>
+      :bad_command("--sheet is past the end, as this bill takes {count.with_noun("sheet")}")
+  }
 }
 
 fn read_star(name: Str) -> Star {
@@ -90,6 +110,7 @@ fn run(options: Options) {
   }
 
   size = options.paper.map(name => read_paper(name))
+  number = read_sheet_number(options)
   starring = options.starring.map(name => read_star(name.text()))
   log = io.reader_or_stdin(options.log?.path()).read_all() catch e {
     fail Failure.bad_command("{e}")
@@ -104,15 +125,21 @@ fn run(options: Options) {
   }
 
   acts = events.map(event => Act(event))
-  picture = match size {
-    none => poster.draw(acts, starring)
-    some(chosen) => press.draw(acts, starring, chosen) catch _ {
-      fail Failure.bad_log("the bill is too long for one sheet. Leave out --paper")
+  printed = match size {
+    none => press.Printed { svg: poster.draw(acts, starring), count: 1 }
+    some(chosen) => press.draw(acts, starring, chosen, number) catch refusal {
+      fail explain(refusal)
     }
   }
 
-  io.save_or_print(options.out?.path(), add => add(picture)) catch e {
+  io.save_or_print(options.out?.path(), add => add(printed.svg)) catch e {
     fail Failure.not_written("couldn't write the poster: {e}")
+  }
+
+  if printed.count > 1 {
+    io.print_error(
+      "audience: this is sheet {number} of {printed.count}. Use --sheet for the others"
+    )
   }
 }
 

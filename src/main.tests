@@ -300,6 +300,54 @@ test "any other size is refused with the list" with scenarios {
   })
 }
 
+fn bottles(count: Size) -> Text {
+  lines = List.filled_by(count, n => {
+    "{almanac.utc("2026-11-02T00:30:00Z") + 157m * n} gave bottle number {n + 1}\n"
+  })
+
+  lines.join("")
+}
+
+test "each of several sheets says which it is" with scenarios {
+  with_tool(() => {
+    write_file("log", bottles(400))
+    first = run_command("log --paper Letter")
+    count = first.stderr.cut_text("sheet 1 of ").1?.cut('.').0 else panic("it should be counted")
+    note = "of {count}. Use --sheet for the others\n"
+    expect first.exit_code == 0 and first.stderr == "audience: this is sheet 1 {note}"
+    expect run_command("log --paper Letter --sheet 1") == first
+    billed = proofreader.words_of(first.stdout).count("A house of")
+    expect first.stdout.contains(">And {399 - billed} more performances on the following sheets<")
+
+    expect run_command("log --paper Letter --sheet 2 -o second.svg")
+      == CommandResult { stderr: "audience: this is sheet 2 {note}" }
+    second = proofreader.words_of(read_file("second.svg") else panic("it should be saved"))
+    next = proofreader.read_poster(run_command("log").stdout).turns[billed]
+    expect second.starts_with("YOUR AUDIENCE WAS WAKING Sheet 2 of {count} {next.deed} Before")
+    expect run_command("log --paper Letter --sheet 400")
+      == refusal(2, "--sheet is past the end, as this bill takes {count} sheets")
+  })
+}
+
+test "a sheet that there can't be is refused, and nothing is written" with scenarios {
+  (arguments, message) = each(
+    ("--sheet 1", "--sheet needs --paper"),
+    (
+      "--paper a3 --sheet {each("2", "9".repeat(30))}",
+      "--sheet is past the end, as this bill takes 1 sheet",
+    ),
+    (
+      "--paper a3 --sheet {each("0", "-1", "1.5", "two", "''")}",
+      "--sheet takes a whole number from 1",
+    ),
+  )
+
+  with_tool(() => {
+    expect run_command("log -z UTC -o old.svg {arguments}") == refusal(2, message)
+    expect read_file("old.svg") == old_poster
+  })
+}
+
 // Sets the finished poster beside the log that it was made from.
 fn expect_faithful_poster(log: [Jotting]) {
   printed = run_command("", input: logbook.log_of(log))

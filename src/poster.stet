@@ -86,10 +86,14 @@ spec fn was_printed(text: Str) -> Bool {
     or any Column.print_run_in(_, _, _, words, _) returned _ { words == text }
 }
 
-pub fn print_masthead(edit page: Column) {
+pub fn print_title(edit page: Column) {
   crown = Point { x: page.center, y: page.bottom + 60.0 }
   page.drawing.add(wood_type.line("YOUR AUDIENCE WAS WAKING", crown, 64.0, navy, radius: 1500.0))
   page.skip(102.0)
+}
+
+pub fn print_masthead(edit page: Column) {
+  print_title(edit page)
   page.print("Whenever you were up alone, it was dawn for somebody", Face {
     style: :italic,
     size: 23.0,
@@ -101,10 +105,14 @@ pub fn print_masthead(edit page: Column) {
   page.skip(20.0)
 }
 
+pub fn print_name(edit page: Column, star: Star) {
+  page.print(ringmaster.capitals(star.name), Face { style: :ornate, size: 76.0, ink: navy })
+}
+
 pub fn print_star(edit page: Column, star: Star, acts: [Act]) {
   claim was_printed(ringmaster.capitals(star.name)) and was_printed(ringmaster.run(acts))
 
-  page.print(ringmaster.capitals(star.name), Face { style: :ornate, size: 76.0, ink: navy })
+  print_name(edit page, star)
   page.print(ringmaster.run(acts), Face { style: :italic, size: 23.0, ink: soot })
   page.skip(20.0)
 }

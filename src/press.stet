@@ -1,4 +1,5 @@
-// Fits the poster to a sheet of paper. A plan is made by measuring, and the sheet is drawn from it.
+// Fits the poster to sheets of paper. A plan of them all is made by measuring, and then one is
+// drawn.
 import ./big_top
 import ./bill { Act, Bill, Turn }
 import ./house { House }
@@ -7,8 +8,8 @@ import ./poster { Rank }
 import ./ringmaster
 import ./sheet
 import ./star { Star }
-import ./svg { Point }
-import ./typesetting { Column }
+import ./svg { Point, soot, teal }
+import ./typesetting { Column, Face }
 import ./wood_type
 
 // These are in the frame's units, and keep the print inside the border.
@@ -21,7 +22,7 @@ const picture_gap = 12.0
 // With wings, the grandest turns after the headliner stand on either side of the picture.
 data Setting { scale: F64, company: F64 = 1.0, picture: F64 = 0.0, has_wings: Bool = false }
 
-// The first that holds the bill is used.
+// The first that holds the bill is used. If none does, it's the paper's tightest.
 const settings: [Setting] = [
   Setting { scale: 1.0, picture: 0.95 },
   Setting { scale: 0.9, picture: 0.92 },
@@ -45,17 +46,27 @@ const settings: [Setting] = [
 // Everything that a sheet is printed from.
 data Job { paper: Paper, acts: [Act], star: Star?, playbill: Bill, house: House }
 
-// `picture` is the picture's scale, and `spare` is the page's height that's left over. The
-// turns below the picture begin at `wings_end`.
-data Plan { setting: Setting, picture: F64, spare: F64, wings_end: Size }
+// `picture` is the picture's scale, and `spare` is the height that's left over on sheet 1. The
+// turns below the picture begin at `wings_end`, and `ends` has where each sheet's turns end.
+data Plan { setting: Setting, picture: F64, spare: F64, wings_end: Size, ends: List<Size> }
 
-pub type TooLong {}
+pub type Refusal = too_long | no_such_sheet(count: Size)
 
-pub fn draw(acts: [Act], star: Star?, paper: Paper) -> Text {
+// `count` is how many sheets the whole bill takes.
+pub data Printed { svg: Text, count: Size }
+
+// Sheets are numbered from 1.
+pub fn draw(acts: [Act], star: Star?, paper: Paper, number: Int) -> Printed {
   require not acts.is_empty()
 
   job = Job { paper, acts, star, playbill: bill.draw_up(acts), house: House(acts) }
-  job.first_sheet(job.plan())
+  plan = job.plan()
+  count = plan.ends.size
+  if not 1 <= number <= count { fail Refusal.no_such_sheet(count) }
+  Printed {
+    svg: if number == 1 { job.first_sheet(plan) } else { job.later_sheet(plan, number) },
+    count,
+  }
 }
 
 // A page is in the long poster's units, and is scaled as a whole as it's put in the frame.
@@ -81,40 +92,71 @@ fn Job.least_picture(self, setting: Setting) -> F64 {
 fn Job.plan(self) -> Plan {
   turns = @playbill.turns
   for setting in settings.filter(setting => setting.scale >= @paper.tightest) {
-    var page = @page(setting)
-    @print_head(edit page)
-    @print_tail(edit page)
-    least = @least_picture(setting)
-    page.skip((least * big_top.height + 2.0 * picture_gap) / setting.scale)
-    wings_end = if setting.has_wings { fill_wings(page, turns, least, setting) } else { 1 }
-    end = fill(edit page, turns, wings_end, setting, @page_height(setting))
-    spare = @page_height(setting) - page.bottom
-    if end < turns.size or spare < 0.0 { continue }
+    if @plan_first_sheet(setting, false) is some(plan) and plan.ends[0] == turns.size {
+      return plan
+    }
 
-    largest = if wings_end > 1 { least } else { 1.0 }
-    picture =
-      min(largest, least + (spare * setting.scale / big_top.height * 1000.0).floor() / 1000.0)
-    return Plan {
-      setting,
-      picture,
-      wings_end,
-      spare: spare - (picture - least) * big_top.height / setting.scale,
+    if setting.has_wings and setting.scale == @paper.tightest {
+      if @plan_first_sheet(setting, true) is some(plan) {
+        return Plan { ..plan, ends: @divide(plan.ends[0], setting) }
+      }
     }
   }
 
-  fail TooLong {}
+  fail Refusal.too_long
 }
 
-// Moves down the page by as many turns as fit above `limit`, and returns where they end.
-fn fill(edit page: Column, turns: [Turn], from: Size, setting: Setting, limit: F64) -> Size {
-  var at = from
+// Returns none if there's no room for what sheet 1 always has.
+fn Job.plan_first_sheet(self, setting: Setting, has_more: Bool) -> Plan? {
+  turns = @playbill.turns
+  var page = @page(setting)
+  @print_head(edit page)
+  if has_more { print_more(edit page, @acts.size, turns.size) }  // The real counts are no longer.
+  @print_tail(edit page)
+  least = @least_picture(setting)
+  page.skip((least * big_top.height + 2.0 * picture_gap) / setting.scale)
+  if page.bottom > @page_height(setting) { return none }
+
+  wings_end = if setting.has_wings { fill_wings(page, turns, least, setting) } else { 1 }
+  end = fill(edit page, turns, wings_end, setting, @page_height(setting))
+  room = @page_height(setting) - page.bottom
+  largest = if wings_end > 1 { least } else { 1.0 }
+  picture = min(largest, least + (room * setting.scale / big_top.height * 1000.0).floor() / 1000.0)
+  spare = room - (picture - least) * big_top.height / setting.scale
+  Plan { setting, picture, spare, wings_end, ends: [end] }
+}
+
+// Returns where the turns of each sheet end, given where those of sheet 1 do.
+fn Job.divide(self, first_end: Size, setting: Setting) -> List<Size> {
+  turns = @playbill.turns
+  var header = @page(setting)
+  @print_later_head(edit header, 2, 2)  // The numbers don't change its height.
+  var ends: List<Size> = [first_end], at = first_end
   while at < turns.size {
-    end = row_end(page, turns, at, setting)
+    var page = Column { ..header, drawing: "" }
+    end = fill(edit page, turns, at, setting, @page_height(setting))
+    if end == at { fail Refusal.too_long }
+    ends.push(end)
+    at = end
+  }
+
+  ends
+}
+
+// Moves down the page by as many turns as fit above `limit`, and returns where they end. The last
+// row may be a short one.
+fn fill(edit page: Column, turns: [Turn], from: Size, setting: Setting, limit: F64) -> Size {
+  var at = from, last = turns.size
+  while at < last {
+    end = row_end(page, turns[..last], at, setting)
     var trial = Column { ..page, drawing: "" }
     print_row(edit trial, turns[at..end], at, setting)
-    if trial.bottom > limit { break }
-    page.bottom = trial.bottom
-    at = end
+    if trial.bottom > limit {
+      last = end - 1
+    } else {
+      page.bottom = trial.bottom
+      at = end
+    }
   }
 
   at
@@ -251,10 +293,42 @@ fn Job.first_sheet(self, plan: Plan) -> Text {
   horizon = page.bottom
   @print_picture(edit page, plan)
   page.skip(gap)
-  print_rows(edit page, turns, plan.wings_end, plan.setting)
+  print_rows(edit page, turns[..plan.ends[0]], plan.wings_end, plan.setting)
+  if plan.ends.size > 1 {
+    rest = turns[plan.ends[0]..].sum(turn => 1 + turn.encores.size)
+    print_more(edit page, rest, plan.ends.size - 1)
+  }
+
   page.skip(gap)
   @print_tail(edit page)
   @framed(page, plan.setting, horizon, ringmaster.announce(turns[0]))
+}
+
+fn print_more(edit page: Column, performances: Int, sheets: Int) {
+  page.print(ringmaster.more(performances, sheets), Face { style: :bold, size: 21.0, ink: teal })
+  page.skip(18.0)
+}
+
+fn Job.print_later_head(self, edit page: Column, number: Int, count: Int) {
+  poster.print_title(edit page)
+  page.skip(8.0)
+  if @star is some(who) { poster.print_name(edit page, who) }
+  page.print(ringmaster.sheet_number(number, count), Face { style: :italic, size: 29.0, ink: soot })
+  page.skip(18.0)
+  poster.print_rule(edit page)
+}
+
+fn Job.later_sheet(self, plan: Plan, number: Int) -> Text {
+  var page = @page(plan.setting)
+  @print_later_head(edit page, number, plan.ends.size)
+  horizon = page.bottom - 24.0 - picture_gap / plan.setting.scale  // This is level with the rule.
+  print_rows(
+    edit page,
+    @playbill.turns[..plan.ends[number - 1]],
+    plan.ends[number - 2],
+    plan.setting,
+  )
+  @framed(page, plan.setting, horizon, ringmaster.sheet_number(number, plan.ends.size))
 }
 
 // The sun's rays spread from `horizon`, which is a height on the page.

@@ -1,4 +1,5 @@
 // These tests read finished sheets back, and set them beside the long poster of the same log.
+import unicode
 import ./almanac { utc }
 import ./diary
 import ./fixtures { act_at }
@@ -71,7 +72,8 @@ fn seats_of(printed: Str) -> List<Str> {
 }
 
 fn expect_one_faithful_sheet(acts: [Act], name: Str, size: Paper) -> Survey {
-  printed = draw(acts, star.named(name), size)
+  Printed { svg: printed, count } = draw(acts, star.named(name), size, 1)
+  expect count == 1
   long = poster.draw(acts, star.named(name))
   expect_well_printed(printed, size)
   expect squeezed_words(printed) == squeezed_words(long)
@@ -140,4 +142,55 @@ test "A3 holds 30 turns and A1 holds 220, even with a star and encores" {
   acts = each(different_acts(turns + 1), once + once + once)
   expect bill.draw_up(acts).turns.size == turns
   _ = expect_one_faithful_sheet(acts, each(names), size)
+}
+
+// Each turn has one crowd, and may have encores.
+fn performances_in(words: Str) -> Int {
+  encores =
+    words.split_text(",and").filter_map(rest => rest.cut_text("encore").0.replace(",", "").to_int())
+  words.count("Ahouseofanestimated") + encores.sum()
+}
+
+// Laid in order, the sheets must read as the long poster does. Returns how many there are.
+fn expect_faithful_sheets(acts: [Act], name: Str, size: Paper) -> Size {
+  starring = star.named(name)
+  Printed { svg: first, count } = draw(acts, starring, size, 1)
+  long = poster.draw(acts, starring)
+  expect_well_printed(first, size)
+  expect seats_of(first) == seats_of(long)
+  expect draw(acts, starring, size, count + 1) fails :no_such_sheet(_)
+
+  var rest = ""
+  for number in 2..=count {
+    later = draw(acts, starring, size, number)
+    expect_well_printed(later.svg, size)
+    expect later.count == count and not later.svg.contains("tent") and seats_of(later.svg) == []
+    heading =
+      "YOUR AUDIENCE WAS WAKING {unicode.upper(name)} Sheet {number} of {count}".replace(" ", "")
+    words = squeezed_words(later.svg)
+    expect words.starts_with(heading)
+
+    // It ends with the date or the encores of a turn, so none is split.
+    expect performances_in(words) > 0
+      and ["2026", "2027", "encore", "encores"].any(end => words.ends_with(end))
+    rest.add(words[heading.size..])
+  }
+
+  more = performances_in(rest)
+  notice = "And{more.with_commas()}moreperformance{if more > 1 { "s" } else { "" }}onthefollowingsheet{if count > 2 { "s" } else { "" }}"
+  expect squeezed_words(first).count("following") == min(count - 1, 1)
+  expect squeezed_words(first).replace(notice, rest) == squeezed_words(long)
+  count
+}
+
+test "a long bill goes on to more sheets, and sheet 1 counts their encores too" {
+  (size, events) = each((Paper.a4, 150), (Paper.letter, 100), (Paper.a3, 90), (Paper.a1, 300))
+  acts = different_acts(events)
+  expect expect_faithful_sheets(acts + acts[events / 2..], each("", "Mum"), size) > 1
+}
+
+test "a bill is divided truly just as it outgrows a sheet" {
+  counts =
+    List.filled_by(14, more => expect_faithful_sheets(different_acts(12 + more), "Mum", :letter))
+  expect counts.is_sorted() and counts.first() == 1 and counts.last() == 2
 }

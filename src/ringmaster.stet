@@ -105,6 +105,13 @@ pub fn run(acts: [Act]) -> Text {
 
 fn day(date: Date) -> Text { zone.format("%-d %B %Y", date.start_of_day()) }
 
+pub fn more(count: Int, sheets: Int) -> Text {
+  noun = if count == 1 { "performance" } else { "performances" }
+  "And {count.with_commas()} more {noun} on the following {if sheets == 1 { "sheet" } else { "sheets" }}"
+}
+
+pub fn sheet_number(number: Int, count: Int) -> Text { "Sheet {number} of {count}" }
+
 pub fn tiny_billing(act: Act) -> Text { "{deed(act)}, Before the Open {act.water().ocean.title}" }
 
 pub fn tiny_crowd(act: Act) -> Text {

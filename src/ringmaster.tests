@@ -41,3 +41,7 @@ test "the foot counts the house and regrets a city" {
   expect takings(house) == "Of eight billion in the house, you played to an estimated 380 million"
   expect regret(house) == "The Management regrets Shanghai, whose every sunrise you slept through."
 }
+
+expect more(143, 2) == "And 143 more performances on the following sheets"
+expect more(2, 1) == "And 2 more performances on the following sheet"
+expect more(1, 1) == "And 1 more performance on the following sheet"
