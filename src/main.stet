@@ -1,6 +1,7 @@
 import cli
 import io
 import system
+import unicode
 import ./bill { Act }
 import ./diary
 import ./paper { Paper }
@@ -52,9 +53,16 @@ fn read_sheet_number(options: Options) -> Int {
   digits.to_int() else Int.max_value()  // One that's too large to hold is past the end too.
 }
 
+fn first_words(deed: Str) -> Str {
+  start = unicode.first_graphemes(deed, 40).first_bytes(200)
+  start.cut_last(' ').0
+}
+
 fn explain(refusal: press.Refusal) -> Failure {
   match refusal {
-    :too_long => :bad_log("an event is too long for a sheet. Shorten it, or leave out --paper")
+    :too_long(deed) => :bad_log(
+      "the event that begins '{first_words(deed)}' is too long for a sheet. Shorten it to {press.longest_sure_to_fit} characters, or leave out --paper"
+    )
     :no_such_sheet(count) =>
       :bad_command("--sheet is past the end, as this bill takes {count.with_noun("sheet")}")
   }

@@ -348,6 +348,18 @@ test "a sheet that there can't be is refused, and nothing is written" with scena
   })
 }
 
+test "an event that no sheet can hold is refused by its first words" with scenarios {
+  (words, start) = each(("www ", "www ".repeat(10).trim()), ("夜", "夜".repeat(40)))
+  with_tool(() => {
+    log = "2026-07-03 03:10Z fed her\n2026-07-04 03:10Z {words.repeat(10_000)}\n"
+    expect run_command("--paper A4 -o old.svg", input: log) == refusal(
+      1,
+      "the event that begins '{start}' is too long for a sheet. Shorten it to 200 characters, or leave out --paper",
+    )
+    expect read_file("old.svg") == old_poster
+  })
+}
+
 // Sets the finished poster beside the log that it was made from.
 fn expect_faithful_poster(log: [Jotting]) {
   printed = run_command("", input: logbook.log_of(log))

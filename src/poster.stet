@@ -36,7 +36,7 @@ pub fn draw(acts: [Act], star: Star? = none) -> Text {
   require not acts.is_empty()
 
   // Each turn of the whole log's bill is set once and in order, and then its tiny act.
-  claim before print_headliner(_, turn) { turn == bill.draw_up(acts).turns[0] }
+  claim before print_headliner(_, turn, _) { turn == bill.draw_up(acts).turns[0] }
   claim before print_undercard(_, turns) { turns == bill.draw_up(acts).turns[1..] }
   claim before print_tiny_act(_, act) { bill.draw_up(acts).tiny == act }
   claim print_headliner.calls.size == 1 and print_undercard.calls.size == 1
@@ -117,13 +117,15 @@ pub fn print_star(edit page: Column, star: Star, acts: [Act]) {
   page.skip(20.0)
 }
 
-pub fn print_headliner(edit page: Column, turn: Turn) {
+pub const headline_size = 120.0
+
+pub fn print_headliner(edit page: Column, turn: Turn, largest: F64 = headline_size) {
   claim was_printed(ringmaster.deed_in_capitals(turn.act))
   claim was_printed(unicode.upper(ringmaster.name(turn.venue)))
   claim was_printed(ringmaster.crowd(turn, 3)) and was_printed(ringmaster.performances(turn))
 
   deed = ringmaster.deed_in_capitals(turn.act)
-  size = if deed.char_count() > 70 { 66.0 } else { 120.0 }
+  size = if deed.char_count() > 70 { min(66.0, largest) } else { largest }
   page.print(deed, Face { style: :ornate, size, ink: red })
   page.skip(8.0)
   for direction in [1.0, -1.0] {

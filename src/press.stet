@@ -20,7 +20,13 @@ const picture_gap = 12.0
 // Each is a share of the size on the long poster. `scale` is for all the type, and `company`
 // shrinks the lowest rank further. `picture` is the least that's wanted.
 // With wings, the grandest turns after the headliner stand on either side of the picture.
-data Setting { scale: F64, company: F64 = 1.0, picture: F64 = 0.0, has_wings: Bool = false }
+data Setting {
+  scale: F64,
+  company: F64 = 1.0,
+  picture: F64 = 0.0,
+  has_wings: Bool = false,
+  headline_size: F64 = poster.headline_size,
+}
 
 // The first that holds the bill is used. If none does, it's the paper's tightest.
 const settings: [Setting] = [
@@ -43,6 +49,15 @@ const settings: [Setting] = [
   Setting { scale: 0.35, company: 0.6, has_wings: true },
 ]
 
+// If even the tightest setting has no room for the headliner, its words shrink through these sizes.
+// The last leaves them as small as the paper allows.
+const smaller_headlines: [F64] = [52.0, 42.0, 33.0, 26.0, 20.0, 1.0]
+
+// An event with more characters than this has a row to itself, and smaller type.
+pub const longest_sure_to_fit = 200
+
+fn length(turn: Turn) -> Size { turn.act.event.deed.char_count() }
+
 // Everything that a sheet is printed from.
 data Job { paper: Paper, acts: [Act], star: Star?, playbill: Bill, house: House }
 
@@ -50,7 +65,7 @@ data Job { paper: Paper, acts: [Act], star: Star?, playbill: Bill, house: House 
 // turns below the picture begin at `wings_end`, and `ends` has where each sheet's turns end.
 data Plan { setting: Setting, picture: F64, spare: F64, wings_end: Size, ends: List<Size> }
 
-pub type Refusal = too_long | no_such_sheet(count: Size)
+pub type Refusal = too_long(deed: Text) | no_such_sheet(count: Size)
 
 // `count` is how many sheets the whole bill takes.
 pub data Printed { svg: Text, count: Size }
@@ -91,26 +106,33 @@ fn Job.least_picture(self, setting: Setting) -> F64 {
 
 fn Job.plan(self) -> Plan {
   turns = @playbill.turns
-  for setting in settings.filter(setting => setting.scale >= @paper.tightest) {
+  var choices = settings.filter(setting => setting.scale >= @paper.tightest)
+  tightest = choices[choices.size - 1]
+  for headline_size in smaller_headlines { choices.push(Setting { ..tightest, headline_size }) }
+  for setting in choices {
     if @plan_first_sheet(setting, false) is some(plan) and plan.ends[0] == turns.size {
       return plan
     }
 
-    if setting.has_wings and setting.scale == @paper.tightest {
+    if setting.has_wings and setting.scale == tightest.scale {
       if @plan_first_sheet(setting, true) is some(plan) {
         return Plan { ..plan, ends: @divide(plan.ends[0], setting) }
       }
     }
   }
 
-  fail Refusal.too_long
+  // Only these two events have to be on sheet 1.
+  headliner = turns[0].act.event.deed
+  tiny = @playbill.tiny?.event.deed else ""
+  is_headliner_longer = typesetting.ems(headliner, :bold) >= typesetting.ems(tiny, :bold)
+  fail Refusal.too_long(if is_headliner_longer { headliner } else { tiny })
 }
 
 // Returns none if there's no room for what sheet 1 always has.
 fn Job.plan_first_sheet(self, setting: Setting, has_more: Bool) -> Plan? {
   turns = @playbill.turns
   var page = @page(setting)
-  @print_head(edit page)
+  @print_head(edit page, setting)
   if has_more { print_more(edit page, @acts.size, turns.size) }  // The real counts are no longer.
   @print_tail(edit page)
   least = @least_picture(setting)
@@ -135,7 +157,7 @@ fn Job.divide(self, first_end: Size, setting: Setting) -> List<Size> {
   while at < turns.size {
     var page = Column { ..header, drawing: "" }
     end = fill(edit page, turns, at, setting, @page_height(setting))
-    if end == at { fail Refusal.too_long }
+    if end == at { fail Refusal.too_long(turns[at].act.event.deed) }
     ends.push(end)
     at = end
   }
@@ -228,7 +250,11 @@ fn row_end(page: Column, turns: [Turn], from: Size, setting: Setting) -> Size {
   }
 
   var end = from + 1
-  while end < min(from + across, turns.size) and poster.rank_at(end) == rank { end += 1 }
+  while end < min(from + across, turns.size) and poster.rank_at(end) == rank {
+    if max(length(turns[from]), length(turns[end])) > longest_sure_to_fit { break }
+    end += 1
+  }
+
   end
 }
 
@@ -239,13 +265,14 @@ fn print_row(edit page: Column, row: [Turn], place: Size, setting: Setting) {
     poster.print_company_heading(edit page)
   }
 
+  shrink = min(1.0, F64(longest_sure_to_fit) / F64(length(row[0])))
   text_width = replace(edit page.width, row_width / setting.scale)
   if rank == :company {
     size = company_size(page, setting)
-    poster.print_row(edit page, row, rank, setting.company, gutter: size)
+    poster.print_row(edit page, row, rank, setting.company * shrink, gutter: size)
     page.skip(size * 0.45)
   } else {
-    poster.print_row(edit page, row, rank)
+    poster.print_row(edit page, row, rank, shrink)
     page.skip(rank.note_size * 1.2)
   }
 
@@ -261,10 +288,10 @@ fn print_rows(edit page: Column, turns: [Turn], from: Size, setting: Setting) {
   }
 }
 
-fn Job.print_head(self, edit page: Column) {
+fn Job.print_head(self, edit page: Column, setting: Setting) {
   poster.print_masthead(edit page)
   if @star is some(who) { poster.print_star(edit page, who, @acts) }
-  poster.print_headliner(edit page, @playbill.turns[0])
+  poster.print_headliner(edit page, @playbill.turns[0], setting.headline_size)
 }
 
 fn Job.print_tail(self, edit page: Column) {
@@ -288,7 +315,7 @@ fn Job.first_sheet(self, plan: Plan) -> Text {
   gap = plan.spare / 5.0
   var page = @page(plan.setting)
   page.skip(gap)
-  @print_head(edit page)
+  @print_head(edit page, plan.setting)
   page.skip(gap)
   horizon = page.bottom
   @print_picture(edit page, plan)
@@ -311,7 +338,7 @@ fn print_more(edit page: Column, performances: Int, sheets: Int) {
 
 fn Job.print_later_head(self, edit page: Column, number: Int, count: Int) {
   poster.print_title(edit page)
-  page.skip(8.0)
+  page.skip(48.0)  // The ends of the arch hang this low, and a name may be as wide.
   if @star is some(who) { poster.print_name(edit page, who) }
   page.print(ringmaster.sheet_number(number, count), Face { style: :italic, size: 29.0, ink: soot })
   page.skip(18.0)

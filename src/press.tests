@@ -2,7 +2,7 @@
 import unicode
 import ./almanac { utc }
 import ./diary
-import ./fixtures { act_at }
+import ./fixtures { act_at, equinox_act }
 import ./proofreader
 import ./surveyor { Area, Survey, attribute }
 
@@ -193,4 +193,51 @@ test "a bill is divided truly just as it outgrows a sheet" {
   counts =
     List.filled_by(14, more => expect_faithful_sheets(different_acts(12 + more), "Mum", :letter))
   expect counts.is_sorted() and counts.first() == 1 and counts.last() == 2
+}
+
+// These are as wide as words get: capitals that grow, lines that are left half empty, and one
+// letter that's wider than any line.
+const awkward_words: [Str] = [
+  "W",
+  "ﬄ",
+  "夜",
+  "É, ",
+  "{"ﬄ".repeat(19)} ",
+  "{"W".repeat(33)} ",
+  "\u{1100}",
+  "👩\u{200d}",
+]
+
+fn cut_to(characters: Size, words: Str) -> Text {
+  words.repeat(characters).char_list()[..characters].map(c => "{c}").join("").trim()
+}
+
+// Equal crowds keep the log's order, so these are billed as they're given.
+fn acts_in_order(deeds: [Text]) -> List<Act> { deeds.map(deed => equinox_act("00:00", deed)) }
+
+test "events of 200 characters fit in every place at once, with a name of 60" {
+  words = each(awkward_words)
+  (size, characters) =
+    each((Paper.letter, 200), (Paper.letter, 35), (Paper.a4, 200), (Paper.inches_18x24, 200))
+  acts = acts_in_order(List.filled_by(14, n => "{Char(u8(65 + n))}{cut_to(characters - 1, words)}"))
+  _ = expect_faithful_sheets(acts, cut_to(60, words), size)
+}
+
+// Place 0 is the headliner, and the last is the tiny act.
+fn with_essay_at(place: Size, essay: Str) -> List<Act> {
+  acts_in_order(List.filled_by(14, n => if n == place { "{essay}" } else { "feat {n}" }))
+}
+
+test "a far longer event is printed if there's room" {
+  _ = expect_faithful_sheets(
+    with_essay_at(each(0, 1, 4, 10, 13), cut_to(1200, "la la land ")),
+    "",
+    :a4,
+  )
+}
+
+test "one that can't fit is named, whichever sheet is asked for" {
+  essay = cut_to(12_000, "www ")
+  acts = with_essay_at(each(0, 1, 4, 10, 13), essay)
+  expect draw(acts, none, :a4, each(1, 2, 99)) fails :too_long(deed) and deed == essay
 }
