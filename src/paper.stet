@@ -49,15 +49,25 @@ pub fn Paper.least_size(self, scale: F64) -> F64 {
   (least_type_mm / @mm_per_unit() / scale * 10.0).ceil() / 10.0
 }
 
-// Without this, a browser would add a margin of its own as it prints.
-const page_rule: Html = "<style>@page \{ margin: 0 }</style>"
+// Without this, a browser would print on its usual paper, with a margin of its own. A style can't
+// have data put in it, so each is written out.
+table page_rule(paper: Paper) -> Html {
+  :a4           => "<style>@page \{ size: 210mm 297mm; margin: 0 }</style>"
+  :a3           => "<style>@page \{ size: 297mm 420mm; margin: 0 }</style>"
+  :a2           => "<style>@page \{ size: 420mm 594mm; margin: 0 }</style>"
+  :a1           => "<style>@page \{ size: 594mm 841mm; margin: 0 }</style>"
+  :letter       => "<style>@page \{ size: 8.5in 11in; margin: 0 }</style>"
+  :tabloid      => "<style>@page \{ size: 11in 17in; margin: 0 }</style>"
+  :inches_18x24 => "<style>@page \{ size: 18in 24in; margin: 0 }</style>"
+  :inches_24x36 => "<style>@page \{ size: 24in 36in; margin: 0 }</style>"
+}
 
 pub fn Paper.document(self, description: Str, frame: Html) -> Text {
   document: Html = """
     <svg xmlns="http://www.w3.org/2000/svg" width="{@width}{@unit.suffix}" height="{@height}{@unit.suffix}" viewBox="0 0 {@width_mm()} {@height_mm()}" role="img">
     <title>Your Audience Was Waking</title>
     <desc>{description}.</desc>
-    {page_rule}
+    {page_rule(self)}
     <rect width="{@width_mm()}" height="{@height_mm()}" fill="{svg.paper}"/>
     <g transform="translate({margin_mm} {margin_mm}) scale({@mm_per_unit()})">
     {frame}</g></svg>

@@ -30,6 +30,7 @@ fn expect_well_printed(printed: Str, size: Paper) {
   (width_text, height_text, width, height) = true_size(size)
   root = printed.cut('>').0
   expect attribute(root, "width") == width_text and attribute(root, "height") == height_text
+  expect printed.contains("@page \{ size: {width_text} {height_text}; margin: 0 }")
   expect attribute(root, "viewBox") == "0 0 {width} {height}"
 
   // The wash covers all but the background, which is the first rectangle.
