@@ -2,7 +2,7 @@
 import unicode
 import ./almanac { utc }
 import ./diary
-import ./fixtures { act_at, equinox_act }
+import ./fixtures { Entry, act_at, acts_of, equinox_act }
 import ./proofreader
 import ./surveyor { Area, Survey, attribute }
 
@@ -202,7 +202,7 @@ const awkward_words: [Str] = [
   "W",
   "ﬄ",
   "夜",
-  "É, ",
+  "ÉÇ, ",
   "{"ﬄ".repeat(19)} ",
   "{"W".repeat(33)} ",
   "\u{1100}",
@@ -241,4 +241,34 @@ test "one that can't fit is named, whichever sheet is asked for" {
   essay = cut_to(12_000, "www ")
   acts = with_essay_at(each(0, 1, 4, 10, 13), essay)
   expect draw(acts, none, :a4, each(1, 2, 99)) fails :too_long(deed) and deed == essay
+}
+
+type Letters = Int where 1 <= it <= 200
+
+test "any log is printed faithfully on any paper" (
+  size: Paper,
+  first: Entry,
+  rest: List<(Entry, Letters)>,
+) {
+  set_time_limit(120s)
+  acts = acts_of([first]) + rest.map(((entry, letters)) => {
+    act_at(acts_of([entry])[0].event.moment, cut_to(letters, "{chores[letters % chores.size]} "))
+  })
+
+  _ = expect_faithful_sheets(acts, if first.is_feed { "Mum" } else { "" }, size)
+}
+
+test "the headliner's words are the largest on the sheet" {
+  acts = different_acts(each(4, 31, 400))
+  headliner = bill.draw_up(acts).turns[0]
+  largest = surveyor.survey(draw(acts, star.named("Mum"), each(Paper.all), 1).svg).lines
+    .sorted_by(line => -line.size)
+  expect largest[0].words == unicode.upper(ringmaster.name(headliner.venue))
+  expect unicode.upper(headliner.act.event.deed).contains(largest[1].words)
+}
+
+test "a headliner's accent is clear of the lines around it" {
+  act = act_at(utc("2026-01-01T08:30:00Z"), "ça suffit, garçon")
+  expect ringmaster.name(bill.draw_up([act]).turns[0].venue) == "São Paulo"
+  _ = expect_one_faithful_sheet([act], "Françoise", :inches_24x36)
 }

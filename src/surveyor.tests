@@ -97,6 +97,9 @@ pub fn numbers(text: Str) -> List<F64> {
 
 fn number(tag: Str, name: Str) -> F64 { numbers(attribute(tag, name) else "0")[0] }
 
+// Any other mark is an accent above its letter.
+const cedilla: Str = "M0 100Q"
+
 pub fn survey(svg: Str) -> Survey {
   var lines = List<Line>(), rectangles = List<(Text, Area)>(), is_in_ornate_line = false
   var open: List<(Int, Placing?)> = [(0, unmoved)]
@@ -147,14 +150,12 @@ pub fn survey(svg: Str) -> Survey {
       }
       "use" | "path" => {
         edit line = lines[lines.size - 1]
-        is_accent = name == "path"
-        line.patches.push(
-          if is_accent {
-            placing.patch(-21.0, -27.0, 21.0, 122.0)
-          } else {
-            placing.patch(x, 0.0, 6.0 - x, 107.0)
-          }
-        )
+        line.patches.push(match (name, tag.contains(cedilla)) {
+          ("use", _) => placing.patch(x, 0.0, 6.0 - x, 107.0)
+          (_, true) => placing.patch(-11.0, 95.0, 19.0, 122.0)
+          (_, false) => placing.patch(-21.0, -27.0, 21.0, -4.0)
+        })
+
         line.area = around(line.patches)
       }
       else => {}

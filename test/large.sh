@@ -20,4 +20,19 @@ assert "The Management has no regrets" in words
 
 words = poster_words("2026-01-01 09:00 " + "zz " * 100_000)
 assert words.count("ZZ") == 100_000
+
+# Every event is different, so this takes hundreds of sheets.
+log = "".join(f"{start + datetime.timedelta(minutes=67 * n):%Y-%m-%d %H:%M} fed her {n}\n"
+              for n in range(50_000))
+
+def sheet(number):
+    run = subprocess.run([os.environ["PROGRAM"], "-z", "Asia/Tokyo", "--paper", "A4", "--sheet", str(number)],
+                         input=log.encode(), capture_output=True, check=True)
+    count = int(re.search(rf"sheet {number} of (\d+)", run.stderr.decode())[1])
+    return " ".join(tree.fromstring(run.stdout).itertext()), count
+
+words, count = sheet(1)
+assert f"And {49_999 - words.count('A house of'):,} more performances on the following sheets" in words
+words, _ = sheet(count)
+assert f"Sheet {count} of {count}" in words and "A house of" in words
 PYTHON

@@ -3,7 +3,7 @@
 set -eu
 
 python3 - <<'PYTHON'
-import os, subprocess, xml.etree.ElementTree as tree
+import itertools, os, subprocess, xml.etree.ElementTree as tree
 
 SVG = "{http://www.w3.org/2000/svg}"
 ODD = [
@@ -18,19 +18,19 @@ UNPRINTABLE = dict.fromkeys([0, 1, 0x1B, 0xFFFE, 0xFFFF], "\ufffd")
 def plain(text):
     return "".join(text.upper().split())
 
-def poster(deeds):
+def poster(deeds, *options):
     log = "".join(f"2026-03-20 00:00Z {deed}\n" for deed in deeds)
-    run = subprocess.run([os.environ["PROGRAM"]], input=log.encode(), stdout=subprocess.PIPE, check=True)
+    run = subprocess.run([os.environ["PROGRAM"], *options], input=log.encode(), stdout=subprocess.PIPE, check=True)
     return tree.fromstring(run.stdout)
 
 def tags(root):
     return {element.tag for element in root.iter()}
 
 usual_tags = tags(poster(["sang", "sat"]))
-for odd in ODD:
+for odd, options in itertools.product(ODD, [[], ["--paper", "A1"]]):
     # Twelve acts fill every rank, and the last is the tiny one. Equal crowds keep the log's order.
     deeds = [f"{odd} no. {n}." for n in range(12)]
-    root = poster(deeds)
+    root = poster(deeds, *options)
     assert tags(root) == usual_tags, odd
 
     # The description is left out, since nobody sees it.
@@ -39,4 +39,14 @@ for odd in ODD:
     for deed in deeds:
         at = printed.find(plain(deed.translate(UNPRINTABLE)), at)
         assert at >= 0, ascii(deed)
+
+# A star's name may hold the same, apart from the NUL that no argument can.
+for odd, options in itertools.product(ODD, [[], ["--paper", "letter"]]):
+    name = odd.replace("\0", "")[:60]
+    root = poster(["sang", "sat"], "--starring", name, *options)
+    assert tags(root) == usual_tags, odd
+    assert plain(f"presents {name.translate(UNPRINTABLE)} 2 performances") in plain("".join(root.itertext())), odd
+
+refused = subprocess.run([os.environ["PROGRAM"], "--starring", b"Zo\xeb"], input=b"", capture_output=True)
+assert refused.returncode == 2 and b"UTF-8" in refused.stderr
 PYTHON
