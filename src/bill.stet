@@ -61,7 +61,7 @@ spec fn is_grandest_first(turns: [Turn]) -> Bool {
   }
 }
 
-spec fn performances(turns: [Turn]) -> Int { turns.sum(turn => 1 + turn.encores.size) }
+pub spec fn performances(turns: [Turn]) -> Int { turns.sum(turn => 1 + turn.encores.size) }
 
 spec fn includes(turn: Turn, act: Act) -> Bool { turn.act == act or turn.encores.has(act) }
 

@@ -108,6 +108,10 @@ fn run(options: Options) {
     any diary.read(_, _) returned events { acts.map(act => act.event) == events }
   }
 
+  claim before press.draw(acts, _, _, _) {
+    any diary.read(_, _) returned events { acts.map(act => act.event) == events }
+  }
+
   claim never uses files except [files.read, io.save_or_print]
 
   // It's saved only over a file that was found not to be a log.

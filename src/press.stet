@@ -2,7 +2,7 @@
 // drawn.
 import ./big_top
 import ./bill { Act, Bill, Turn }
-import ./house { House }
+import ./house { House, is_house_of }
 import ./paper { Paper }
 import ./poster { Rank }
 import ./ringmaster
@@ -18,8 +18,8 @@ const row_width = 1090.0
 const picture_gap = 12.0
 
 // Each is a share of the size on the long poster. `scale` is for all the type, and `company`
-// shrinks the lowest rank further. `picture` is the least that's wanted.
-// With wings, the grandest turns after the headliner stand on either side of the picture.
+// shrinks the lowest rank further. `picture` is the least that's wanted. With wings, the grandest
+// turns after the headliner stand on either side of the picture.
 data Setting {
   scale: F64,
   company: F64 = 1.0,
@@ -65,6 +65,19 @@ data Job { paper: Paper, acts: [Act], star: Star?, playbill: Bill, house: House 
 // turns below the picture begin at `wings_end`, and `ends` has where each sheet's turns end.
 data Plan { setting: Setting, picture: F64, spare: F64, wings_end: Size, ends: List<Size> }
 
+// Each sheet begins where the one before it ended, none is empty, and the last ends the bill.
+spec fn is_division(ends: [Size], turns: [Turn]) -> Bool {
+  ends.size > 0
+    and ends[ends.size - 1] == turns.size
+    and every n in 0..ends.size { 1 <= ends[n] <= turns.size }
+    and every n in 1..ends.size { ends[n - 1] < ends[n] }
+}
+
+// The wings hold whole pairs, after the headliner.
+spec fn is_plan_of(plan: Plan, turns: [Turn]) -> Bool {
+  is_division(plan.ends, turns) and plan.wings_end % 2 == 1 and plan.wings_end <= plan.ends[0]
+}
+
 pub type Refusal = too_long(deed: Text) | no_such_sheet(count: Size)
 
 // `count` is how many sheets the whole bill takes.
@@ -74,6 +87,19 @@ pub data Printed { svg: Text, count: Size }
 pub fn draw(acts: [Act], star: Star?, paper: Paper, number: Int) -> Printed {
   require not acts.is_empty()
 
+  // Every sheet is drawn from the whole log's bill and house, by a plan that isn't told the number.
+  claim before Job.plan(job) {
+    job.playbill == bill.draw_up(acts) and is_house_of(job.house, acts) and job.acts == acts
+  }
+
+  claim before Job.first_sheet(job, plan) { number == 1 and was_planned(job, plan) }
+  claim before Job.later_sheet(job, plan, drawn) { drawn == number and was_planned(job, plan) }
+  claim if succeeds {
+    any Job.plan(_) returned plan {
+      1 <= number <= result.count and result.count == plan.ends.size
+    }
+  }
+
   job = Job { paper, acts, star, playbill: bill.draw_up(acts), house: House(acts) }
   plan = job.plan()
   count = plan.ends.size
@@ -82,6 +108,10 @@ pub fn draw(acts: [Act], star: Star?, paper: Paper, number: Int) -> Printed {
     svg: if number == 1 { job.first_sheet(plan) } else { job.later_sheet(plan, number) },
     count,
   }
+}
+
+spec fn was_planned(job: Job, plan: Plan) -> Bool {
+  any Job.plan(planned) returned made { identical(planned, job) and identical(made, plan) }
 }
 
 // A page is in the long poster's units, and is scaled as a whole as it's put in the frame.
@@ -105,6 +135,9 @@ fn Job.least_picture(self, setting: Setting) -> F64 {
 }
 
 fn Job.plan(self) -> Plan {
+  require not @playbill.turns.is_empty()
+  claim if succeeds { is_plan_of(result, @playbill.turns) }
+
   turns = @playbill.turns
   var choices = settings.filter(setting => setting.scale >= @paper.tightest)
   tightest = choices[choices.size - 1]
@@ -130,6 +163,13 @@ fn Job.plan(self) -> Plan {
 
 // Returns none if there's no room for what sheet 1 always has.
 fn Job.plan_first_sheet(self, setting: Setting, has_more: Bool) -> Plan? {
+  require not @playbill.turns.is_empty()
+  claim if result is some(plan) {
+    plan.ends.size == 1
+      and plan.wings_end % 2 == 1
+      and plan.wings_end <= plan.ends[0] <= @playbill.turns.size
+  }
+
   turns = @playbill.turns
   var page = @page(setting)
   @print_head(edit page, setting)
@@ -150,11 +190,18 @@ fn Job.plan_first_sheet(self, setting: Setting, has_more: Bool) -> Plan? {
 
 // Returns where the turns of each sheet end, given where those of sheet 1 do.
 fn Job.divide(self, first_end: Size, setting: Setting) -> List<Size> {
+  require 1 <= first_end <= @playbill.turns.size
+  claim if succeeds {
+    is_division(result, @playbill.turns) and result[0] == first_end
+  }
+
   turns = @playbill.turns
   var header = @page(setting)
   @print_later_head(edit header, 2, 2)  // The numbers don't change its height.
   var ends: List<Size> = [first_end], at = first_end
   while at < turns.size {
+    invariant is_division(ends, turns[..at]) and ends[0] == first_end
+
     var page = Column { ..header, drawing: "" }
     end = fill(edit page, turns, at, setting, @page_height(setting))
     if end == at { fail Refusal.too_long(turns[at].act.event.deed) }
@@ -168,6 +215,9 @@ fn Job.divide(self, first_end: Size, setting: Setting) -> List<Size> {
 // Moves down the page by as many turns as fit above `limit`, and returns where they end. The last
 // row may be a short one.
 fn fill(edit page: Column, turns: [Turn], from: Size, setting: Setting, limit: F64) -> Size {
+  require from <= turns.size
+  claim from <= result <= turns.size
+
   var at = from, last = turns.size
   while at < last {
     end = row_end(page, turns[..last], at, setting)
@@ -190,6 +240,9 @@ const least_wing_gap = 20.0
 
 // Returns where the turns end that fit in the wings, which take no member of the company.
 fn fill_wings(page: Column, turns: [Turn], picture: F64, setting: Setting) -> Size {
+  require not turns.is_empty()
+  claim result % 2 == 1 and result <= turns.size
+
   var end = 1, room = (big_top.height * picture + least_wing_gap) / setting.scale
   while end + 2 <= turns.size and poster.rank_at(end) != :company {
     room -= set_pair(page, turns, end, picture, setting).bottom + least_wing_gap / setting.scale
@@ -202,6 +255,12 @@ fn fill_wings(page: Column, turns: [Turn], picture: F64, setting: Setting) -> Si
 
 // Sets the turn at `place` in the left wing, and the next one level with it in the right.
 fn set_pair(page: Column, turns: [Turn], place: Size, picture: F64, setting: Setting) -> Column {
+  claim before poster.set_turn(turn, _, _, _, _) {
+    turns.get(place + poster.set_turn.calls.size) == turn
+  }
+
+  claim poster.set_turn.calls.size == 2
+
   width = ((wings_span - big_top.width * picture) / 2.0 - picture_gap) / setting.scale
   reach = wings_span / 2.0 / setting.scale - width / 2.0
   left = poster.set_turn(turns[place], poster.rank_at(place), width, page.least_size, 1.0)
@@ -216,8 +275,17 @@ fn set_pair(page: Column, turns: [Turn], place: Size, picture: F64, setting: Set
 
 // Spreads the pairs down the sides of a picture whose top is at `top`.
 fn print_wings(edit page: Column, turns: [Turn], top: F64, plan: Plan) {
+  require plan.wings_end % 2 == 1
+  claim before poster.set_turn(turn, _, _, _, _) {
+    turns.get(1 + poster.set_turn.calls.size) == turn
+  }
+
+  claim 1 + poster.set_turn.calls.size == plan.wings_end
+
   var pairs = List<Column>(), free = big_top.height * plan.picture / plan.setting.scale, at = 1
   while at < plan.wings_end {
+    invariant at % 2 == 1 and at <= plan.wings_end and at == 1 + poster.set_turn.calls.size
+
     pair = set_pair(page, turns, at, plan.picture, plan.setting)
     free -= pair.bottom
     pairs.push(pair)
@@ -242,6 +310,9 @@ fn company_size(page: Column, setting: Setting) -> F64 {
 
 // A row has turns of one rank. The company has as many across as its type allows.
 fn row_end(page: Column, turns: [Turn], from: Size, setting: Setting) -> Size {
+  require from < turns.size
+  claim from < result <= turns.size
+
   rank = poster.rank_at(from)
   across = if rank == :company {
     (row_width / setting.scale / company_ems / company_size(page, setting)).to_int_clamped(1, 99)
@@ -260,6 +331,9 @@ fn row_end(page: Column, turns: [Turn], from: Size, setting: Setting) -> Size {
 
 // `place` is where the row begins on the bill.
 fn print_row(edit page: Column, row: [Turn], place: Size, setting: Setting) {
+  claim before poster.set_turn(turn, _, _, _, _) { row.get(poster.set_turn.calls.size) == turn }
+  claim poster.set_turn.calls.size == row.size
+
   rank = poster.rank_at(place)
   if rank == :company and poster.rank_at(place - 1) != :company {
     poster.print_company_heading(edit page)
@@ -280,8 +354,17 @@ fn print_row(edit page: Column, row: [Turn], place: Size, setting: Setting) {
 }
 
 fn print_rows(edit page: Column, turns: [Turn], from: Size, setting: Setting) {
+  require from <= turns.size
+  claim before poster.set_turn(turn, _, _, _, _) {
+    turns.get(from + poster.set_turn.calls.size) == turn
+  }
+
+  claim from + poster.set_turn.calls.size == turns.size
+
   var at = from
   while at < turns.size {
+    invariant at <= turns.size and at == from + poster.set_turn.calls.size
+
     end = row_end(page, turns, at, setting)
     print_row(edit page, turns[at..end], at, setting)
     at = end
@@ -311,6 +394,31 @@ fn Job.print_picture(self, edit page: Column, plan: Plan) {
 }
 
 fn Job.first_sheet(self, plan: Plan) -> Text {
+  proved require is_plan_of(plan, @playbill.turns)
+
+  // Each of its turns is set once and in order, and so is the tiny act.
+  claim before poster.print_headliner(_, turn, _) { turn == @playbill.turns[0] }
+  claim before poster.set_turn(turn, _, _, _, _) {
+    @playbill.turns.get(1 + poster.set_turn.calls.size) == turn
+  }
+
+  claim poster.print_headliner.calls.size == 1 and 1 + poster.set_turn.calls.size == plan.ends[0]
+  claim before poster.print_tiny_act(_, act) { @playbill.tiny == act }
+  claim poster.print_tiny_act.calls.size == if @playbill.tiny is none { 0 } else { 1 }
+
+  // It counts all the performances that it leaves out, and the sheets that they're on.
+  claim before print_more(_, rest, sheets) {
+    bill.performances(@playbill.turns[..plan.ends[0]]) + rest == bill.performances(@playbill.turns)
+      and 1 + sheets == plan.ends.size
+  }
+
+  claim print_more.calls.size == if plan.ends[0] < @playbill.turns.size { 1 } else { 0 }
+
+  // The picture and the foot are those of the whole log.
+  claim before big_top.draw(shown, house, _) { shown == @playbill and house == @house }
+  claim before poster.print_foot(_, house) { house == @house }
+  claim big_top.draw called and poster.print_foot called
+
   turns = @playbill.turns
   gap = plan.spare / 5.0
   var page = @page(plan.setting)
@@ -346,6 +454,17 @@ fn Job.print_later_head(self, edit page: Column, number: Int, count: Int) {
 }
 
 fn Job.later_sheet(self, plan: Plan, number: Int) -> Text {
+  proved require is_plan_of(plan, @playbill.turns) and 2 <= number <= plan.ends.size
+
+  // It sets each turn from where the sheet before it ended, once and in order, and no other act.
+  claim before poster.set_turn(turn, _, _, _, _) {
+    @playbill.turns.get(plan.ends[number - 2] + poster.set_turn.calls.size) == turn
+  }
+
+  claim plan.ends[number - 2] + poster.set_turn.calls.size == plan.ends[number - 1]
+  claim poster.print_headliner never called and poster.print_tiny_act never called
+  claim big_top.draw never called
+
   var page = @page(plan.setting)
   @print_later_head(edit page, number, plan.ends.size)
   horizon = page.bottom - 24.0 - picture_gap / plan.setting.scale  // This is level with the rule.
