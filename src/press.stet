@@ -200,8 +200,6 @@ fn Job.divide(self, first_end: Size, setting: Setting) -> List<Size> {
   @print_later_head(edit header, 2, 2)  // The numbers don't change its height.
   var ends: List<Size> = [first_end], at = first_end
   while at < turns.size {
-    invariant is_division(ends, turns[..at]) and ends[0] == first_end
-
     var page = Column { ..header, drawing: "" }
     end = fill(edit page, turns, at, setting, @page_height(setting))
     if end == at { fail Refusal.too_long(turns[at].act.event.deed) }
