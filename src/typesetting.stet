@@ -40,7 +40,7 @@ pub fn Column.print(edit self, words: Str, face: Face) {
   widest = lines.map(line => ems(line, face.style)).max() else return
   size = max(min(face.size, @width / widest), @least_size else 0.0)
   for line in lines {
-    if @least_size is not none and face.style == :ornate { @skip(wood_type.headroom(line) * size) }
+    if @least_size is not none { @skip(headroom(line, face.style) * size) }
     middle = Point { x: @center, y: @bottom + 0.86 * size }
     if face.style == :ornate {
       @drawing.add(wood_type.line(line, middle, size, face.ink))
@@ -84,6 +84,14 @@ fn Column.lines(self, words: Str, face: Face) -> List<Text> {
   legible_room = min(max(room, min(longest, longest_whole_word)), @width / least)
   balanced_lines(words, face.style, legible_room)
     .flat_map(line => cut_to_fit(line, face.style, legible_room))
+}
+
+// A plain line has room for one accent on a capital, but not for two, as in Vietnamese.
+fn headroom(line: Str, style: Style) -> F64 {
+  if style == :ornate { return wood_type.headroom(line) }
+  if line.is_ascii() { return 0.0 }
+  accents = unicode.split_where(unicode.nfd(line), c => c is not '\u{300}'..='\u{36f}')
+  if accents.any(stack => stack.char_count() > 1) { 0.2 } else { 0.0 }
 }
 
 // What counts as one letter, such as a chain of joined emoji, may be wider than a whole line.

@@ -69,3 +69,7 @@ test "on paper, an accent is kept clear of the line above" {
   expect on_paper(200.0, "É", :ornate, 50.0).bottom
     > on_paper(200.0, "E", :ornate, 50.0).bottom + 8.0
 }
+
+test "so are two accents on one plain letter" {
+  expect on_paper(200.0, "Ễ", :bold, 50.0).bottom > on_paper(200.0, "É", :bold, 50.0).bottom + 8.0
+}
