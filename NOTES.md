@@ -1,7 +1,7 @@
 # Notes
 
 ## Open questions
-None.
+- Should a character be what a reader sees as one? The limits of 60 for a name and 200 for an event count Unicode's code points, as the ornate type's 160 does, so a joined emoji or an accent that's typed separately counts as more than one.
 
 ## Rules that must always hold
 1. Any place that's named with my event really was near sunrise at that moment, in that season.
@@ -40,9 +40,11 @@ None.
 - The same log always makes the same poster. The machine's own time zone is never used.
 - The star's name is set in capitals as an event is, and any run of spaces or line breaks in it is one space.
 - The run counts every event, and gives the earliest and the latest date as they're written. So `2026-11-02 24:00` counts as 2 November, though its turn shows 12:00 am on the 3rd.
-- The limits of 60 characters for a name and 200 for an event count Unicode's code points, so an accent that's typed separately is one more.
 - On paper, only background lies within 6 mm of an edge, nothing is stretched, and the picture is at least three fifths of the sheet's width. The turns, their order, their words and the lit seats are those of the poster without `--paper`.
 - With events of a few words, one sheet holds the sample fortnight on A4, 30 turns on A3 and 220 on A1, even with a star's name.
 - Sheet 1 always has the title, the headliner, the picture, the tiny act and the foot, all for the whole log, and then the grandest turns that fit. Its count of more performances includes encores.
 - Later sheets have the border, the title, any star's name and "Sheet 2 of 3", but no picture. None is empty, and no turn is split between two.
 - An event of up to 200 characters always fits. A longer one that can't is refused whichever sheet was asked for, even one past the end.
+- When a sheet has no room for a larger picture, up to eight turns after the headliner stand beside it, in pairs that are read left, right and then down.
+- Later sheets use sheet 1's sizes of type, so the last may be mostly blank.
+- Below the picture and on later sheets, an event of over 200 characters has a row to itself. If the headliner and the tiny act can't both fit on sheet 1, the longer is the one that's refused.
