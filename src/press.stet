@@ -344,7 +344,7 @@ fn print_row(edit page: Column, row: [Turn], place: Size, setting: Setting) {
     poster.print_row(edit page, row, rank, setting.company * shrink, gutter: size)
     page.skip(size * 0.45)
   } else {
-    poster.print_row(edit page, row, rank, shrink)
+    poster.print_row(edit page, row, rank, shrink, gutter: 3.5 * rank.note_size)
     page.skip(rank.note_size * 1.2)
   }
 
