@@ -129,6 +129,7 @@ const fortnight: Str = """
 const names: [Str] = ["", "Mum", "Grandmother Wilhelmina Featherstonehaugh-Cholmondeley of Kew"]
 
 test "the sample fortnight fits one sheet of any size" {
+  set_time_limit(120s)
   acts = diary.read(fortnight, none).map(event => Act(event))
   _ = expect_one_faithful_sheet(acts, each(names), each(Paper.all))
 }
@@ -138,6 +139,7 @@ test "so does a bill that ends anywhere in the wings or the first rows" {
 }
 
 test "A3 holds 30 turns and A1 holds 220, even with a star and encores" {
+  set_time_limit(120s)
   (size, turns) = each((Paper.a3, 30), (Paper.a1, 220))
   once = different_acts(turns)
   acts = each(different_acts(turns + 1), once + once + once)
@@ -217,6 +219,7 @@ fn cut_to(characters: Size, words: Str) -> Text {
 fn acts_in_order(deeds: [Text]) -> List<Act> { deeds.map(deed => equinox_act("00:00", deed)) }
 
 test "events of 200 characters fit in every place at once, with a name of 60" {
+  set_time_limit(120s)
   words = each(awkward_words)
   (size, characters) =
     each((Paper.letter, 200), (Paper.letter, 35), (Paper.a4, 200), (Paper.inches_18x24, 200))

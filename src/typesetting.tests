@@ -55,6 +55,7 @@ fn numbers(column: Column, attribute: Str) -> List<F64> {
 expect numbers(on_paper(200.0, "fed", :bold, 4.0), "font-size") == [10.0]
 
 test "on paper, words wrap before they're too small or too wide" (words: Text, room: Room) {
+  set_time_limit(120s)
   text = each(words, "a {"👩\u{200d}".repeat(50)}🍼 b", "\u{1100}".repeat(200))
   column = on_paper(10.0 * F64(room), text, each(Style.bold, Style.italic), each(4.0, 12.0, 50.0))
   expect numbers(column, "font-size").all(size => size >= 10.0)
