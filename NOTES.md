@@ -1,31 +1,33 @@
 # Notes
 
 ## Open questions
-- Should a character be what a reader sees as one? The limits of 60 for a name and 200 for an event count Unicode's code points, as the ornate type's 160 does, so a joined emoji or an accent that's typed separately counts as more than one.
+- Should a week's poster regret a city that you reached in another week? The ticket for `--from` and `--to` doesn't mention the regret, so rule 5 stands, and it doesn't. The regret and its flag can therefore differ from those of a log that's cut down by hand, and a log that has reached every city has no regret in any week.
 
 ## Rules that must always hold
 1. Any place that's named with my event really was near sunrise at that moment, in that season.
 2. My times are read by my log's clock. A time that could mean two moments, or none, is never guessed at.
 3. The whole house is eight billion people. Nobody is counted twice, and each crowd is billed as an estimate.
-4. Every event of mine is on the bill, and no smaller crowd is billed above a grander one.
-5. A seat is lit only if one of my events reached it, and then always. The city that's regretted is one I never reached.
+4. Every event of the days that I choose is billed exactly once, and no other is. No smaller crowd is billed above a grander one.
+5. A seat is lit only if an event of those days reached it, and then always. The city that's regretted is one I never reached, on any day of my log.
 6. Whatever I write in the log, the poster opens and shows it as words, and my log is never overwritten.
 7. If I mend a line as its message tells me to, it's accepted.
-8. Laid in order, my sheets bill every event exactly once, and sheet 1 counts the rest truly.
+8. Laid in order, my sheets bill every event of those days exactly once, and sheet 1 counts the rest truly.
 9. Every word on a sheet is inside its border, clear of other words, and at least 6 points.
+10. Days that take in my whole log make the same poster as choosing none, byte for byte.
 
 ## Other rules
 - Near sunrise means within 20 minutes, before or after.
-- The tiny act is the event with the smallest crowd. It plays to an ocean where the sun really was rising, and the poster owns up to any crowd ashore. A log of one event has a headliner and no tiny act.
-- The regret is the largest dark city, at whatever hour its dawn falls.
+- The tiny act is the event with the smallest crowd. It plays to an ocean where the sun really was rising, and the poster owns up to any crowd ashore. A bill of one event has a headliner and no tiny act.
+- The regret is the largest city that no event of the log reached, at whatever hour its dawn falls.
 - An act is billed before one of its three largest waking cities: one where the same words are already billed if there is one, or else the largest that the bill hasn't named yet, or else the largest.
 - Acts with equal crowds keep the log's order.
 - Any act that no city woke for is billed before an ocean, and not just the tiny one.
 - A turn shows the time and the crowd of its grandest performance, by the clock that it was logged in.
 - Crowds are rounded to two figures.
-- If no seat is dark, the foot says that there are no regrets.
+- If the log reached every city, the foot says that there are no regrets. It says "you reached them all" only if no seat is dark, and "you played to" counts just the lit seats.
 - A line may end with LF, CR LF, CR or any other of Unicode's line breaks. Line numbers count only the first three.
 - A log with no events is refused, and so is the whole log if one line is bad. Only the first mistake is reported, even if its line has another.
+- A bad line is refused whatever its date. A log with no events on the chosen days is refused with its earliest and latest dates, written as `--from` and `--to` take them.
 - A line needn't mark where its time ends, so `03:10 Tokyo time`, `03:10 Singapore` and `03:10 +10` are events in the log's zone.
 - A span of time (`03:10-03:40`, `3:10 until 4 pm`) and abbreviations of zones (`03:10 EST`) are refused, since either could be misread. That covers the tz database's abbreviations and some other common ones. One that's also a word, such as WET or CAT, counts only in capitals.
 - The zones `EST` and `MST` are refused, since they may be meant with summer time. So is `Etc/GMT+N` or `Etc/GMT-N` unless N is 0, since its sign is reversed. Any other name means what the tz database says, so `GMT` and `HST` have no summer time.
@@ -39,10 +41,12 @@
 - The top three turns are set in ornate type. An event that has a character that it lacks, or is over 160 characters long, is set in a plain bold face.
 - The same log always makes the same poster. The machine's own time zone is never used.
 - The star's name is set in capitals as an event is, and any run of spaces or line breaks in it is one space.
-- The run counts every event, and gives the earliest and the latest date as they're written. So `2026-11-02 24:00` counts as 2 November, though its turn shows 12:00 am on the 3rd.
+- The run counts every billed event, and gives the earliest and the latest of their dates.
+- For the run, `--from` and `--to`, an event's day is the date that's written on its line. So `2026-11-02 24:00` counts as 2 November, though its turn shows 12:00 am on the 3rd.
+- A character is one of Unicode's code points, in the limits of 60 for a name, 160 for ornate type and 200 for an event. So a joined emoji, or an accent that's typed separately, counts as more than one.
 - On paper, only background lies within 6 mm of an edge, nothing is stretched, and the picture is at least three fifths of the sheet's width. The turns, their order, their words and the lit seats are those of the poster without `--paper`.
 - With events of a few words, one sheet holds the sample fortnight on A4, 30 turns on A3 and 220 on A1, even with a star's name.
-- Sheet 1 always has the title, the headliner, the picture, the tiny act and the foot, all for the whole log, and then the grandest turns that fit. Its count of more performances includes encores.
+- Sheet 1 always has the title, the headliner, the picture, the tiny act and the foot, all for the whole bill, and then the grandest turns that fit. Its count of more performances includes encores.
 - Later sheets have the border, the title, any star's name and "Sheet 2 of 3", but no picture. None is empty, and no turn is split between two.
 - An event of up to 200 characters always fits. A longer one that can't is refused whichever sheet was asked for, even one past the end.
 - When a sheet has no room for a larger picture, up to eight turns after the headliner stand beside it, in pairs that are read left, right and then down.
