@@ -1,22 +1,34 @@
-// What a whole log did to the house: which seats it lit, and which it left dark.
+// What a log did to the house: which seats its bill lit, and which cities it never reached.
 import ./audience
 import ./bill { Act }
 import ./cities { City, house_is_eight_billion }
 
-pub type House { pub readonly lit: Set<City> }
+// The log's unbilled acts light no seats, but a city that they reached wasn't always slept through.
+pub type House { pub readonly lit: Set<City>, pub readonly reached_unbilled: Set<City> }
 
-pub spec fn is_house_of(house: House, acts: [Act]) -> Bool {
+spec fn was_reached(city: City, acts: [Act]) -> Bool {
+  any act in acts { act.cities.has(city) }
+}
+
+pub spec fn is_house_of(house: House, acts: [Act], unbilled: [Act]) -> Bool {
   every city: City {
-    house.lit.has(city) == any act in acts { act.cities.has(city) }
+    house.lit.has(city) == was_reached(city, acts)
+      and house.reached_unbilled.has(city) == was_reached(city, unbilled)
   }
 }
 
-pub fn House.new(acts: [Act]) -> House {
-  claim is_house_of(result, acts)
+pub fn House.new(acts: [Act], unbilled: [Act] = []) -> House {
+  claim is_house_of(result, acts, unbilled)
 
-  var lit = Set<City>()
-  for act in acts { lit.extend(act.cities) }
-  House { lit }
+  House { lit: reached_by(acts), reached_unbilled: reached_by(unbilled) }
+}
+
+fn reached_by(acts: [Act]) -> Set<City> {
+  claim every city: City { result.has(city) == was_reached(city, acts) }
+
+  var reached = Set<City>()
+  for act in acts { reached.extend(act.cities) }
+  reached
 }
 
 // A city counts once, however many acts it saw.
@@ -34,18 +46,25 @@ pub fn House.dark_millions(self) -> Int {
   audience.millions_in(@dark())
 }
 
-// Returns the largest city that no act reached, or none after a full house.
+pub fn House.is_full(self) -> Bool { @dark().is_empty() }
+
+spec fn House.has_reached(self, city: City) -> Bool {
+  @lit.has(city) or @reached_unbilled.has(city)
+}
+
+// Returns the largest city that no act reached, billed or not, if there is one.
 pub fn House.regret(self) -> City? {
   claim if result is none {
-    every city: City { @lit.has(city) }
+    every city: City { @has_reached(city) }
   }
 
   claim if result is some(missed) {
-    not @lit.has(missed) and every city: City { @lit.has(city) or city.millions <= missed.millions }
+    not @has_reached(missed)
+      and every city: City { @has_reached(city) or city.millions <= missed.millions }
   }
 
   prove every city: City { City.all[Int(city)] == city }
-  @dark().max_by(city => city.millions)
+  @dark().filter(city => not @reached_unbilled.has(city)).max_by(city => city.millions)
 }
 
 fn House.dark(self) -> List<City> { City.all.filter(city => not @lit.has(city)) }

@@ -6,6 +6,13 @@ test "the regret is the largest city that was missed" {
   expect House([equinox_act("00:00", "warmed a bottle")]).regret() == :shanghai
 }
 
+test "an unbilled act lights nothing, but its cities aren't regretted" {
+  toast = equinox_act("11:00", "made toast")
+  house = House([toast], unbilled: [equinox_act("00:00", "warmed a bottle")])
+  expect house.lit == House([toast]).lit and house.lit_millions() == toast.millions
+  expect house.regret() == :shanghai
+}
+
 test "playing to the same cities again adds nobody" {
   act = equinox_act("00:00", "sang")
   expect House([act, act]).lit_millions() == act.millions
@@ -15,6 +22,7 @@ test "a day without sleep fills the house, and leaves no regret" {
   house =
     House(List.filled_by(48, step => act_at(utc("2026-03-20T00:00:00Z") + 30m * step, "paced")))
   expect (house.lit_millions(), house.dark_millions(), house.regret()) == (8000, 0, none)
+  expect house.is_full()
 }
 
 test "a city is lit if the almanac has it waking for some event" (entries: List<Entry>) {

@@ -32,10 +32,11 @@ pub fn rank_at(place: Int) -> Rank {
   if place <= Rank.featured.across + supporting_turns { :supporting } else { :company }
 }
 
-pub fn draw(acts: [Act], star: Star? = none) -> Text {
+// `unbilled` is the rest of the log, which only has a say in the regret.
+pub fn draw(acts: [Act], star: Star? = none, unbilled: [Act] = []) -> Text {
   require not acts.is_empty()
 
-  // Each turn of the whole log's bill is set once and in order, and then its tiny act.
+  // Each turn of the bill is set once and in order, and then its tiny act.
   claim before print_headliner(_, turn, _) { turn == bill.draw_up(acts).turns[0] }
   claim before print_undercard(_, turns) { turns == bill.draw_up(acts).turns[1..] }
   claim before print_tiny_act(_, act) { bill.draw_up(acts).tiny == act }
@@ -45,17 +46,17 @@ pub fn draw(acts: [Act], star: Star? = none) -> Text {
   // The flags, the ring's sky and the whale are drawn from that bill too.
   claim before big_top.draw(shown, _, _) { shown == bill.draw_up(acts) }
 
-  // The seats, the lamps, the missed flag and the foot all show the house of the whole log.
-  claim before stands.draw(_, house) { is_house_of(house, acts) }
-  claim before globe.draw(_, house, _) { is_house_of(house, acts) }
-  claim before pennants.draw(_, missed, _, _) { missed == House(acts).regret() }
-  claim before ringmaster.takings(house) { is_house_of(house, acts) }
-  claim before ringmaster.regret(house) { is_house_of(house, acts) }
+  // The seats, the lamps, the missed flag and the foot all show the same house.
+  claim before stands.draw(_, house) { is_house_of(house, acts, unbilled) }
+  claim before globe.draw(_, house, _) { is_house_of(house, acts, unbilled) }
+  claim before pennants.draw(_, missed, _, _) { missed == House(acts, unbilled).regret() }
+  claim before ringmaster.takings(house) { is_house_of(house, acts, unbilled) }
+  claim before ringmaster.regret(house) { is_house_of(house, acts, unbilled) }
   claim stands.draw called and globe.draw called and pennants.draw called and print_foot called
 
   playbill = bill.draw_up(acts)
   Bill { turns, tiny } = playbill
-  house = House(acts)
+  house = House(acts, unbilled)
   var page = Column { center: width / 2.0, width: text_width, bottom: 70.0 }
   print_masthead(edit page)
   if star is some(who) { print_star(edit page, who, acts) }

@@ -83,13 +83,16 @@ pub type Refusal = too_long(deed: Text) | no_such_sheet(count: Size)
 // `count` is how many sheets the whole bill takes.
 pub data Printed { svg: Text, count: Size }
 
-// Sheets are numbered from 1.
-pub fn draw(acts: [Act], star: Star?, paper: Paper, number: Int) -> Printed {
+// Sheets are numbered from 1. `unbilled` is the rest of the log, which only has a say in the
+// regret.
+pub fn draw(acts: [Act], star: Star?, paper: Paper, number: Int, unbilled: [Act] = []) -> Printed {
   require not acts.is_empty()
 
-  // Every sheet is drawn from the whole log's bill and house, by a plan that isn't told the number.
+  // Every sheet is drawn from the whole bill and house, by a plan that isn't told the number.
   claim before Job.plan(job) {
-    job.playbill == bill.draw_up(acts) and is_house_of(job.house, acts) and job.acts == acts
+    job.playbill == bill.draw_up(acts)
+      and is_house_of(job.house, acts, unbilled)
+      and job.acts == acts
   }
 
   claim before Job.first_sheet(job, plan) { number == 1 and was_planned(job, plan) }
@@ -100,7 +103,7 @@ pub fn draw(acts: [Act], star: Star?, paper: Paper, number: Int) -> Printed {
     }
   }
 
-  job = Job { paper, acts, star, playbill: bill.draw_up(acts), house: House(acts) }
+  job = Job { paper, acts, star, playbill: bill.draw_up(acts), house: House(acts, unbilled) }
   plan = job.plan()
   count = plan.ends.size
   if not 1 <= number <= count { fail Refusal.no_such_sheet(count) }
@@ -412,7 +415,7 @@ fn Job.first_sheet(self, plan: Plan) -> Text {
 
   claim print_more.calls.size == if plan.ends[0] < @playbill.turns.size { 1 } else { 0 }
 
-  // The picture and the foot are those of the whole log.
+  // The picture and the foot are those of the whole bill.
   claim before big_top.draw(shown, house, _) { shown == @playbill and house == @house }
   claim before poster.print_foot(_, house) { house == @house }
   claim big_top.draw called and poster.print_foot called

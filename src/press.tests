@@ -261,6 +261,15 @@ test "any log is printed faithfully on any paper" (
   _ = expect_faithful_sheets(acts, if first.is_feed { "Mum" } else { "" }, size)
 }
 
+test "neither the sheet nor the long poster regrets a city that an unbilled act reached" {
+  acts = [equinox_act("11:00", "made toast")]
+  unbilled = [equinox_act("00:00", "warmed a bottle")]
+  printed = each(draw(acts, none, :a4, 1, unbilled).svg, poster.draw(acts, none, unbilled))
+  words = proofreader.words_of(printed)
+  expect words.contains("Shanghai, missed") and words.contains("regrets Shanghai,")
+  expect not words.contains("Dhaka") and seats_of(printed) == seats_of(poster.draw(acts))
+}
+
 test "the headliner's words are the largest on the sheet" {
   acts = different_acts(each(4, 31, 400))
   headliner = bill.draw_up(acts).turns[0]

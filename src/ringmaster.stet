@@ -121,7 +121,7 @@ pub fn tiny_crowd(act: Act) -> Text {
 }
 
 pub fn takings(house: House) -> Text {
-  if house.regret() is none {
+  if house.is_full() {
     return "Of an estimated eight billion in the house, you reached them all"
   }
 

@@ -42,6 +42,13 @@ test "the foot counts the house and regrets a city" {
   expect regret(house) == "The Management regrets Shanghai, whose every sunrise you slept through."
 }
 
+test "dark seats aren't claimed, even when the rest of the log leaves nothing to regret" {
+  vigil = List.filled_by(48, n => equinox_act("{(n / 2).zero_pad(2)}:{n % 2 * 3}0", "paced"))
+  house = House([equinox_act("00:00", "sang")], unbilled: vigil)
+  expect takings(house) == "Of eight billion in the house, you played to an estimated 380 million"
+  expect regret(house) == "The Management has no regrets. It begs you to get some sleep."
+}
+
 expect more(143, 2) == "And 143 more performances on the following sheets"
 expect more(2, 1) == "And 2 more performances on the following sheet"
 expect more(1, 1) == "And 1 more performance on the following sheet"
