@@ -1,10 +1,12 @@
 import cli
 import io
 import system
+import time { Date }
 import unicode
 import ./bill { Act }
 import ./diary
 import ./paper { Paper }
+import ./period { Period }
 import ./poster
 import ./press
 import ./star { Star }
@@ -21,6 +23,8 @@ data Options {
   paper: Text?,            // fit it to A4, A3, A2, A1, letter, tabloid, 18x24 or 24x36
   sheet: Text?,            // which sheet of a bill that takes several, counting from 1
   starring: cli.AnyText?,  // whose poster it is, in up to 60 characters
+  from: Date?,             // the first day to bill, written as 2026-11-02
+  to: Date?,               // the last day to bill
 }
 
 Options is cli.Cli {
@@ -29,7 +33,9 @@ Options is cli.Cli {
   out as "-o --out FILE",
   paper as "--paper SIZE",
   sheet as "--sheet N",
-  starring as "--starring NAME"
+  starring as "--starring NAME",
+  from as "--from DATE",
+  to as "--to DATE"
 }
 
 // Nothing else may write a file, so the claims on `run` cover all that's saved.
@@ -74,6 +80,20 @@ fn read_star(name: Str) -> Star {
   star.named(text) else fail Failure.bad_command("--starring needs a name of 1 to 60 characters")
 }
 
+fn read_period(options: Options) -> Period {
+  if (options.from, options.to) is (some(first), some(last)) and first > last {
+    fail Failure.bad_command("--from is later than --to")
+  }
+
+  Period { first: options.from, last: options.to }
+}
+
+fn none_on_those_days(events: [diary.Event]) -> Failure {
+  dates = events.map(event => event.date)
+  (some(first), some(last)) = (dates.min(), dates.max()) else panic("an empty log is refused first")
+  :bad_log("the log has no events on those days. It runs from {first} to {last}")
+}
+
 fn read_events(log: [u8], options: Options) -> List<diary.Event> {
   first_zone = options.zone.map(name => diary.zone_named(name)) catch problem {
     fail Failure.bad_command(problem.message())
@@ -102,16 +122,22 @@ fn may_be_a_log(file: Path, log_file: Path?) -> Bool {
 
 const svg_opening: Str = "<svg"
 
+spec fn is_chosen(event: diary.Event, options: Options) -> Bool {
+  not (options.from is some(first) and event.date < first)
+    and not (options.to is some(last) and event.date > last)
+}
+
+// The acts are just the events that were read on the chosen days, and the rest are unbilled.
+spec fn is_divided_as_asked(options: Options, acts: [Act], unbilled: [Act]) -> Bool {
+  any diary.read(_, _) returned events {
+    acts.map(act => act.event) == events.filter(event => is_chosen(event, options))
+      and unbilled.map(act => act.event) == events.filter(event => not is_chosen(event, options))
+  }
+}
+
 fn run(options: Options) {
-  // The poster is drawn from just the events that were read.
-  claim before poster.draw(acts, _) {
-    any diary.read(_, _) returned events { acts.map(act => act.event) == events }
-  }
-
-  claim before press.draw(acts, _, _, _) {
-    any diary.read(_, _) returned events { acts.map(act => act.event) == events }
-  }
-
+  claim before poster.draw(acts, _, unbilled) { is_divided_as_asked(options, acts, unbilled) }
+  claim before press.draw(acts, _, _, _, unbilled) { is_divided_as_asked(options, acts, unbilled) }
   claim never uses files except [files.read, io.save_or_print]
 
   // It's saved only over a file that was found not to be a log.
@@ -124,11 +150,14 @@ fn run(options: Options) {
   size = options.paper.map(name => read_paper(name))
   number = read_sheet_number(options)
   starring = options.starring.map(name => read_star(name.text()))
+  days = read_period(options)
   log = io.reader_or_stdin(options.log?.path()).read_all() catch e {
     fail Failure.bad_command("{e}")
   }
 
   events = read_events(log, options)
+  (acts, unbilled) = days.divide(events)
+  if acts.is_empty() { fail none_on_those_days(events) }
   if options.out?.path() is some(out) {
     is_taken = may_be_a_log(out, options.log?.path()) catch e { fail Failure.bad_command("{e}") }
     if is_taken {
@@ -136,10 +165,9 @@ fn run(options: Options) {
     }
   }
 
-  acts = events.map(event => Act(event))
   printed = match size {
-    none => press.Printed { svg: poster.draw(acts, starring), count: 1 }
-    some(chosen) => press.draw(acts, starring, chosen, number) catch refusal {
+    none => press.Printed { svg: poster.draw(acts, starring, unbilled), count: 1 }
+    some(chosen) => press.draw(acts, starring, chosen, number, unbilled) catch refusal {
       fail explain(refusal)
     }
   }

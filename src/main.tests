@@ -4,6 +4,7 @@ import unicode
 import server/scenarios { CommandResult, check_all_or_nothing, read_file, run_command, write_file }
 import ./almanac { minutes_since_sunrise }
 import ./cities { City }
+import ./fixtures { fortnight }
 import ./logbook { Jotting }
 import ./model
 import ./proofreader { Billing, Mark, Tent }
@@ -356,6 +357,112 @@ test "an event that no sheet can hold is refused by its first words" with scenar
       1,
       "the event that begins '{start}' is too long for a sheet. Shorten it to 200 characters, or leave out --paper",
     )
+    expect read_file("old.svg") == old_poster
+  })
+}
+
+fn saved_words(arguments: Str, log: Str) -> Text {
+  expect run_command("{arguments} -o poster.svg", input: log) == CommandResult {}
+  proofreader.words_of(read_file("poster.svg") else panic("the poster should be saved"))
+}
+
+test "the first week of the fortnight fills one sheet" with scenarios {
+  with_tool(() => {
+    write_file("log", fortnight)
+    words = saved_words("log --from 2026-11-01 --to 2026-11-08 --paper A4 --starring Mum", "")
+    expect words.contains(
+      "MUM 8 performances, 2 November 2026 to 8 November 2026 WARMED A BOTTLE Before the Waking Millions of DHAKA"
+    )
+    expect words.contains("2 November 2026, and 1 encore") and words.count("encore") == 1
+    expect words.contains("Paced the Landing, Before the Open") and words.count("A house of") == 6
+    expect words.contains("YOU PLAYED TO AN ESTIMATED 3 BILLION")
+  })
+}
+
+test "an event's day is the one that's written, whatever its zone" with scenarios {
+  log = "zone Pacific/Auckland\n2026-11-03 01:00 packed\nzone America/Los_Angeles\n2026-11-02 20:00 unpacked\n"
+  with_tool(() => {
+    words = saved_words("--from 2026-11-02 --to 2026-11-02 --starring Dad", log)
+    expect words.contains(
+      "DAD One performance only, 2 November 2026 UNPACKED Before the Waking Millions of CAIRO"
+    )
+    expect words.count("A house of") == 1 and not words.contains("Before the Open")
+  })
+}
+
+test "or its place in the log, and 24:00 belongs to the day that it ends" with scenarios {
+  log = "zone America/New_York\n2026-11-04 03:00 made tea\n2026-11-02 23:59 fed her\n2026-11-02 24:00 yawned\n2026-11-03 00:00 sang\n"
+  with_tool(() => {
+    later = unicode.upper(saved_words("--from 2026-11-03", log))
+    expect later.contains("PRESENTS SANG BEFORE THE WAKING MILLIONS OF KANO")
+    expect later.contains("MADE TEA, BEFORE THE OPEN")
+    expect not later.contains("FED HER") and not later.contains("YAWNED")
+
+    earlier = unicode.upper(saved_words("--to 2026-11-02", log))
+    expect earlier.contains("FED HER") and earlier.contains("YAWNED")
+    expect not earlier.contains("SANG") and not earlier.contains("MADE TEA")
+  })
+}
+
+test "a city that was reached on another day stays dark, but isn't regretted" with scenarios {
+  toast = "2026-03-21 11:00 made toast\n"
+  size = each("", "--paper A4")
+  with_tool(() => {
+    cut_by_hand = saved_words("-z UTC {size}", toast)
+    expect cut_by_hand.contains("Dhaka, missed") and cut_by_hand.contains("regrets Dhaka,")
+    expect saved_words("-z UTC {size} --from 2026-03-21", "{bottle}{toast}")
+      == cut_by_hand.replace("Dhaka", "Shanghai")
+  })
+}
+
+test "days with no events are refused with the log's earliest and latest dates" with scenarios {
+  (days, log, dates) = each(
+    ("--to 2026-11-01", fortnight, "2026-11-02 to 2026-11-15"),
+    ("--from 2026-11-16 --paper A4 --sheet 2", fortnight, "2026-11-02 to 2026-11-15"),
+    ("--from 2026-11-09 --to 2026-11-10", fortnight, "2026-11-02 to 2026-11-15"),
+    (
+      "--from 2028-02-29",
+      "2026-02-01 00:00Z a\n2027-01-09 24:00Z a\n0999-12-31 00:00Z a\n2026-02-01 00:00Z a\n",
+      "0999-12-31 to 2027-01-09",
+    ),
+  )
+
+  with_tool(() => {
+    expect run_command("{days} -o old.svg", input: log)
+      == refusal(1, "the log has no events on those days. It runs from {dates}")
+    expect read_file("old.svg") == old_poster
+  })
+}
+
+test "a bad line or an empty log is refused as it is without any days" with scenarios {
+  (log, message) = each(
+    ("zone Europe/London\n2026-07-03 03:10 fed her\n2026-10-25 01:30 sang\n", "line 3: "),
+    ("# nothing\n", "nothing to bill"),
+  )
+
+  with_tool(() => {
+    refused = run_command("--to {each("2026-07-03", "2026-07-02")}", input: log)
+    expect refused.exit_code == 1 and refused.stdout == "" and refused.stderr.contains(message)
+    expect refused == run_command("", input: log)
+  })
+}
+
+test "a date that's misspelled or doesn't exist is refused by its option's name" with scenarios {
+  option = each("--from", "--to")
+  date =
+    each("2026-09-31", "2027-02-29", "2026-3-20", "20260320", "2026-03-20T00:00", " 2026-03-20", "")
+  with_tool(() => {
+    expect run_command("log -z UTC -o old.svg {option} '{date}'")
+      == refusal(2, "{option} must be a date, such as 2026-01-02 (see --help)")
+    expect read_file("old.svg") == old_poster
+  })
+}
+
+test "so is a --from that's later than --to" with scenarios {
+  log = "zone Europe/London\n2026-07-03 03:10 fed her\n"
+  with_tool(() => {
+    expect run_command("--from 2026-07-04 --to 2026-07-03 -o old.svg", input: log)
+      == refusal(2, "--from is later than --to")
     expect read_file("old.svg") == old_poster
   })
 }
