@@ -30,7 +30,7 @@ fn Jotting.offset(self) -> Int {
   if @town.first <= @month + 1 <= @town.last { @town.usual } else { @town.other }
 }
 
-fn Jotting.date(self) -> Text { "2026-{(@month + 1).zero_pad(2)}-15" }
+pub fn Jotting.date(self) -> Text { "2026-{(@month + 1).zero_pad(2)}-15" }
 
 pub fn Jotting.moment(self) -> Moment { utc("{@date()}T00:00:00Z") + 1m * (@minute - @offset()) }
 
@@ -58,6 +58,12 @@ fn Jotting.lines(self) -> Text {
 }
 
 pub fn log_of(jottings: [Jotting]) -> Text { jottings.map(jotting => jotting.lines()).join("") }
+
+// The day of a month's jottings, or one beside it.
+pub type NearFifteenth = Int where 14 <= it <= 16
+pub data Day { month: Month, number: NearFifteenth }
+
+pub fn Day.written(self) -> Text { "2026-{(@month + 1).zero_pad(2)}-{@number}" }
 
 // Events that are scattered over the day, the year and the world.
 pub fn scattered(count: Size) -> List<Jotting> {

@@ -5,7 +5,7 @@ import server/scenarios { CommandResult, check_all_or_nothing, read_file, run_co
 import ./almanac { minutes_since_sunrise }
 import ./cities { City }
 import ./fixtures { fortnight }
-import ./logbook { Jotting }
+import ./logbook { Day, Jotting }
 import ./model
 import ./proofreader { Billing, Mark, Tent }
 import ./seating { Seat }
@@ -467,13 +467,20 @@ test "so is a --from that's later than --to" with scenarios {
   })
 }
 
+fn choosing(from: Day?, to: Day?) -> Text {
+  [from.map(day => "--from {day.written()}"), to.map(day => "--to {day.written()}")]
+    .filter_map(option => option)
+    .join(" ")
+}
+
 // Sets the finished poster beside the log that it was made from.
-fn expect_faithful_poster(log: [Jotting]) {
-  printed = run_command("", input: logbook.log_of(log))
+fn expect_faithful_poster(whole_log: [Jotting], from: Day? = none, to: Day? = none) {
+  log = model.on_days(whole_log, from, to)
+  printed = run_command(choosing(from, to), input: logbook.log_of(whole_log))
   expect printed.exit_code == 0
   reading = proofreader.read_poster(printed.stdout)
   expect reading.turns == model.turns(log)
-  expect reading.foot == model.foot(log)
+  expect reading.foot == model.foot(log, whole_log)
   expect reading.tent.words.contains("An estimated EIGHT BILLION in the house")
   description = unicode.upper(reading.description)
   expect description.starts_with("{reading.turns[0].deed}, BEFORE")
@@ -484,7 +491,7 @@ fn expect_faithful_poster(log: [Jotting]) {
 
   expect_names_to_be_waking(reading.turns, log)
   expect_seats(reading.tent, log)
-  expect_flags(reading.tent, reading.turns, log)
+  expect_flags(reading.tent, reading.turns, whole_log)
   expect_ring(reading.tent, log)
 }
 
@@ -607,6 +614,87 @@ test "so does the poster of a full house, a nearly full one or an empty one" wit
     (List.filled(3, full[31]), "YOU PLAYED TO AN ESTIMATED NOBODY"),
   )
 
-  expect model.foot(log).contains(words)
+  expect model.foot(log, log).contains(words)
   with_tool(() => expect_faithful_poster(log))
+}
+
+test "a poster of some days says what they do, if there can be one" (
+  first: Jotting,
+  rest: List<Jotting>,
+  from: Day?,
+  to: Day?,
+) with scenarios {
+  set_time_limit(120s)
+  log = [first] + rest
+  dates = log.map(jotting => jotting.date()).sorted()
+  with_tool(() => {
+    if not model.on_days(log, from, to).is_empty() { return expect_faithful_poster(log, from, to) }
+
+    is_backward = (from, to) is (some(start), some(end)) and start.written() > end.written()
+    expect run_command(choosing(from, to), input: logbook.log_of(log))
+      == if is_backward {
+        refusal(2, "--from is later than --to")
+      } else {
+        refusal(
+          1,
+          "the log has no events on those days. It runs from {dates[0]} to {dates[dates.size - 1]}",
+        )
+      }
+  })
+}
+
+test "so does one day's, when other days reached many cities or all" with scenarios {
+  day = Day { month: 5, number: 15 }
+  (log, words) = each(
+    (vigil(48)[40..] + logbook.scattered(60), "The Management regrets"),
+    (vigil(48) + logbook.scattered(12), "no regrets"),
+  )
+
+  billed = model.on_days(log, day, day)
+  expect model.foot(billed, log).contains(words) and model.regret(billed) != model.regret(log)
+  with_tool(() => expect_faithful_poster(log, day, day))
+}
+
+test "days that take in the whole log change nothing" (first: Jotting, rest: List<Jotting>)
+    with scenarios {
+  set_time_limit(120s)
+  log = logbook.log_of([first] + rest)
+  dates = ([first] + rest).map(jotting => jotting.date()).sorted()
+  options = if first.deed == :fed { "--paper A4 --starring Mum" } else { "" }
+  with_tool(() => {
+    whole = run_command(options, input: log)
+    expect whole.exit_code == 0
+    for days in [
+      "--from {dates[0]} --to {dates[dates.size - 1]}",
+      "--from 0000-01-01",
+      "--to 9999-12-31",
+    ] {
+      expect run_command("{options} {days}", input: log) == whole
+    }
+  })
+}
+
+test "the sheets of some days bill each of their events once, and no other" with scenarios {
+  lines = bottles(400).lines().map(line => "{line}\n")
+  chosen = lines.filter(line => "2026-11-09" <= line[..10] <= "2026-11-29")
+  with_tool(() => {
+    var words = "", number = 1
+    loop {
+      sheet = run_command(
+        "--from 2026-11-09 --to 2026-11-29 --paper A4 --sheet {number}",
+        input: lines.join(""),
+      )
+      expect sheet.exit_code == 0
+      words.add("{unicode.upper(proofreader.words_of(sheet.stdout))} ")
+      if sheet.stderr.contains("sheet {number} of {number}.") { break }
+      number += 1
+    }
+
+    for index, line in lines {
+      times = words.count("NUMBER {index + 1} BEFORE") + words.count("NUMBER {index + 1}, BEFORE")
+      expect times == if chosen.has(line) { 1 } else { 0 }
+    }
+
+    expect number > 1 and 100 < chosen.size < 300
+  })
 }

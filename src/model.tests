@@ -1,12 +1,18 @@
 // What a log's poster should say, worked out plainly from NOTES.md. It has to stay independent of
-// bill.stet, house.stet and ringmaster.stet.
+// bill.stet, house.stet, period.stet and ringmaster.stet.
 import unicode
 import ./audience
 import ./cities { City }
-import ./logbook { Jotting }
+import ./logbook { Day, Jotting }
 import ./oceans
 import ./proofreader { Billing }
 import ./sun { Dawn }
+
+// Dates that are written this way sort as their text does.
+pub fn on_days(log: [Jotting], from: Day?, to: Day?) -> List<Jotting> {
+  (first, last) = (from?.written() else "0000-01-01", to?.written() else "9999-12-31")
+  log.filter(jotting => first <= jotting.date() <= last)
+}
 
 // The largest comes first.
 fn cities_of(jotting: Jotting) -> List<City> {
@@ -76,10 +82,19 @@ pub fn regret(log: [Jotting]) -> City? {
   City.all.sorted_by(city => -city.millions).first_where(city => not reached.has(city))
 }
 
-pub fn foot(log: [Jotting]) -> Text {
+// `log` has the events that are billed, and only the regret looks at `whole_log`.
+pub fn foot(log: [Jotting], whole_log: [Jotting]) -> Text {
   tiny = ranked(log).1.map(jotting => tiny_act(jotting)) else ""
-  missed = regret(log)
-    else return "{tiny}OF AN ESTIMATED EIGHT BILLION IN THE HOUSE, YOU REACHED THEM ALL The Management has no regrets. It begs you to get some sleep."
+  apology = regret(whole_log)
+      .map(missed => "regrets {missed.title}, whose every sunrise you slept through.")
+    else "has no regrets. It begs you to get some sleep."
+  "{tiny}{unicode.upper(takings(log))} The Management {apology}"
+}
+
+fn takings(log: [Jotting]) -> Text {
+  if lit(log).size == City.all.size {
+    return "of an estimated eight billion in the house, you reached them all"
+  }
 
   millions = lit(log).keys().sum(city => city.millions)
   is_nearly_full = estimated(millions) == estimated(8000)
@@ -89,5 +104,5 @@ pub fn foot(log: [Jotting]) -> Text {
     estimated(millions)
   }
 
-  "{tiny}OF EIGHT BILLION IN THE HOUSE, YOU PLAYED TO {unicode.upper(reached)} The Management regrets {missed.title}, whose every sunrise you slept through."
+  "of eight billion in the house, you played to {reached}"
 }
