@@ -2,6 +2,7 @@
 import ./audience
 import ./bill { Act }
 import ./cities { City, house_is_eight_billion }
+import ./sun { Dawn }
 
 // The log's unbilled acts light no seats, but a city that they reached wasn't always slept through.
 pub type House { pub readonly lit: Set<City>, pub readonly reached_unbilled: Set<City> }
@@ -46,7 +47,12 @@ pub fn House.dark_millions(self) -> Int {
   audience.millions_in(@dark())
 }
 
-pub fn House.is_full(self) -> Bool { @dark().is_empty() }
+pub fn House.is_full(self) -> Bool {
+  claim result == every city: City { @lit.has(city) }
+
+  prove every city: City { City.all[Int(city)] == city }
+  @dark().is_empty()
+}
 
 spec fn House.has_reached(self, city: City) -> Bool {
   @lit.has(city) or @reached_unbilled.has(city)
@@ -65,6 +71,14 @@ pub fn House.regret(self) -> City? {
 
   prove every city: City { City.all[Int(city)] == city }
   @dark().filter(city => not @reached_unbilled.has(city)).max_by(city => city.millions)
+}
+
+// Whichever days are billed, nobody is told that they slept through a sunrise that they were up
+// for.
+pub proof fn regret_was_never_reached(acts: [Act], unbilled: [Act]) {
+  claim if House(acts, unbilled).regret() is some(missed) {
+    every act in acts + unbilled { not audience.is_waking(missed, Dawn(act.event.moment)) }
+  }
 }
 
 fn House.dark(self) -> List<City> { City.all.filter(city => not @lit.has(city)) }

@@ -138,6 +138,12 @@ spec fn is_divided_as_asked(options: Options, acts: [Act], unbilled: [Act]) -> B
 fn run(options: Options) {
   claim before poster.draw(acts, _, unbilled) { is_divided_as_asked(options, acts, unbilled) }
   claim before press.draw(acts, _, _, _, unbilled) { is_divided_as_asked(options, acts, unbilled) }
+
+  // The days are called empty only if they are.
+  claim before none_on_those_days(events) {
+    every event in events { not is_chosen(event, options) }
+  }
+
   claim never uses files except [files.read, io.save_or_print]
 
   // It's saved only over a file that was found not to be a log.
