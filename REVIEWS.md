@@ -57,3 +57,56 @@ Two refusals are safe but don't say what's wrong. `03:10 UTC+8` (or `GMT+1`, or 
 - An event of 1 MB, chains of 100,000 emoji or accents, and 200,000 different events with a `zone` line each. None took over 5 seconds.
 
 Hindi, Thai and Tamil couldn't be judged by eye, for want of fonts.
+
+## 7 January 2027, at 9b579d0
+A second look at the same code. The bugs above are still open, and aren't repeated here.
+
+### Bugs, worst first
+1. **A `pm` that's joined to the event by a dot or a slash is ignored, and the event is twelve hours out with no warning.**
+
+       echo '2026-11-02 3:10 pm...fed her' | tmp/main --zone Europe/London
+
+   It should be at 3:10 pm before Seattle, as `3:10 pm... fed her` is, or else refused, as `3:10 pm…fed her` and `3:10 pm-fed her` are. NOTES.md says that a `pm` straight after a time is part of it, and that an event which begins with what may be more of its time is refused.
+
+   The program exits with 0, and bills "Pm...fed Her" at 3:10 am before Addis Ababa. So it does for `3:10 pm.Fed her`, `3:10 pm/fed her`, `3:10 PM/EST fed her` and `3:10 · pm · fed her`. `12:10 am...fed her` is billed at 12:10 pm before Atlanta, and not Dhaka. In the same way `3:10 pm EST/EDT fed her` is read as London's time, though `EST` alone is refused.
+
+2. **Some spans of time are accepted, and can be twelve hours out.**
+
+       echo '2026-11-02 9:30 till midnight rocked her' | tmp/main --zone Europe/London
+
+   It should be refused, as `9:30 to 10 pm rocked her` is. NOTES.md says that a span of time is refused, since it could be misread. At 9:30 pm it's before Osaka.
+
+   The program exits with 0, and bills "Till Midnight Rocked Her" at 9:30 am before Santiago. `9:30 - midnight` and `9:30 to 10 at night` go the same way. A shift with both its dates, `2026-11-02 22:00 - 2026-11-03 06:00 night shift`, is accepted too. Its time is right, but the headline is "2026-11-03 06:00 NIGHT SHIFT".
+
+3. **In ornate type, two accents on one letter are printed on top of each other.**
+
+       echo '2026-11-02 00:30Z nấu cháo' | tmp/main --paper A4 --starring 'Nguyễn Tiến'
+
+   Ễ, Ế and Ấ should each show a circumflex and a separate tone mark, as they do in the plain face lower on the bill. Rule 6 says that the poster shows whatever I write, and NOTES.md that an event with a character that the ornate type lacks is set in the plain face.
+
+   Both marks are drawn in the same place, and make one blot, in the star's name and in the headline. Ẫ looks like an Ã with a thick tilde, which is another letter.
+
+4. **A joined emoji stretches its whole line.** This is a small one.
+
+       echo '2026-11-02 00:30Z home 👨‍👩‍👧‍👦' | tmp/main --paper A4
+
+   The letters and the emoji should keep their shapes. NOTES.md says that on paper nothing is stretched.
+
+   In Chromium, HOME and the emoji are about 1.6 times too wide. As an event by itself, the emoji is over three times too wide.
+
+### For the owner to decide
+These are named gaps or could be deliberate. None gives a warning.
+- **`03:10 +1000 steps` isn't always refused**, though README.md says that it is. In a log with no zone, it's taken as UTC+10 and billed as "Steps" before Auckland. In Brisbane the time is right, but the "+1000" is lost. NOTES.md allows both.
+- **A long poster opens too small to read.** Without `--paper`, Chromium shrinks it to the window's height. In a window 900 pixels high, three months of six events a night are a strip 170 pixels wide. A year of feeds with their amounts works out at 33 pixels, or 170 at the greatest zoom.
+- **Without `--paper`, a flag can hide a sign.** For `2026-11-02 16:30Z fed her`, Honolulu's flag covers the P of THE PACIFIC. Apia's and Anchorage's flags cross that sign too, and Manila's and Makassar's cross ASIA. That happened on 27 of 313 random posters. The accent of BOGOTÁ also meets the line above it. Rule 9 is only about sheets, and they were clear.
+- **A week's key and its foot can disagree.** Log an event every 20 minutes through 2 November and one at `00:10Z` on the 20th, and choose `--from 2026-11-20`. Nearly every seat is dark, which the key explains as "Never woke for one of your acts", while the foot says that there are no regrets. This belongs with the open question in NOTES.md.
+- **The quotes that the messages advise are printed**, and cost a headliner its ornate type, as with `03:10Z "am so tired"`.
+- **An event can lose its opening marks.** `03:10 :) she smiled` is billed as ") She Smiled".
+
+### What else was tried, with no bug found
+- Chromium's measurements of what the first review left out: ornate letters, turned signs, the rosette, flags and pointing hands. On 487 random sheets, with and without a star and including second sheets, no lettering met a flag, a hand or other lettering.
+- README.md's command for a PDF, on all eight papers. Each gave one page of the right size.
+- Lord Howe's half-hour changes, the day that Samoa skipped, `24:00` on Santiago's nights of change, a change in 2090, a leap second, and the first and last days that a log can have.
+- About 100 more ways to end a time and begin an event, including a phone's narrow space before `PM`, tabs, invisible marks and control characters.
+- Arabic, Russian, Greek and Turkish events, by eye. Georgian capitals had no font here.
+- `--out` to a named pipe, through a link, over a private poster (which stayed private), to the log as standard input or output, and from eight runs at once. Options that were empty, repeated or misspelt.
