@@ -22,6 +22,7 @@ test "a time may be written in many ways" {
     "2026-07-03 3:10pm fed the cat",
     "2026-07-03 3:10 pm; fed the cat",
     "2026-07-03 3:10 pm|fed the cat",
+    "2026-07-03 3:10 pm... fed the cat",
     "2026-07-03 14:10 UTC; fed the cat",
     "2026-07-03 19:40 +05:30|fed the cat",
     "2026-07-03 3:10\u{202f}P.M., fed the cat",

@@ -100,6 +100,22 @@ test "a time that's in doubt is refused with what to write" with scenarios {
   })
 }
 
+test "a pm or a zone that's joined to the event is refused, as it is with a dash" with scenarios {
+  (line, dashed) = each(
+    ("3:10 pm...fed her", "3:10 pm-fed her"),
+    ("3:10 pm/fed her", "3:10 pm-fed her"),
+    ("3:10 · pm · fed her", "3:10 pm-fed her"),
+    ("12:10 am...fed her", "12:10 am-fed her"),
+    ("3:10 pm EST/EDT fed her", "3:10 pm EST-EDT fed her"),
+  )
+
+  with_tool(() => {
+    refused = run_command("", input: "zone Europe/London\n2026-11-02 {line}\n")
+    expect refused.exit_code == 1 and refused.stdout == "" and refused.stderr.contains("line 2: ")
+    expect refused == run_command("", input: "zone Europe/London\n2026-11-02 {dashed}\n")
+  })
+}
+
 test "the end of a shift isn't taken for an offset" with scenarios {
   time = each("22:00", "10:00 pm")
   with_tool(() => {
