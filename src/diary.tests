@@ -170,6 +170,10 @@ test "an event may begin with something that's only like a time" {
     ("03:10 +00:00", "(GMT) fed her"),
     ("03:10", "estimated the milk"),
     ("03:10", "w/ the baby"),
+    ("03:10", "wet/dirty nappy"),
+    ("03:10", "P.T.A. minutes"),
+    ("03:10", "· pmt again"),
+    ("03:10", "· am/was tired"),
     ("03:10", "1:1 with the cat"),
     ("03:10", "1000 steps"),
     ("03:10", "to bed"),
@@ -217,6 +221,60 @@ test "whatever punctuation is around a pm or a zone, it's obeyed or the line is 
 
 fn expect_obeyed_or_refused(line: Str, meant: Moment) {
   if moment_of(line) is some(moment) { expect "{line}: {moment}" == "{line}: {meant}" }
+}
+
+fn every_sign() -> List<Char> {
+  List
+    .filled_by(0x20000, code => Char.of(u32(code)))
+    .filter_map(c => c)
+    .filter(c => unicode.is_punctuation_or_symbol(c))
+}
+
+test "no punctuation or symbol in Unicode hides a pm, a midnight's am or a zone" {
+  set_time_limit(120s)
+  (time, word, meant) = each(
+    ("03:10", "pm", "15:10"),
+    ("03:10", "P.M.", "15:10"),
+    ("03:10:00", "p m", "15:10"),
+    ("12:10", "am", "00:10"),
+    ("3:10 pm", "EST", "20:10"),
+    ("03:10", "E.T.", "08:10"),
+  )
+
+  london = zone_named("Europe/London")
+  wanted = utc("2026-01-03T{meant}:00Z")
+  for sign in every_sign() {
+    var starts: List<Text> = ["{word}{sign}fed", "{word}{sign}s", "{sign}{word} fed"]
+    if word == "EST" { starts.push("pm{sign}EST fed") }
+    if unicode.category(sign).label == "So" { starts.push("{sign}\u{fe0f} {word} {sign} fed") }
+
+    for start in starts {
+      events = read("2026-01-03 {time} {start} her", london) catch _ { continue }
+      expect (start, events[0].moment) == (start, wanted)
+    }
+  }
+}
+
+test "nor the pm that ends a span" {
+  for sign in every_sign().filter(c => Int(c) < 0x2100) {
+    expect problem_with("2026-01-03 09:10 to 11 pm{sign}fed her") == :span_of_time
+  }
+}
+
+test "a pm or a zone is part of the event inside any quotes, and only there" {
+  ranges = unicode.property_ranges("Quotation_Mark") else panic("that should be a property")
+  word = each("pm", "EST")
+  for quote in every_sign()
+      .filter(c => ranges.chunks(2).any(ends => ends[0] <= Int(c) <= ends[1])) {
+    for deed in ["{quote}{word}/fed her{quote}", "· {quote}{word}{quote} visited"] {
+      expect in_london("2026-01-03 03:10 {deed}").map(event => (event.moment, event.deed))
+        == [(utc("2026-01-03T03:10:00Z"), deed)]
+    }
+
+    for deed in ["{quote}{quote} {word} fed her", "{quote}{word} fed Zoë's cat"] {
+      expect problem_with("2026-01-03 03:10 {deed}") == :stray_word(word)
+    }
+  }
 }
 
 // The spellings come from the time zone database, and not from the parser's lists. By NOTES.md, the
