@@ -14,6 +14,7 @@
 8. Laid in order, my sheets bill every event of those days exactly once, and sheet 1 counts the rest truly.
 9. Every word on a sheet is inside its border, clear of other words, and at least 6 points.
 10. Days that take in my whole log make the same poster as choosing none, byte for byte.
+11. A `pm` straight after my time is never ignored, unless it's in quotes.
 
 ## Other rules
 - Near sunrise means within 20 minutes, before or after.
@@ -32,6 +33,8 @@
 - A span of time (`03:10-03:40`, `3:10 until 4 pm`) and abbreviations of zones (`03:10 EST`) are refused, since either could be misread. That covers the tz database's abbreviations and some other common ones. One that's also a word, such as WET or CAT, counts only in capitals.
 - The zones `EST` and `MST` are refused, since they may be meant with summer time. So is `Etc/GMT+N` or `Etc/GMT-N` unless N is 0, since its sign is reversed. Any other name means what the tz database says, so `GMT` and `HST` have no summer time.
 - An event that begins with what may be more of its time is refused, as in `3:10 (pm)`, `03:10,UTC`, `03:10 +08`, `03:10 UTC - 5`, `03:10:00,250Z`, `11:30 at night` or `03:10 Europe/Paris`. An event in quotes may begin with anything.
+- No punctuation or symbol hides a `pm`, a 12 o'clock `am` or a zone's abbreviation at an event's start, so `3:10 pm/fed her`, `3:10 · pm · fed her` and `3:10 pm EST/EDT fed her` are refused. An apostrophe is no exception, as in `03:10 PM's speech`. `3:10 pm... fed her` is read as 3:10 pm.
+- Any of Unicode's quotation marks will do for quotes. They have to open before the event's first word, and be closed. Words after the last one aren't in quotes.
 - Straight after a time, `am`, `pm`, `UTC` and an offset are taken as part of it. But a word that could be a count or an initial (`03:10 +1000 steps`, `03:10 Z woke`) is refused if the log's zone has another offset.
 - A bare `-HH:MM` after a time with no seconds and no `T` may be the end of a shift, as in `22:00 -06:00` or `10:00 pm -06:00`. It's refused if the log has a zone there with another offset at that moment. `UTC-06:00`, `-0600`, `+08:00` and `22:00:00-06:00` are offsets.
 - An offset that isn't from -12:00 to +14:00, in half hours west of UTC or quarters east of it, is refused unless it's the zone's own.

@@ -131,7 +131,7 @@ fn read_event(line: Str, current_zone: Zone?) -> Event {
   )
 
   // In "3:10 -04:00 am", the second time has passed for an offset.
-  if offset.starts_with("-") and not is_timestamp and is_am_or_pm(first_name(deed).0) {
+  if offset.starts_with("-") and not is_timestamp and split_half(deed) is not none {
     fail span_problem(after_time)
   }
 
@@ -296,8 +296,7 @@ fn leading_hours(text: Str) -> Str? {
 fn refuse_rest_of_time(deed: Str, open_hour: Int?, has_offset: Bool, may_have_fraction: Bool) {
   // A fraction of a second or a needless "am" does no harm itself, but may hide what does.
   after_fraction = if may_have_fraction { deed.trim_start_chars(numerals) } else { deed }
-  (letters, after_letters) = first_name(split_marks(after_fraction).1)
-  after_half = if is_am_or_pm(letters) { after_letters } else { after_fraction }
+  after_half = split_half(unquoted_start(after_fraction))?.1 else after_fraction
 
   var rests: List<Str> = [deed, after_fraction, after_half]
   rests.dedup()
@@ -305,18 +304,22 @@ fn refuse_rest_of_time(deed: Str, open_hour: Int?, has_offset: Bool, may_have_fr
     (marks, opening) = split_marks(rest)
     if stray_offset(marks, opening, has_offset) is some(word) { fail Problem.stray_word(word) }
     if is_end_of_span(opening) { fail Problem.span_of_time }
-    if open_hour is some(hour) and other_half_of_day(opening, hour) is some(words) {
+
+    start = unquoted_start(rest)
+    if open_hour is some(hour) and other_half_of_day(opening, start, hour) is some(words) {
       fail Problem.stray_word(words)
     }
 
-    (name, _) = first_name(opening)
-    if is_zone(name) and not has_offset { fail Problem.stray_word(name) }
+    for name in [first_name(opening).0, first_letters(start)] {
+      if is_zone(name) and not has_offset { fail Problem.stray_word(name) }
+    }
   }
 }
 
 const numerals = ascii_set("0123456789")
 
-// Splits off any spaces, punctuation and invisible characters, but never a quote.
+// Splits off what may join more of a time to it: spaces, ASCII's punctuation, dashes and invisible
+// characters, but never a quote. Other symbols begin the event, as in "🍼 10:30 on the timer".
 fn split_marks(text: Str) -> (Str, Str) {
   unicode.split_prefix_where(text, c => match c {
     '"' | '\'' | '0'..='9' | 'A'..='Z' | 'a'..='z' => false
@@ -329,7 +332,71 @@ fn first_name(text: Str) -> (Str, Str) {
   unicode.split_prefix_where(text, c => unicode.is_letter(c) or c is '.' | '\'' | '’' | '/' | '_')
 }
 
-fn is_am_or_pm(name: Str) -> Bool { name.replace(".", "").lower_ascii() is "am" | "pm" }
+// Skips all punctuation and symbols, to the first letter or number. If that's in quotes, it returns
+// nothing.
+fn unquoted_start(text: Str) -> Str {
+  (signs, start) = unicode.split_prefix_where(text, c => not is_letter_or_number(c))
+  if signs.size < quoted_opening(text).size { "" } else { start }
+}
+
+fn is_letter_or_number(c: Char) -> Bool {
+  unicode.category(c).label[0] is 'L' | 'N' and not unicode.is_default_ignorable(c)
+}
+
+// If a quote opens before the first word, returns the text as far as the last quote, so that quotes
+// may hold others. One that's never closed, as in "'til she's fed", quotes nothing.
+fn quoted_opening(text: Str) -> Str {
+  (_, inside) =
+    unicode.split_prefix_where(text, c => not is_quote(c) and not is_letter_or_number(c))
+  if not (inside.chars.first() is some(first) and is_quote(first)) { return "" }
+
+  var end = 0
+  for (at, c) in unicode.char_indices(inside) {
+    after = inside[at + c.utf8_size()..]
+    is_apostrophe = c is '\'' | '’' and starts_with_letter(after)
+    if at > 0 and is_quote(c) and not is_apostrophe { end = text.size - after.size }
+  }
+
+  text[..end]
+}
+
+const quotation_marks: List<Int> =
+  unicode.property_ranges("Quotation_Mark") else panic("Unicode has that property")
+
+fn is_quote(c: Char) -> Bool {
+  quotation_marks.chunks(2).any(ends => ends[0] <= Int(c) <= ends[1])
+}
+
+fn starts_with_letter(text: Str) -> Bool { text.chars.first() is some(c) and unicode.is_letter(c) }
+
+// Splits off a run of letters, with any accents that were typed separately.
+fn split_letters(text: Str) -> (Str, Str) {
+  unicode.split_prefix_where(text, c => {
+    unicode.category(c).label[0] is 'L' | 'M' and not unicode.is_default_ignorable(c)
+  })
+}
+
+// Returns the first run of letters. Initials are kept together, since "P.T.A." isn't "P.T."
+fn first_letters(text: Str) -> Str {
+  var end = split_letters(text).0.size
+  if end == 1 {
+    while text.get(end) == '.' and split_letters(text[end + 1..]).0.size == 1 { end += 2 }
+  }
+
+  text[..end]
+}
+
+// Splits off an am or a pm, which may have dots. Anything but a letter ends it.
+fn split_half(text: Str) -> (Str, Str)? {
+  start = text.trim_start_chars(".")
+  if start.get(0) is not some('a' | 'A' | 'p' | 'P') { return none }
+
+  second = start[1..].trim_start_chars(".")
+  if second.get(0) is not some('m' | 'M') or starts_with_letter(second[1..]) { return none }
+
+  rest = if start[1] == '.' { second[1..].trim_prefix(".") } else { second[1..] }
+  (start[..start.size - rest.size], rest)
+}
 
 fn is_sign(c: Char) -> Bool { c is '+' | '-' | '−' | '–' }
 
@@ -354,32 +421,35 @@ fn is_end_of_span(opening: Str) -> Bool {
   (word, after_word) = first_name(opening)
   end = if span_words.has(word.lower_ascii()) { after_word.trim() } else { opening }
   (hour, after_hour) = unicode.split_prefix_where(end, c => c is '0'..='9' | '.')
-  starts_with_time(end) or (not hour.is_empty() and is_am_or_pm(first_name(after_hour.trim()).0))
+  starts_with_time(end) or (not hour.is_empty() and split_half(after_hour.trim()) is not none)
 }
 
 // Each would move a time whose hour is from `first` to `last` into the other half of the day.
-table TimeOfDay    | words: Str         | first: Int | last: Int {
-  p_m              | "p m"              | 0          | 11
-  p_m_with_dots    | "p. m."            | 0          | 11
-  in_the_afternoon | "in the afternoon" | 0          | 11
-  in_the_evening   | "in the evening"   | 0          | 11
-  at_night         | "at night"         | 6          | 12
-  tonight          | "tonight"          | 6          | 12
-  midnight         | "midnight"         | 11         | 12
-  in_the_morning   | "in the morning"   | 12         | 12
-  a_m              | "a m"              | 12         | 12
-  a_m_with_dots    | "a. m."            | 12         | 12
+table TimeOfDay    | words: Str         | first: Int | last: Int | is_am_or_pm: Bool {
+  p_m              | "p m"              | 0          | 11        | true
+  p_m_with_dots    | "p. m."            | 0          | 11        | true
+  in_the_afternoon | "in the afternoon" | 0          | 11        | false
+  in_the_evening   | "in the evening"   | 0          | 11        | false
+  at_night         | "at night"         | 6          | 12        | false
+  tonight          | "tonight"          | 6          | 12        | false
+  midnight         | "midnight"         | 11         | 12        | false
+  in_the_morning   | "in the morning"   | 12         | 12        | false
+  a_m              | "a m"              | 12         | 12        | true
+  a_m_with_dots    | "a. m."            | 12         | 12        | true
 }
 
-fn other_half_of_day(opening: Str, hour: Int) -> Text? {
-  (name, _) = first_name(opening)
-  other_half = if hour == 12 { "am" } else { "pm" }
-  if hour <= 12 and name.replace(".", "").lower_ascii() == other_half { return name }
+// An am or a pm is looked for at `start`, which is past any symbol, and other words at `opening`.
+fn other_half_of_day(opening: Str, start: Str, hour: Int) -> Text? {
+  other_half: u8 = if hour == 12 { 'a' } else { 'p' }
+  if hour <= 12 and split_half(start) is some((half, _)) and half[0].lower_ascii() == other_half {
+    return half
+  }
 
   found = try TimeOfDay.all.first_where(phrase => {
+    text = if phrase.is_am_or_pm { start } else { opening }
     phrase.first <= hour <= phrase.last
-      and opening.first_bytes(phrase.words.size).equals_no_case_ascii(phrase.words)
-      and not (opening.get(phrase.words.size) is some(next) and next.is_letter())
+      and text.first_bytes(phrase.words.size).equals_no_case_ascii(phrase.words)
+      and not (text.get(phrase.words.size) is some(next) and next.is_letter())
   })
 
   found.words

@@ -110,6 +110,7 @@ test "a part of the time is never taken for the start of the event" {
     ("3:10 p. m. fed her", "p. m."),
     ("3:10 pm-3:40 pm fed her", "pm"),
     ("0:10 pm fed her", "pm"),
+    ("03:10 pm's feed", "pm"),
     ("12:10 (a.m.) fed her", "a.m."),
     ("03:10,UTC,fed her", "UTC"),
     ("03:10 utc fed her", "utc"),
@@ -164,7 +165,8 @@ test "a span of time is refused however it's joined" {
 test "an event may begin with something that's only like a time" {
   (time, deed) = each(
     ("03:10", "\"PM visited\""),
-    ("03:10", "PM's speech"),
+    ("03:10", "\"PM's speech\""),
+    ("3:10 am", "PM's speech"),
     ("3:10 am", "PM visited"),
     ("03:10,", "am so tired"),
     ("03:10 +00:00", "(GMT) fed her"),
