@@ -116,6 +116,46 @@ test "a pm or a zone that's joined to the event is refused, as it is with a dash
   })
 }
 
+test "a time that its event puts in the other half of the day is refused" with scenarios {
+  (log, advice) = each(
+    (
+      "2026-11-01 3:10 last night sang\n2026-11-02 11:30 last night fed her",
+      "11:30 am or 11:30 pm",
+    ),
+    (
+      "2026-11-01 9:30 this morning sang\n2026-11-02 12:30 This Morning fed her",
+      "12:30 am or 12:30 pm",
+    ),
+  )
+
+  with_tool(() => {
+    refused = run_command("", input: "zone Europe/London\n{log}\n")
+    expect refused.exit_code == 1 and refused.stdout == "" and refused.stderr.contains("line 3: ")
+    expect refused.stderr.contains(advice) and refused.stderr.contains("in quotes")
+  })
+}
+
+test "other events may speak of the night or the evening" with scenarios {
+  log = """
+    zone Europe/London
+    2026-11-02 11:30 pm last night fed her
+    2026-11-03 3:10 last night sang
+    2026-11-04 07:00 night shift ended
+    2026-11-05 8:00 slept through the night
+    2026-11-06 10:00 "night feed"
+    2026-11-07 9:30 nightlight off
+    2026-11-08T10:00Z evening primrose watered
+    2026-11-09 12:30 afternoon nap
+    """
+  with_tool(() => {
+    turns = poster_of(log).turns.map(turn => (turn.deed, "{turn.when.cut(',').0}", turn.venue))
+    expect turns.size == 7
+    expect turns.has(("LAST NIGHT SANG", "3:10 am", "ADDIS ABABA"))
+    expect turns.has(("LAST NIGHT FED HER", "11:30 pm", "CHENGDU"))
+    expect turns.has(("NIGHT SHIFT ENDED", "7:00 am", "PARIS"))
+  })
+}
+
 test "the end of a shift isn't taken for an offset" with scenarios {
   time = each("22:00", "10:00 pm")
   with_tool(() => {
