@@ -336,6 +336,62 @@ test "however an evening's time is written, it's read as the evening or refused"
   }
 }
 
+// The hours at which each word says that the 24-hour clock's reading is wrong.
+const telling_words: [(Str, [Int])] = [
+  ("pm", [1, 2, 3, 4, 5, 6, 7, 8, 9, 10, 11]),
+  ("Afternoon", [1, 2, 3, 4, 5, 6, 7, 8, 9, 10, 11]),
+  ("EVENING", [1, 2, 3, 4, 5, 6, 7, 8, 9, 10, 11]),
+  ("night", [6, 7, 8, 9, 10, 11, 12]),
+  ("toNight", [6, 7, 8, 9, 10, 11, 12]),
+  ("midnight", [6, 7, 8, 9, 10, 11, 12]),
+  ("morning", [12]),
+  ("nightlight", []),
+  ("fortnight", []),
+  ("mornings", []),
+  ("noon", []),
+  ("am", []),
+]
+
+test "a part of the day is refused just where it's early in the event and the time is open to it" {
+  (lead, tail, is_early) = each(
+    ("this ", " fed her", true),
+    ("o'clock ", "", true),
+    ("🌙 2 fed,her/3", "'s", true),
+    ("nai\u{308}ve 夜中 ", "!", true),
+    ("'til ", " at Zoë's", true),
+    ("\"Dune\" last ", "", true),
+    ("sang \"", " fever\"", true),
+    ("slept through the ", "", false),
+    ("it's a ", "", false),
+    ("\"so she slept\" ", "", false),
+    ("\"", " feed\"", false),
+    ("“last ", "” again", false),
+    ("\"\"Dune\" ", "\"", false),
+  )
+
+  london = zone_named("Europe/London")
+  for (word, hours) in telling_words {
+    for hour in 0..24 {
+      moment = utc("2026-01-03T{hour.zero_pad(2)}:30:00Z")
+      for (pattern, is_open) in [
+        ("%F %-H:%M", true),
+        ("%F,%-H:%M:", true),
+        ("%F %-H:%MZ", true),
+        ("%F %-H:%M +00:00", true),
+        ("%F %H:%M", hour >= 10),
+        ("%F %-H:%M:%S", false),
+        ("%FT%-H:%M", false),
+        ("%F %-I:%M %p", false),
+      ] {
+        line = "{zone.format(pattern, moment)} {lead}{word}{tail}"
+        found: Moment? = read(line, london)[0].moment catch _ { none }
+        is_in_doubt = is_early and is_open and hours.has(hour)
+        expect (line, found) == (line, if is_in_doubt { none } else { moment })
+      }
+    }
+  }
+}
+
 test "an event that begins with a count or an initial keeps it and its time, or is refused" {
   var words = "ABCDEFGHIJKLMNOPQRSTUVWXYZ".chars.map(letter => "{letter}")
   for count in 0..=2500 { words.extend(["+{count}", "-{count}"]) }
@@ -443,9 +499,40 @@ fn as_advised(deed: Str, message: Str) -> Text {
   if message.contains("\"{deed}\"") { "\"{deed}\"" } else { deed }
 }
 
+// Returns the times that a message says to write in place of the line's own.
+fn advised_times(message: Str) -> List<Str> {
+  times = message.cut_text("Write the time as ").1 else return []
+  times.cut(',').0.split_text(" or ").list()
+}
+
+test "a time that its event puts in doubt can be mended to either half of the day" {
+  (time, morning) = each(
+    ("11:30", "10:30"),
+    ("11:30Z", "11:30"),
+    ("11:30 GMT", "11:30"),
+    ("11:30+10", "01:30"),
+    ("11:30+1000", "01:30"),
+    ("11:30 UTC-05:00", "16:30"),
+    ("12:45 -0000", "00:45"),
+  )
+
+  first = utc("2026-07-03T{morning}:00Z")
+  for gap in [" ", ",", ": ", " - ", " (", "|…"] + if time == "11:30" { ["-", "("] } else { [] } {
+    message = problem_with("2026-07-03 {time}{gap}last night")?.message() else ""
+    mended = advised_times(message).map(better => "2026-07-03 {better} {gap}last night\n")
+    expect moments(mended.join("")) == [first, first + 12h]
+  }
+}
+
+test "an afternoon isn't said to be in the hour that the clocks repeat or skip" {
+  date = each("2026-03-29", "2026-10-25")
+  message = problem_with("{date} 1:30 this afternoon")?.message() else ""
+  expect advised_times(message) == ["1:30 am", "1:30 pm"]
+}
+
 test "a line that's mended in any way that its message advises is accepted" {
-  time = each("2026-07-03 22:00", "2026-07-03 10:00 pm", "2026-07-03 22:00:00", "2026-07-03T22:00")
-  deed = each("fed her", "am so tired")
+  time = "2026-07-03{each(" 22:00", " 10:00 pm", " 22:00:00", "T22:00", " 10:00")}"
+  deed = each("fed her", "am so tired", "night shift", "fed her tonight")
   var marks: List<Text> = ["EST", "[MST]", "Etc/GMT+5", "Z", "UTC - 5", "to 11 pm", "15:00 min"]
   for sign in ["-", "+", "–", "UTC-"] {
     for end in ["00:00", "03:40", "05:00", "6:00", "06", "0600", "1000", "12:00", "17:00"] {
@@ -457,11 +544,17 @@ test "a line that's mended in any way that its message advises is accepted" {
     for gap in ["", " ", ", ", " - "] {
       message = (problem_with("{time}{gap}{mark} {deed}") else continue).message()
       event = as_advised(deed, message)
-      var mended = advised_offsets(message).map(offset => "{time} {offset} {event}")
-      if message.contains("one time") { mended.push("{time} {event}") }
+      needs_half = time.ends_with(" 10:00") and deed.contains("night")
+      start = if needs_half and message.contains("needs am or pm") { "{time} pm" } else { time }
+      var mended = advised_times(message).map(better => "2026-07-03 {better} {event}")
+      if mended.is_empty() {
+        mended = advised_offsets(message).map(offset => "{start} {offset} {event}")
+      }
+
+      if message.contains("one time") { mended.push("{start} {event}") }
       if message.contains("quotes") { mended.push("{time} \"{mark} {deed}\"") }
       if message.cut_text("'zone").1 is some(rest) {
-        mended.push("zone{rest.cut('\'').0}\n{time} {event}")
+        mended.push("zone{rest.cut('\'').0}\n{start} {event}")
       }
 
       for line in mended {
