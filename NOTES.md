@@ -30,10 +30,11 @@
 - A log with no events is refused, and so is the whole log if one line is bad. Only the first mistake is reported, even if its line has another.
 - A bad line is refused whatever its date. A log with no events on the chosen days is refused with its earliest and latest dates, written as `--from` and `--to` take them.
 - A line needn't mark where its time ends, so `03:10 Tokyo time`, `03:10 Singapore` and `03:10 +10` are events in the log's zone.
-- A span of time (`03:10-03:40`, `3:10 until 4 pm`) and abbreviations of zones (`03:10 EST`) are refused, since either could be misread. That covers the tz database's abbreviations and some other common ones. One that's also a word, such as WET or CAT, counts only in capitals.
+- A span of time (`03:10-03:40`, `3:10 until 4 pm`) and abbreviations of zones (`03:10 EST`) are refused, since either could be misread. A span is known by an end that's a time in figures. The abbreviations are the tz database's and some other common ones. One that's also a word, such as WET or CAT, counts only in capitals.
 - The zones `EST` and `MST` are refused, since they may be meant with summer time. So is `Etc/GMT+N` or `Etc/GMT-N` unless N is 0, since its sign is reversed. Any other name means what the tz database says, so `GMT` and `HST` have no summer time.
 - An event that begins with what may be more of its time is refused, as in `3:10 (pm)`, `03:10,UTC`, `03:10 +08`, `03:10 UTC - 5`, `03:10:00,250Z`, `11:30 at night` or `03:10 Europe/Paris`. An event in quotes may begin with anything.
 - No punctuation or symbol hides a `pm`, a 12 o'clock `am` or a zone's abbreviation at an event's start, so `3:10 pm/fed her`, `3:10 · pm · fed her` and `3:10 pm EST/EDT fed her` are refused. An apostrophe is no exception, as in `03:10 PM's speech`. `3:10 pm... fed her` is read as 3:10 pm.
+- A time with no am, pm, leading zero, seconds or `T` is refused, even with an offset, if one of its event's first three runs of letters is "pm", "afternoon" or "evening" and the hour is 1 to 11; "night", "tonight" or "midnight" and it's 6 to 12; or "morning" and it's 12. Capitals make no difference, and words in quotes are let off. An accent that's typed separately doesn't end a run.
 - Any of Unicode's quotation marks will do for quotes. They have to open before the event's first word, and be closed. Words after the last one aren't in quotes.
 - Straight after a time, `am`, `pm`, `UTC` and an offset are taken as part of it. But a word that could be a count or an initial (`03:10 +1000 steps`, `03:10 Z woke`) is refused if the log's zone has another offset.
 - A bare `-HH:MM` after a time with no seconds and no `T` may be the end of a shift, as in `22:00 -06:00` or `10:00 pm -06:00`. It's refused if the log has a zone there with another offset at that moment. `UTC-06:00`, `-0600`, `+08:00` and `22:00:00-06:00` are offsets.

@@ -15,6 +15,7 @@ pub type Problem =
   | span_of_time
   | span_or_offset(Text)
   | stray_word(Text)
+  | doubtful_half(word: Text, time: Text, offset: Text)
   | unusual_offset(Text)
   | no_zone
   | abbreviated_zone(Text)
@@ -27,26 +28,28 @@ pub type Problem =
 
 // Any message that advises a new time or offset needs this, since an event can look like more of
 // that when it didn't before: "23:10 am so tired" is accepted, and "23:10 UTC-05:00 am" is a span.
-const quotes_advice: Str = `An event such as "15:00 min feed" or "am so tired" can go in quotes`
+// Likewise "tonight" is the fourth word of "11:30 EST fed her tonight", until EST is taken out.
+const event_advice: Str = `An event such as "15:00 min feed" or "am so tired" can go in quotes, and one that names a part of the day, such as "night", needs am or pm in its time`
 
 pub fn Problem.message(self) -> Text {
   match self {
     :not_utf8 => "this isn't UTF-8 text"
     :bad_time => "expected a date, a time and an event, as in: 2026-11-03 03:10 warmed a bottle"
     :no_deed => "there's a time here, but no event"
-    :span_of_time => "this looks like a span of time. Give one time. {quotes_advice}"
-    :span_or_offset(end) => "this looks like a span of time. Give one time, or if that's an offset from UTC, write it as UTC{end}. {quotes_advice}"
-    :stray_word(word) => "'{word}' may be part of the time. If so, write it as in 3:10 pm UTC-05:00, or replace a zone with a line such as 'zone America/New_York'. If not, put the event in quotes. {quotes_advice} too"
-    :unusual_offset(word) => "'{word}' isn't a usual offset from UTC. Give just one time, and if the event begins that way, put it in quotes"
+    :span_of_time => "this looks like a span of time. Give one time. {event_advice}"
+    :span_or_offset(end) => "this looks like a span of time. Give one time, or if that's an offset from UTC, write it as UTC{end}. {event_advice}"
+    :stray_word(word) => "'{word}' may be part of the time. If so, write it as in 3:10 pm UTC-05:00, or replace a zone with a line such as 'zone America/New_York'. If not, put the event in quotes. {event_advice}"
+    :doubtful_half(word, time, offset) => "'{word}' may mean the other half of the day. Write the time as {time} am{offset} or {time} pm{offset}, with a space after it, or put the event in quotes"
+    :unusual_offset(word) => "'{word}' isn't a usual offset from UTC. Give just one time, and if the event begins that way, put it in quotes. {event_advice}"
     :no_zone =>
       "which time zone is this? Put a line such as 'zone Europe/London' above it, or use --zone"
-    :abbreviated_zone(name) => "'{name}' looks like a time zone. Use an offset such as UTC-05:00 in its place, or replace it with a line such as 'zone America/New_York'. If it isn't one, put the event in quotes. {quotes_advice} too"
+    :abbreviated_zone(name) => "'{name}' looks like a time zone. Use an offset such as UTC-05:00 in its place, or replace it with a line such as 'zone America/New_York'. If it isn't one, put the event in quotes. {event_advice}"
     :unknown_zone(name) => "there's no time zone called '{name}'. Use a name such as Europe/London"
     :zone_without_summer(name) =>
       "'{name}' could be meant with summer time or without it. Use a place such as America/New_York"
     :backward_zone(name) => "'{name}' could be meant as ahead of UTC or behind it, since such names have their signs reversed. Use a place such as America/New_York"
-    :repeated_time(first, second) => "the clocks went back, so this time came twice. Write {first} after it for the first, or {second} for the second, with spaces around it. {quotes_advice}"
-    :repeated_odd_time(first, second) => "the clocks went back, so this time came twice. Replace the date and time with {first} for the first, or {second} for the second. {quotes_advice}"
+    :repeated_time(first, second) => "the clocks went back, so this time came twice. Write {first} after it for the first, or {second} for the second, with spaces around it. {event_advice}"
+    :repeated_odd_time(first, second) => "the clocks went back, so this time came twice. Replace the date and time with {first} for the first, or {second} for the second. {event_advice}"
     :skipped_time => "the clocks went forward, and skipped this time"
   }
 }
@@ -123,9 +126,10 @@ fn read_event(line: Str, current_zone: Zone?) -> Event {
   deed = unicode.words(words.trim_start_chars(separators).trim_prefix("- ")).join(" ")
   if deed.is_empty() { fail Problem.no_deed }
 
+  open_hour: Int? = if after_time == after_digits { stamp.local_time().time.hour } else { none }
   refuse_rest_of_time(
     deed,
-    open_hour: if after_time == after_digits { stamp.local_time().time.hour } else { none },
+    open_hour,
     has_offset: not offset.is_empty(),
     may_have_fraction: digits.count(":") == 2 and after_digits.starts_with(","),
   )
@@ -136,10 +140,27 @@ fn read_event(line: Str, current_zone: Zone?) -> Event {
   }
 
   day = zone.parse_iso8601(date) else fail Problem.bad_time
+  is_plain_time = not is_timestamp and time.count(":") == 1
+  doubt = if is_plain_time and not digits.starts_with("0") and open_hour is some(hour) {
+    word_against(hour, deed)
+  } else {
+    none
+  }
+
+  // This comes before the zone is asked, since "1:30 this afternoon" isn't a time that came twice.
+  if offset.is_empty() and doubt is some(word) {
+    fail Problem.doubtful_half(word, digits.trim_suffix(":"), "")
+  }
+
   event = event_at(stamp, current_zone, day.local_time().date, deed)
-  may_start_span = not is_timestamp and time.count(":") == 1
   if not offset.is_empty() {
-    refuse_false_offset(event, after_time, current_zone, may_start_span)
+    refuse_false_offset(event, after_time, current_zone, may_start_span: is_plain_time)
+
+    // The offset is spelled out, since a Z or a +1000 after am or pm could be the event's.
+    if doubt is some(word) {
+      spelled_out = event.clock.format(" UTC%:z", event.moment)
+      fail Problem.doubtful_half(word, digits.trim_suffix(":"), spelled_out)
+    }
   }
 
   event
@@ -339,9 +360,10 @@ fn unquoted_start(text: Str) -> Str {
   if signs.size < quoted_opening(text).size { "" } else { start }
 }
 
-fn is_letter_or_number(c: Char) -> Bool {
-  unicode.category(c).label[0] is 'L' | 'N' and not unicode.is_default_ignorable(c)
-}
+// Unicode counts a few invisible fillers as letters.
+fn is_letter(c: Char) -> Bool { unicode.is_letter(c) and not unicode.is_default_ignorable(c) }
+
+fn is_letter_or_number(c: Char) -> Bool { is_letter(c) or unicode.category(c).label[0] == 'N' }
 
 // If a quote opens before the first word, returns the text as far as the last quote, so that quotes
 // may hold others. One that's never closed, as in "'til she's fed", quotes nothing.
@@ -367,7 +389,7 @@ fn is_quote(c: Char) -> Bool {
   quotation_marks.chunks(2).any(ends => ends[0] <= Int(c) <= ends[1])
 }
 
-fn starts_with_letter(text: Str) -> Bool { text.chars.first() is some(c) and unicode.is_letter(c) }
+fn starts_with_letter(text: Str) -> Bool { text.chars.first() is some(c) and is_letter(c) }
 
 // Splits off a run of letters, with any accents that were typed separately.
 fn split_letters(text: Str) -> (Str, Str) {
@@ -453,6 +475,27 @@ fn other_half_of_day(opening: Str, start: Str, hour: Int) -> Text? {
   })
 
   found.words
+}
+
+// Whether a word in lower case says that an hour isn't the one that a 24-hour clock would mean.
+table is_against(word: Str, hour: Int) -> Bool {
+  "pm" or "afternoon" or "evening"   | 1..=11 => true
+  "night" or "tonight" or "midnight" | 6..=12 => true
+  "morning"                          | 12     => true
+  _                                  | _      => false
+}
+
+// Looks at those of the event's first three runs of letters that aren't in quotes.
+fn word_against(hour: Int, deed: Str) -> Text? {
+  quoted = quoted_opening(deed)
+  var rest = deed
+  for _ in 0..3 {
+    (word, after) = split_letters(unicode.split_prefix_where(rest, c => not is_letter(c)).1)
+    if deed.size - after.size > quoted.size and is_against(word.lower_ascii(), hour) { return word }
+    rest = after
+  }
+
+  none
 }
 
 fn is_zone(name: Str) -> Bool {

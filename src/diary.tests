@@ -427,7 +427,7 @@ test "what may be a shift is accepted just when it's the same moment as a span a
         clock = zone.Offset { seconds: -1800 * half_hours, name: "" }
         start = clock.format(pattern, moment)
         end = "{(half_hours / 2).zero_pad(2)}:{(half_hours % 2 * 30).zero_pad(2)}"
-        log = "zone {name}\n{start}-{end} night shift"
+        log = "zone {name}\n{start}-{end} late shift"
         is_same = clocks.format(pattern, moment) == start
         expect (log, moment_of(log)) == (log, if is_same { moment } else { none })
         expect read("{start}-{end} landed", none)[0].moment == moment
