@@ -324,6 +324,17 @@ test "the run counts every event, and has the dates that were written" with scen
   with_tool(() => expect_billing("Mum", log, "MUM {words}"))
 }
 
+test "Hebrew reads from right to left, and the English beside it doesn't" with scenarios {
+  (name, gave, drank) = ("אמא!", "נתתי Calpol לתינוקת!", "שתיתי Nescafe קר!")
+  log = "zone Europe/London\n2026-11-02 00:30 {gave}\n2026-11-02 16:00 {drank}\n"
+  with_tool(() => {
+    lines = proofreader.lines_in(run_command("--paper A4 --starring '{name}'", input: log).stdout)
+    expect lines.filter(line => line.is_right_to_left).map(line => line.words).join(" ")
+      == "{name} {unicode.upper(gave)} {drank}"
+    expect lines.any(line => line.words == ", Before the Open North Pacific")
+  })
+}
+
 test "a star's name that's blank or too long is refused" with scenarios {
   name = each("", "   ", "x".repeat(61))
   with_tool(() => {

@@ -55,7 +55,7 @@ fn after(text: Str, start: Str) -> Str {
 fn between(text: Str, start: Str, end: Str) -> Str { after(text, start).cut_text(end).0 }
 
 // A line of print, at the middle of its baseline.
-data Line { words: Text, x: F64, y: F64, group: Int? }
+pub data Line { words: Text, x: F64, y: F64, group: Int?, is_right_to_left: Bool }
 
 // Ornate type is drawn, and has its words in a title.
 fn lines_of(all: [Element]) -> List<Line> {
@@ -66,6 +66,7 @@ fn lines_of(all: [Element]) -> List<Line> {
       x: element.x + element.number("x"),
       y: element.y + element.number("y"),
       group: element.group,
+      is_right_to_left: element.attribute("direction") == "rtl",
     })
 }
 
@@ -74,7 +75,9 @@ pub fn unescaped(words: Str) -> Text {
 }
 
 // Every line of print, in the order that it's drawn.
-pub fn words_of(svg: Str) -> Text { joined(lines_of(elements(svg))) }
+pub fn lines_in(svg: Str) -> List<Line> { lines_of(elements(svg)) }
+
+pub fn words_of(svg: Str) -> Text { joined(lines_in(svg)) }
 
 fn joined(lines: [Line]) -> Text { lines.map(line => line.words).join(" ") }
 
