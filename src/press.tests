@@ -211,6 +211,36 @@ test "events of 200 characters fit in every place at once, with a name of 60" {
   _ = expect_faithful_sheets(acts, cut_to(60, words), size)
 }
 
+fn right_to_left_words(printed: Str) -> Text {
+  lines = proofreader.lines_in(printed).filter(line => line.is_right_to_left)
+  lines.map(line => line.words.replace(" ", "")).join("")
+}
+
+// Most lines of these have no letter that would tell a viewer which way they run.
+test "words that begin right to left read so on every line, and no other words do" {
+  set_time_limit(120s)
+  (start, rest, is_right_to_left) =
+    each(("נתתי ", "CALPOL 5, ", true), ("5 🍼 (أعطيت) ", "W", true), ("GAVE ", "שלום! ", false))
+
+  characters = each(20, 125, 150, 200)
+  deeds = List.filled_by(12, n => cut_to(characters, "{start}{n} {rest.repeat(200)}"))
+  name = cut_to(60, deeds[0])
+  acts = acts_in_order(deeds)
+  wanted = if is_right_to_left { "{name}{deeds.join("")}".replace(" ", "") } else { "" }
+  expect right_to_left_words(poster.draw(acts, star.named(name))) == wanted
+  expect right_to_left_words(draw(acts, star.named(name), :a1, 1).svg) == wanted
+  _ = expect_faithful_sheets(acts, name, :letter)
+}
+
+test "an event's unclosed mark of direction can't turn the English beside the tiny act" {
+  mark = each("\u{202b}", "\u{202e}", "\u{2067}")
+  acts = acts_in_order(["sang", "{each("sat", "שרתי")} {mark}down"])
+  lines = proofreader.lines_in(poster.draw(acts))
+  english = lines.first_where(line => line.words.contains("Before the Open"))
+    else panic("the tiny act should be billed")
+  expect not english.words.contains(mark) and not english.is_right_to_left
+}
+
 // Place 0 is the headliner, and the last is the tiny act.
 fn with_essay_at(place: Size, essay: Str) -> List<Act> {
   acts_in_order(List.filled_by(14, n => if n == place { "{essay}" } else { "feat {n}" }))
