@@ -43,6 +43,7 @@
 - `--out` replaces only an empty file or one that begins with `<svg`, as a poster does. Any other file might be a log, so it's refused.
 - A turn's words are set in capitals, except for a word with a micro sign, since `µg` would read as `MG`.
 - The top three turns are set in ornate type. An event that has a character that it lacks, or is over 160 characters long, is set in a plain bold face.
+- An event or a star's name whose first letter is right-to-left reads from right to left, on every line that it takes. The poster's own English keeps its order, and stands to the right of such a tiny act.
 - The same log always makes the same poster. The machine's own time zone is never used.
 - The star's name is set in capitals as an event is, and any run of spaces or line breaks in it is one space.
 - The run counts every billed event, and gives the earliest and the latest of their dates.

@@ -83,7 +83,7 @@ pub fn draw(acts: [Act], star: Star? = none, unbilled: [Act] = []) -> Text {
 }
 
 spec fn was_printed(text: Str) -> Bool {
-  any Column.print(_, words, _) returned _ { words == text }
+  any Column.print(_, words, _, _) returned _ { words == text }
     or any Column.print_run_in(_, _, _, words, _) returned _ { words == text }
 }
 
@@ -246,7 +246,8 @@ pub fn print_tiny_act(edit page: Column, act: Act) {
 
   page.drawing.add(svg.moved(Point { x: page.center, y: page.bottom + 12.0 }, globe.whale(teal)))
   page.skip(23.0)
-  page.print(ringmaster.tiny_billing(act), Face { style: :bold, size: 13.0, ink: teal })
+  face = Face { style: :bold, size: 13.0, ink: teal }
+  page.print(ringmaster.tiny_billing(act), face, english_from: ringmaster.deed(act).size)
   note = "{ringmaster.when(act)}. {ringmaster.tiny_crowd(act)}"
   page.print(note, Face { style: :italic, size: 12.0, ink: soot })
   page.skip(22.0)

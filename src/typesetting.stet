@@ -1,6 +1,7 @@
 // Sets words in centered columns, shrinking and wrapping them so that they always fit.
 import markup
 import unicode
+import ./direction
 import ./svg { Point, short }
 import ./wood_type
 
@@ -30,15 +31,23 @@ pub data Column {
 
 pub fn Column.skip(edit self, height: F64) { @bottom += height }
 
-pub fn Column.print(edit self, words: Str, face: Face) {
+// Every line runs the way that the words begin. But if the poster's own English follows the user's
+// words, from the byte at `english_from`, that keeps its order.
+pub fn Column.print(edit self, words: Str, face: Face, english_from: Size? = none) {
   if face.style == :ornate
       and (words.char_count() > longest_ornate or not wood_type.can_set(words)) {
-    return @print(words, Face { ..face, style: :bold })
+    return @print(words, Face { ..face, style: :bold }, english_from)
   }
 
   lines = @lines(words, face)
   widest = lines.map(line => ems(line, face.style)).max() else return
   size = max(min(face.size, @width / widest), @least_size else 0.0)
+  opening = words[..english_from else words.size]
+  is_right_to_left = direction.is_right_to_left(opening)
+
+  // This counts the characters still to come that are set apart from any English, but no spaces,
+  // since those are lost where lines break.
+  var apart = if is_right_to_left or direction.is_left_open(opening) { inked(opening) } else { 0 }
   for line in lines {
     if @least_size is not none { @skip(headroom(line, face.style) * size) }
     middle = Point { x: @center, y: @bottom + 0.86 * size }
@@ -46,10 +55,25 @@ pub fn Column.print(edit self, words: Str, face: Face) {
       @drawing.add(wood_type.line(line, middle, size, face.ink))
       @bottom += 1.02 * size
     } else {
-      @drawing.add(plain_line(line, middle, Face { ..face, size }))
+      (first, english) = split_after(line, apart)
+      apart -= inked(first)
+      @drawing.add(mixed_line(first, english, middle, Face { ..face, size }, is_right_to_left))
       @bottom += 1.16 * size
     }
   }
+}
+
+fn inked(words: Str) -> Int { words.char_count() - words.count(" ") }
+
+// Splits a line after `count` characters that aren't spaces.
+fn split_after(line: Str, count: Int) -> (Str, Str) {
+  var seen = 0
+  for (at, c) in unicode.char_indices(line) {
+    if seen == count { return (line[..at], line[at..]) }
+    if c != ' ' { seen += 1 }
+  }
+
+  (line, "")
 }
 
 // Sets two phrases in plain faces on one line, no larger than the second's size. If they'd then be
@@ -101,10 +125,25 @@ fn cut_to_fit(line: Str, style: Style, room: F64) -> List<Text> {
     .map(piece => piece.replace(" ", ""))
 }
 
+// Each part is an element of its own, so that nothing in the first can reorder the English.
+fn mixed_line(first: Str, english: Str, middle: Point, face: Face, is_right_to_left: Bool) -> Html {
+  if first.is_empty() { return plain_line(english, middle, face) }
+  if english.is_empty() { return plain_line(first, middle, face, is_right_to_left) }
+
+  left = Point { ..middle, x: middle.x - (ems(english, face.style) + hair_space) * face.size / 2.0 }
+  right = Point { ..middle, x: middle.x + (ems(first, face.style) + hair_space) * face.size / 2.0 }
+  "{plain_line(first, left, face, is_right_to_left)}{plain_line(english, right, face)}"
+}
+
+// This many ems keep the two parts from touching.
+const hair_space = 0.05
+
 // The viewer picks the font, so `textLength` holds the line to the width that was measured.
-fn plain_line(line: Str, middle: Point, face: Face) -> Html {
+fn plain_line(line: Str, middle: Point, face: Face, is_right_to_left: Bool = false) -> Html {
+  order: Literal? = if is_right_to_left { "rtl" } else { none }
+  embedding: Literal? = if is_right_to_left { "embed" } else { none }
   """
-    <text class="{face.style.name}" x="{short(middle.x)}" y="{short(middle.y)}" font-size="{short(face.size)}" fill="{face.ink}" textLength="{short(ems(line, face.style) * face.size)}" lengthAdjust="spacingAndGlyphs">{line}</text>
+    <text class="{face.style.name}" x="{short(middle.x)}" y="{short(middle.y)}" font-size="{short(face.size)}" fill="{face.ink}" textLength="{short(ems(line, face.style) * face.size)}" lengthAdjust="spacingAndGlyphs" direction="{order}" unicode-bidi="{embedding}">{line}</text>
 
     """
 }
