@@ -335,6 +335,14 @@ test "Hebrew reads from right to left, and the English beside it doesn't" with s
   })
 }
 
+test "a name or a headline with two accents on a letter is set in the plain face" with scenarios {
+  log = "zone Europe/London\n2026-11-02 00:30 nấu cháo\n"
+  with_tool(() => {
+    printed = run_command("--paper A4 --starring 'Nguyễn Tiến'", input: log).stdout
+    expect printed.contains(">NGUYỄN TIẾN</text>") and printed.contains(">NẤU CHÁO</text>")
+  })
+}
+
 test "a star's name that's blank or too long is refused" with scenarios {
   name = each("", "   ", "x".repeat(61))
   with_tool(() => {
