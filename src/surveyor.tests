@@ -78,8 +78,15 @@ fn around(patches: [Patch]) -> Area {
   area
 }
 
-// Lines of one `group` are directly in the same element.
-pub data Line { words: Text, size: F64, group: Int, area: Area, patches: List<Patch> }
+// Lines of one `group` are directly in the same element. `marks` are the accents of ornate type.
+pub data Line {
+  words: Text,
+  size: F64,
+  group: Int,
+  area: Area,
+  patches: List<Patch>,
+  marks: List<Patch> = [],
+}
 
 pub fn area_of(lines: [Line]) -> Area { around(lines.flat_map(line => line.patches)) }
 
@@ -156,6 +163,7 @@ pub fn survey(svg: Str) -> Survey {
           (_, false) => placing.patch(-21.0, -27.0, 21.0, -4.0)
         })
 
+        if name == "path" { line.marks.push(line.patches[line.patches.size - 1]) }
         line.area = around(line.patches)
       }
       else => {}
@@ -165,18 +173,30 @@ pub fn survey(svg: Str) -> Survey {
   Survey { lines, rectangles }
 }
 
-fn Line.overprints(self, other: Line) -> Bool {
-  @area.meets(other.area) and @patches.any(a => {
-    other.patches.any(b => not a.has_all_outside_one_edge(b) and not b.has_all_outside_one_edge(a))
-  })
+fn Patch.meets(self, other: Patch) -> Bool {
+  not @has_all_outside_one_edge(other) and not other.has_all_outside_one_edge(self)
 }
 
-// Returns a complaint for each line that's outside `border`, under `least_size` or over another.
+fn Line.overprints(self, other: Line) -> Bool {
+  @area.meets(other.area) and @patches.any(a => other.patches.any(b => a.meets(b)))
+}
+
+pub fn Line.has_blot(self) -> Bool {
+  for index, mark in @marks {
+    if @marks[..index].any(other => other.meets(mark)) { return true }
+  }
+
+  false
+}
+
+// Returns a complaint for each line that's outside `border`, under `least_size`, over another or
+// blotted.
 pub fn Survey.misprints(self, border: Area, least_size: F64) -> List<Text> {
   var found = List<Text>()
   for index, line in @lines {
     if not border.holds(line.area) { found.push("{line.words} is outside") }
     if line.size < least_size { found.push("{line.words} is too small") }
+    if line.has_blot() { found.push("{line.words} has a blot") }
     for other in @lines[..index] {
       if line.overprints(other) { found.push("{line.words} is over {other.words}") }
     }

@@ -1,3 +1,5 @@
+import ./surveyor
+
 const face = Face { style: :bold, size: 20.0, ink: svg.red }
 
 expect balanced_lines("fed the cat", :bold, 20.0) == ["fed the cat"]
@@ -73,4 +75,23 @@ test "on paper, an accent is kept clear of the line above" {
 
 test "so are two accents on one plain letter" {
   expect on_paper(200.0, "Ễ", :bold, 50.0).bottom > on_paper(200.0, "É", :bold, 50.0).bottom + 8.0
+}
+
+fn ornate_lines(words: Str) -> List<surveyor.Line> {
+  surveyor.survey(on_paper(1000.0, words, :ornate, 50.0).drawing.text()).lines
+}
+
+test "no accent is drawn over another, wherever they're typed" {
+  pieces: List<Str> = ["I", "É", " ", "\u{300}", "\u{302}", "\u{303}", "\u{308}", "\u{327}"]
+  words = "{each(pieces)}{each(pieces)}{each(pieces)}{each("", "I", "\u{301}", "\u{327}")}"
+  expect not ornate_lines(words).any(line => line.has_blot())
+}
+
+test "nor on any Latin letter, though one accent above and one below stay ornate" {
+  for code in 0xc0..0x1f00 {
+    letter = unicode.upper("{Char.of(u32(code)) else continue}")
+    expect (letter, ornate_lines(letter).any(line => line.has_blot())) == (letter, false)
+  }
+
+  expect ornate_lines("ḈÀ ÎÏ")[0].marks.size == 5
 }
