@@ -42,7 +42,7 @@
 - A time that came twice is told apart by the zone's own offsets. If one of them has seconds, as in New York in 1883, the message gives both times in UTC instead.
 - `--out` replaces only an empty file or one that begins with `<svg`, as a poster does. Any other file might be a log, so it's refused.
 - A turn's words are set in capitals, except for a word with a micro sign, since `µg` would read as `MG`.
-- The top three turns are set in ornate type. An event that has a character that it lacks, or is over 160 characters long, is set in a plain bold face.
+- The top three turns are set in ornate type. An event or a star's name is set in a plain bold face if it has a character that the type lacks, two accents on the same side of a letter or an accent on no letter, or is over 160 characters long.
 - An event or a star's name whose first letter is right-to-left reads from right to left, on every line that it takes. The poster's own English keeps its order, and stands to the right of such a tiny act.
 - The same log always makes the same poster. The machine's own time zone is never used.
 - The star's name is set in capitals as an event is, and any run of spaces or line breaks in it is one space.

@@ -53,8 +53,25 @@ table accent(mark: Char) -> Str? {
   else      => none
 }
 
+const cedilla: Char = '\u{327}'
+
+// A letter has one place for an accent above it and one below, and a space has neither.
 pub fn can_set(words: Str) -> Bool {
-  unicode.nfd(words).chars.all(c => c == ' ' or sorts.has(c) or accent(c) is not none)
+  var is_free_above = false, is_free_below = false
+  for c in unicode.nfd(words).chars {
+    if c == ' ' or sorts.has(c) {
+      is_free_above = c != ' '
+      is_free_below = c != ' '
+    } else if c == cedilla and is_free_below {
+      is_free_below = false
+    } else if c != cedilla and accent(c) is not none and is_free_above {
+      is_free_above = false
+    } else {
+      return false
+    }
+  }
+
+  true
 }
 
 fn advance(character: Char) -> F64 {
