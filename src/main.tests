@@ -490,6 +490,15 @@ test "a city that was reached on another day stays dark, but isn't regretted" wi
   })
 }
 
+test "the key doesn't say that seats never woke, if the days leave out an event" with scenarios {
+  log = "zone Europe/London\n2026-11-06 00:10 warmed a bottle\n2026-11-20 03:10 sang\n"
+  with_tool(() => {
+    words = saved_words("--from 2026-11-20 --paper A4", log)
+    expect words.contains("Woke for no act on these days") and not words.contains("Never woke")
+    expect words.contains("regrets Shanghai,")
+  })
+}
+
 test "days with no events are refused with the log's earliest and latest dates" with scenarios {
   (days, log, dates) = each(
     ("--to 2026-11-01", fortnight, "2026-11-02 to 2026-11-15"),
