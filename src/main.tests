@@ -486,7 +486,9 @@ test "a city that was reached on another day stays dark, but isn't regretted" wi
     cut_by_hand = saved_words("-z UTC {size}", toast)
     expect cut_by_hand.contains("Dhaka, missed") and cut_by_hand.contains("regrets Dhaka,")
     expect saved_words("-z UTC {size} --from 2026-03-21", "{bottle}{toast}")
-      == cut_by_hand.replace("Dhaka", "Shanghai")
+      == cut_by_hand
+        .replace("Dhaka", "Shanghai")
+        .replace("Never woke for one of your acts", "Woke for no act on these days")
   })
 }
 
@@ -565,6 +567,7 @@ fn expect_faithful_poster(whole_log: [Jotting], from: Day? = none, to: Day? = no
   reading = proofreader.read_poster(printed.stdout)
   expect reading.turns == model.turns(log)
   expect reading.foot == model.foot(log, whole_log)
+  expect reading.tent.dark_caption == model.dark_caption(log, whole_log)
   expect reading.tent.words.contains("An estimated EIGHT BILLION in the house")
   description = unicode.upper(reading.description)
   expect description.starts_with("{reading.turns[0].deed}, BEFORE")

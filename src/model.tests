@@ -82,6 +82,14 @@ pub fn regret(log: [Jotting]) -> City? {
   City.all.sorted_by(city => -city.millions).first_where(city => not reached.has(city))
 }
 
+pub fn dark_caption(log: [Jotting], whole_log: [Jotting]) -> Str {
+  if log.size == whole_log.size {
+    "Never woke for one of your acts"
+  } else {
+    "Woke for no act on these days"
+  }
+}
+
 // `log` has the events that are billed, and only the regret looks at `whole_log`.
 pub fn foot(log: [Jotting], whole_log: [Jotting]) -> Text {
   tiny = ranked(log).1.map(jotting => tiny_act(jotting)) else ""

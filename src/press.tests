@@ -284,6 +284,16 @@ test "neither the sheet nor the long poster regrets a city that an unbilled act 
   expect not words.contains("Dhaka") and seats_of(printed) == seats_of(poster.draw(acts))
 }
 
+test "the key speaks of these days on any paper, even if what's left out reached no city" {
+  set_time_limit(120s)
+  size = each(Paper.all)
+  unbilled = [equinox_act("15:00", "sighed")]
+  printed = draw(different_acts(each(1, 300)), none, size, 1, unbilled).svg
+  expect unbilled[0].cities.is_empty()
+  expect proofreader.words_of(printed).contains("performed Woke for no act on these days Up to")
+  expect_well_printed(printed, size)
+}
+
 test "the headliner's words are the largest on the sheet" {
   acts = different_acts(each(4, 31, 400))
   headliner = bill.draw_up(acts).turns[0]

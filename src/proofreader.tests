@@ -161,13 +161,14 @@ pub data Tent {
   suns: List<Mark>,
   whales: List<Mark>,
   flags: List<(Text, Mark)>,
+  dark_caption: Text,
   words: Text,
 }
 
 fn read_tent(all: [Element]) -> Tent {
   ring = all[with_id(all, "map")]
   inside = all.filter(element => element.group == ring.group)
-  expect_key_to_match(inside)
+  expect caption(inside, "lit").starts_with("Their sun rose")
 
   // The poles are drawn first, and then a cloth with its words for each.
   feet = marks_where(inside, ring, "r", "3.5")
@@ -189,6 +190,7 @@ fn read_tent(all: [Element]) -> Tent {
       .filter(element => element.tag.contains(whale_outline))
       .map(whale => mark(whale.x - ring.x, whale.y - ring.y)),
     flags: List.filled_by(flags.size, n => (flags[n], feet[n])),
+    dark_caption: caption(inside, "dark"),
     words: joined(lines_of(inside)),
   }
 }
@@ -208,16 +210,13 @@ fn paths_where(inside: [Element], name: Str, value: Str) -> List<Mark> {
   inside.filter(element => element.attribute(name) == value).flat_map(path => marks_along(path))
 }
 
-// Each of the key's captions is beside the figure that it describes.
-fn expect_key_to_match(inside: [Element]) {
-  for (id, caption) in [("lit", "Their sun rose"), ("dark", "Never woke")] {
-    figure = inside[with_id(inside, id) + 1].tag
-    line = lines_of(inside).first_where(line => line.words.starts_with(caption))
-      else panic("the key should have a caption")
-    expect inside.any(element => {
-      element.tag == figure and element.x < line.x and (element.y - line.y).abs() < 12.0
-    })
-  }
+// Returns the words that the key has beside a seat's figure.
+fn caption(inside: [Element], id: Str) -> Text {
+  figure = inside[with_id(inside, id) + 1].tag
+  sample = inside.last_where(element => element.tag == figure) else panic("there should be a key")
+  joined(lines_of(inside).filter(line => {
+    sample.x < line.x < sample.x + 200.0 and (sample.y - line.y).abs() < 12.0
+  }))
 }
 
 // The turns are in the order that they're read in. `foot` is all the print below the last of them.
