@@ -1,7 +1,7 @@
 # Notes
 
 ## Open questions
-- Should a week's poster regret a city that you reached in another week? The ticket for `--from` and `--to` doesn't mention the regret, so rule 5 stands, and it doesn't. The regret and its flag can therefore differ from those of a log that's cut down by hand, and a log that has reached every city has no regret in any week.
+None.
 
 ## Rules that must always hold
 1. Any place that's named with my event really was near sunrise at that moment, in that season.
@@ -19,7 +19,8 @@
 ## Other rules
 - Near sunrise means within 20 minutes, before or after.
 - The tiny act is the event with the smallest crowd. It plays to an ocean where the sun really was rising, and the poster owns up to any crowd ashore. A bill of one event has a headliner and no tiny act.
-- The regret is the largest city that no event of the log reached, at whatever hour its dawn falls.
+- The regret is the largest city that no event of the log reached, at whatever hour its dawn falls. So no week regrets a city that another week reached, and a log that has reached every city has no regret in any week.
+- When the chosen days leave out any event, the key says that dark seats "Woke for no act on these days". Otherwise it says "Never woke for one of your acts".
 - An act is billed before one of its three largest waking cities: one where the same words are already billed if there is one, or else the largest that the bill hasn't named yet, or else the largest.
 - Acts with equal crowds keep the log's order.
 - Any act that no city woke for is billed before an ocean, and not just the tiny one.

@@ -4,6 +4,7 @@ import ./bill { Bill }
 import ./globe
 import ./house { House }
 import ./pennants
+import ./ringmaster
 import ./seating
 import ./stands
 import ./svg { Area, Point, gold, navy, paper, polar, red, short }
@@ -37,7 +38,7 @@ pub fn draw(bill: Bill, house: House, least_size: F64? = none) -> Html {
     {svg.moved(ring, globe.draw(bill.turns[0].act, house, bill.tiny))}
     {svg.moved(ring, Html.join(Gallery.all.map(gallery => sign(gallery, least_size))))}
     {svg.moved(ring, pennants.draw(billed, house.regret(), seats, limits))}
-    {key(least_size)}
+    {key(house, least_size)}
     {svg.moved(Point { x: width - 122.0, y: height - 118.0 }, rosette(least_size))}
     <rect width="{width}" height="{height}" fill="none" stroke="{gold}" stroke-width="4"/>
 
@@ -107,7 +108,7 @@ fn valance() -> Html {
 }
 
 // Where its lettering has to be larger, the key grows upward and to the right.
-fn key(least_size: F64?) -> Html {
+fn key(house: House, least_size: F64?) -> Html {
   note = Face { style: :italic, size: 16.0, ink: paper }
   growth = max((least_size else 0.0) - 13.0, 0.0)
   top = height - 132.0 - 6.0 * growth
@@ -120,7 +121,7 @@ fn key(least_size: F64?) -> Html {
 
   column.print("Their sun rose as you performed", note)
   column.skip(12.0)
-  column.print("Never woke for one of your acts", note)
+  column.print(ringmaster.dark_seats(house), note)
   column.skip(14.0)
   column.print(
     "Up to {seating.millions_per_seat} million to a seat. The ring shows the dawn of the headline act.",

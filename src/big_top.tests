@@ -1,4 +1,5 @@
 import ./cities { City }
+import ./fixtures { equinox_act }
 import ./surveyor
 
 test "each sign is behind its own part of the world" {
@@ -15,10 +16,12 @@ test "each sign is behind its own part of the world" {
 // A4 needs the largest lettering, at about 18.5.
 test "on paper, the flags of any city and its neighbors are clear of all other lettering" {
   least = each(6.5, 13.5, 18.6)
+  act = equinox_act("00:00", "sang")
+  house = each(House([act]), House([act], unbilled: [act]))
   seats = seating.plan()
   lettering = Html.join(Gallery.all.map(gallery => sign(gallery, least)))
   seal = svg.moved(Point { x: width - 122.0, y: height - 118.0 }, rosette(least))
-  fixed = "{svg.moved(ring, lettering).text()}{key(least).text()}{seal.text()}"
+  fixed = "{svg.moved(ring, lettering).text()}{key(house, least).text()}{seal.text()}"
   for city in City.all {
     near = City.all.sorted_by(
       other => (other.longitude - city.longitude).hypot(other.latitude - city.latitude)

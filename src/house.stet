@@ -5,14 +5,18 @@ import ./cities { City, house_is_eight_billion }
 import ./sun { Dawn }
 
 // The log's unbilled acts light no seats, but a city that they reached wasn't always slept through.
-pub type House { pub readonly lit: Set<City>, pub readonly reached_unbilled: Set<City> }
+pub type House {
+  pub readonly lit: Set<City>,
+  pub readonly reached_unbilled: Set<City>,
+  pub readonly is_whole_log: Bool,
+}
 
 spec fn was_reached(city: City, acts: [Act]) -> Bool {
   any act in acts { act.cities.has(city) }
 }
 
 pub spec fn is_house_of(house: House, acts: [Act], unbilled: [Act]) -> Bool {
-  every city: City {
+  house.is_whole_log == unbilled.is_empty() and every city: City {
     house.lit.has(city) == was_reached(city, acts)
       and house.reached_unbilled.has(city) == was_reached(city, unbilled)
   }
@@ -21,7 +25,11 @@ pub spec fn is_house_of(house: House, acts: [Act], unbilled: [Act]) -> Bool {
 pub fn House.new(acts: [Act], unbilled: [Act] = []) -> House {
   claim is_house_of(result, acts, unbilled)
 
-  House { lit: reached_by(acts), reached_unbilled: reached_by(unbilled) }
+  House {
+    lit: reached_by(acts),
+    reached_unbilled: reached_by(unbilled),
+    is_whole_log: unbilled.is_empty(),
+  }
 }
 
 fn reached_by(acts: [Act]) -> Set<City> {

@@ -32,7 +32,7 @@ pub fn rank_at(place: Int) -> Rank {
   if place <= Rank.featured.across + supporting_turns { :supporting } else { :company }
 }
 
-// `unbilled` is the rest of the log, which only has a say in the regret.
+// `unbilled` is the rest of the log, which only has a say in the regret and the key.
 pub fn draw(acts: [Act], star: Star? = none, unbilled: [Act] = []) -> Text {
   require not acts.is_empty()
 

@@ -84,7 +84,7 @@ pub type Refusal = too_long(deed: Text) | no_such_sheet(count: Size)
 pub data Printed { svg: Text, count: Size }
 
 // Sheets are numbered from 1. `unbilled` is the rest of the log, which only has a say in the
-// regret.
+// regret and the key.
 pub fn draw(acts: [Act], star: Star?, paper: Paper, number: Int, unbilled: [Act] = []) -> Printed {
   require not acts.is_empty()
 

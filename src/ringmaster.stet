@@ -120,6 +120,15 @@ pub fn tiny_crowd(act: Act) -> Text {
   "{patron}; and far off ashore, {estimate(act.millions)}."
 }
 
+// A seat that's dark on the chosen days may have woken on another.
+pub fn dark_seats(house: House) -> Str {
+  if house.is_whole_log {
+    "Never woke for one of your acts"
+  } else {
+    "Woke for no act on these days"
+  }
+}
+
 pub fn takings(house: House) -> Text {
   if house.is_full() {
     return "Of an estimated eight billion in the house, you reached them all"
