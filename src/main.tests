@@ -56,6 +56,24 @@ test "micrograms aren't billed as milligrams" with scenarios {
   })
 }
 
+test "events that differ only in their capitals are one turn, and two doses aren't" with scenarios {
+  log = """
+    zone Europe/London
+    2026-11-02 00:30 Fed her
+    2026-11-03 00:30 fed her
+    2026-11-04 00:30 FED HER
+    2026-11-05 03:10 gave 5 µg
+    2026-11-06 03:10 gave 5 mg
+    2026-11-15 16:00 sat down
+    """
+  with_tool(() => {
+    turns = poster_of(log).turns
+    expect turns.map(turn => (turn.deed, turn.encores))
+      == [("FED HER", 2), ("GAVE 5 µg", 0), ("GAVE 5 MG", 0)]
+    expect turns[0].venue == "PATNA"
+  })
+}
+
 test "the first and last minutes of the calendar are billed by the log's clock" with scenarios {
   (time, shown) = each(
     ("0000-01-01 00:00", "12:00 am, 1 January 0000"),
