@@ -3,6 +3,7 @@ import ./audience
 import ./cities { City }
 import ./diary { Event }
 import ./oceans { Ocean }
+import ./ringmaster
 import ./sun { Dawn }
 
 // An event, and the cities that were waking for it with the largest first.
@@ -75,6 +76,16 @@ pub data Bill { turns: List<Turn>, tiny: Act? }
 pub fn draw_up(acts: [Act]) -> Bill {
   claim every turn in result.turns { is_truthful(turn) }
   claim is_grandest_first(result.turns)
+
+  // No two turns are printed with the same words before the same venue.
+  claim every i in 0..result.turns.size {
+    every j in 0..i {
+      result.turns[i].venue != result.turns[j].venue
+        or ringmaster.deed_in_capitals(result.turns[i].act)
+          != ringmaster.deed_in_capitals(result.turns[j].act)
+    }
+  }
+
   claim every act in acts {
     result.tiny == act or any turn in result.turns { includes(turn, act) }
   }

@@ -1,4 +1,5 @@
 import ./almanac { minutes_since_sunrise }
+import ./cities { City }
 import ./fixtures { Entry, acts_of, equinox_act }
 
 fn summary(bill: Bill) -> List<(Text, Venue, Int)> {
@@ -57,3 +58,44 @@ test "each event is billed once, in order, before a city that the almanac has wa
   expect billed.map(act => (act.event.moment, act.event.deed)).sorted()
     == acts.map(act => (act.event.moment, act.event.deed)).sorted()
 }
+
+// The last act has no crowd, so it's the tiny one.
+fn encores_of(first: Str, second: Str) -> List<Int> {
+  acts = [equinox_act("00:00", first), equinox_act("00:00", second), equinox_act("15:00", "sat")]
+  draw_up(acts).turns.map(turn => turn.encores.size)
+}
+
+test "events that are printed alike share a turn, however they were typed" {
+  (first, second) = each(
+    ("straße", "STRASSE"),
+    ("Пела", "пела"),
+    ("café", "CAFE\u{301}"),
+    ("baby's bath", "baby’s bath"),
+    ("Gave 5 \u{b5}g", "gave 5 \u{3bc}g"),
+    ("fed her", "\u{200e}fed \u{200b} h\u{ad}er\u{feff}"),
+    ("fed her", "fed\u{200d} her\u{fe0f}"),
+    ("fed \u{1}", "fed \u{ffff}"),
+  )
+
+  expect encores_of(first, second) == [1]
+}
+
+test "events that are printed differently don't" {
+  (first, second) = each(
+    ("5 \u{b5}g", "5 mg"),
+    ("5 \u{3bc}g", "5 \u{39c}G"),
+    ("5 \u{b5}g", "5 \u{b5}G"),
+    ("5 \u{b5}", "5 \u{3bc}"),
+    ("café", "cafe"),
+    ("2²", "22"),
+    ("fed her", "fed her!"),
+    ("fed her", "fedher"),
+    ("👩\u{200d}🍼", "👩🍼"),
+    ("\u{202e}stop", "stop"),
+  )
+
+  expect encores_of(first, second) == [0, 0]
+}
+
+// A turn's city is known by its name.
+expect Set.of(City.all.map(city => "{city.title}")).size == City.all.size

@@ -17,6 +17,7 @@ pub table Town | zone: Str             | usual: Int | first: Int | last: Int | o
 pub table Deed | words: Str                          | title: Str {
   fed          | "fed her"                           | "Fed Her"
   sang         | "sang & rocked"                     | "Sang & Rocked"
+  fed_loudly   | "FED her"                           | "FED Her"
   paced        | "paced the landing from end to end" | "Paced the Landing from End to End"
 }
 
@@ -71,7 +72,7 @@ pub fn scattered(count: Size) -> List<Jotting> {
     town: Town.all[n % 6],
     month: n * 5 % 12,
     minute: n * 317 % 1440,
-    deed: Deed.all[n / 2 % 3],
+    deed: Deed.all[n / 2 % 4],
     notation: Notation.all[n / 4 % 3],
   })
 }
