@@ -15,6 +15,7 @@ None.
 9. Every word on a sheet is inside its border, clear of other words, and at least 6 points.
 10. Days that take in my whole log make the same poster as choosing none, byte for byte.
 11. A `pm` straight after my time is never ignored, unless it's in quotes.
+12. No two turns show the same words before the same city.
 
 ## Other rules
 - Near sunrise means within 20 minutes, before or after.
@@ -22,9 +23,10 @@ None.
 - The regret is the largest city that no event of the log reached, at whatever hour its dawn falls. So no week regrets a city that another week reached, and a log that has reached every city has no regret in any week.
 - When the chosen days leave out any event, the key says that dark seats "Woke for no act on these days". Otherwise it says "Never woke for one of your acts".
 - An act is billed before one of its three largest waking cities: one where the same words are already billed if there is one, or else the largest that the bill hasn't named yet, or else the largest.
+- Events that a turn prints alike are the same words, for encores and for choosing their city. So these make no difference: capitals, whether an accent is typed separately, `'` or `’`, the micro sign or a Greek mu in `µg`, and invisible characters that don't join or reverse others. `5 µg` and `5 mg` stay apart.
 - Acts with equal crowds keep the log's order.
 - Any act that no city woke for is billed before an ocean, and not just the tiny one.
-- A turn shows the time and the crowd of its grandest performance, by the clock that it was logged in.
+- A turn shows the words, the time and the crowd of its grandest performance, by the clock that it was logged in.
 - Crowds are rounded to two figures.
 - If the log reached every city, the foot says that there are no regrets. It says "you reached them all" only if no seat is dark, and "you played to" counts just the lit seats.
 - A line may end with LF, CR LF, CR or any other of Unicode's line breaks. Line numbers count only the first three.

@@ -37,7 +37,7 @@ pub fn Act.water(self) -> oceans.Water {
 
 pub type Venue = city(City) | ocean(Ocean)
 
-// One entry on the bill. Encores did the same deed before the same venue, for no larger a crowd.
+// One entry on the bill. Encores have the same words and the same venue, and no larger a crowd.
 pub data Turn { venue: Venue, act: Act, encores: List<Act> }
 
 // An act may be billed before a city that was waking, or if none was, before an ocean that was.
@@ -51,7 +51,7 @@ spec fn plays_to(act: Act, venue: Venue) -> Bool {
 spec fn is_truthful(turn: Turn) -> Bool {
   plays_to(turn.act, turn.venue) and every encore in turn.encores {
     plays_to(encore, turn.venue)
-      and encore.event.deed == turn.act.event.deed
+      and ringmaster.look(encore) == ringmaster.look(turn.act)
       and encore.millions <= turn.act.millions
   }
 }
@@ -59,6 +59,15 @@ spec fn is_truthful(turn: Turn) -> Bool {
 spec fn is_grandest_first(turns: [Turn]) -> Bool {
   every i in 0..turns.size {
     every j in 0..i { turns[j].act.millions >= turns[i].act.millions }
+  }
+}
+
+spec fn has_no_repeats(turns: [Turn]) -> Bool {
+  every i in 0..turns.size {
+    every j in 0..i {
+      turns[i].venue != turns[j].venue
+        or ringmaster.look(turns[i].act) != ringmaster.look(turns[j].act)
+    }
   }
 }
 
@@ -78,6 +87,7 @@ pub fn draw_up(acts: [Act]) -> Bill {
   claim is_grandest_first(result.turns)
 
   // No two turns are printed with the same words before the same venue.
+  claim has_no_repeats(result.turns)
   claim every i in 0..result.turns.size {
     every j in 0..i {
       result.turns[i].venue != result.turns[j].venue
@@ -113,6 +123,7 @@ fn book(ranked: [Act]) -> List<Turn> {
 
   claim every turn in result { is_truthful(turn) }
   claim is_grandest_first(result)
+  claim has_no_repeats(result)
   claim every act in ranked {
     any turn in result { includes(turn, act) }
   }
@@ -123,7 +134,7 @@ fn book(ranked: [Act]) -> List<Turn> {
   var turns = Map<(Text, Venue), Turn>(), named = Set<Venue>()
   for done, act in ranked {
     invariant every key, turn in turns {
-      is_truthful(turn) and key == (turn.act.event.deed, turn.venue)
+      is_truthful(turn) and key == (ringmaster.look(turn.act), turn.venue)
     }
 
     invariant every _, turn in turns {
@@ -136,17 +147,18 @@ fn book(ranked: [Act]) -> List<Turn> {
       times_billed(turns.values(), booked) == ranked[..done].count_of(booked)
     }
 
+    words = ringmaster.look(act)
     venues = venues_for(act)
 
     // Joining a turn keeps the bill short, and a fresh name keeps it from being all Dhaka.
-    venue = venues.first_where(venue => turns.has((act.event.deed, venue)))
+    venue = venues.first_where(venue => turns.has((words, venue)))
       else venues.first_where(venue => not named.has(venue))
       else venues[0]
     named.add(venue)
-    if edit turns.get((act.event.deed, venue)) is some(turn) {
+    if edit turns.get((words, venue)) is some(turn) {
       turn.encores.push(act)
     } else {
-      turns[(act.event.deed, venue)] = Turn { venue, act, encores: [] }
+      turns[(words, venue)] = Turn { venue, act, encores: [] }
     }
   }
 
