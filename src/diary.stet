@@ -357,13 +357,15 @@ fn first_name(text: Str) -> (Str, Str) {
 // nothing.
 fn unquoted_start(text: Str) -> Str {
   (signs, start) = unicode.split_prefix_where(text, c => not is_letter_or_number(c))
-  if signs.size < quoted_opening(text).size { "" } else { start }
+  if not signs.is_empty() and signs.size < quoted_opening(text).size { "" } else { start }
 }
 
 // Unicode counts a few invisible fillers as letters.
 fn is_letter(c: Char) -> Bool { unicode.is_letter(c) and not unicode.is_default_ignorable(c) }
 
-fn is_letter_or_number(c: Char) -> Bool { is_letter(c) or unicode.category(c).label[0] == 'N' }
+fn is_letter_or_number(c: Char) -> Bool {
+  c is 'a'..='z' | 'A'..='Z' or is_letter(c) or unicode.category(c).label[0] == 'N'
+}
 
 // If a quote opens before the first word, returns the text as far as the last quote, so that quotes
 // may hold others. One that's never closed, as in "'til she's fed", quotes nothing.
