@@ -1,7 +1,7 @@
 # Notes
 
 ## Open questions
-None.
+- Should `03:10 PM's speech` be refused? It is, since no punctuation may hide a `pm`, and `03:10 pm's feed` would be twelve hours out. It's accepted in quotes, or after a time that has its own am or pm, as in `3:10 am PM's speech`.
 
 ## Rules that must always hold
 1. Any place that's named with my event really was near sunrise at that moment, in that season.
@@ -36,7 +36,7 @@ None.
 - A span of time (`03:10-03:40`, `3:10 until 4 pm`) and abbreviations of zones (`03:10 EST`) are refused, since either could be misread. A span is known by an end that's a time in figures. The abbreviations are the tz database's and some other common ones. One that's also a word, such as WET or CAT, counts only in capitals.
 - The zones `EST` and `MST` are refused, since they may be meant with summer time. So is `Etc/GMT+N` or `Etc/GMT-N` unless N is 0, since its sign is reversed. Any other name means what the tz database says, so `GMT` and `HST` have no summer time.
 - An event that begins with what may be more of its time is refused, as in `3:10 (pm)`, `03:10,UTC`, `03:10 +08`, `03:10 UTC - 5`, `03:10:00,250Z`, `11:30 at night` or `03:10 Europe/Paris`. An event in quotes may begin with anything.
-- No punctuation or symbol hides a `pm`, a 12 o'clock `am` or a zone's abbreviation at an event's start, so `3:10 pm/fed her`, `3:10 · pm · fed her` and `3:10 pm EST/EDT fed her` are refused. An apostrophe is no exception, as in `03:10 PM's speech`. `3:10 pm... fed her` is read as 3:10 pm.
+- No punctuation or symbol hides a `pm`, a 12 o'clock `am` or a zone's abbreviation at an event's start, so `3:10 pm/fed her`, `3:10 · pm · fed her` and `3:10 pm EST/EDT fed her` are refused. `3:10 pm... fed her` is read as 3:10 pm.
 - A time with no am, pm, leading zero, seconds or `T` is refused, even with an offset, if one of its event's first three runs of letters is "pm", "afternoon" or "evening" and the hour is 1 to 11; "night", "tonight" or "midnight" and it's 6 to 12; or "morning" and it's 12. Capitals make no difference, and words in quotes are let off. An accent that's typed separately doesn't end a run.
 - Any of Unicode's quotation marks will do for quotes. They have to open before the event's first word, and be closed. Words after the last one aren't in quotes.
 - Straight after a time, `am`, `pm`, `UTC` and an offset are taken as part of it. But a word that could be a count or an initial (`03:10 +1000 steps`, `03:10 Z woke`) is refused if the log's zone has another offset.
@@ -46,7 +46,7 @@ None.
 - `--out` replaces only an empty file or one that begins with `<svg`, as a poster does. Any other file might be a log, so it's refused.
 - A turn's words are set in capitals, except for a word with a micro sign, since `µg` would read as `MG`.
 - The top three turns are set in ornate type. An event or a star's name is set in a plain bold face if it has a character that the type lacks, two accents on the same side of a letter or an accent on no letter, or is over 160 characters long.
-- An event or a star's name whose first letter is right-to-left reads from right to left, on every line that it takes. The poster's own English keeps its order, and stands to the right of such a tiny act.
+- An event or a star's name whose first letter is right-to-left reads from right to left, on every line that it takes. The poster's own English keeps its order, even after an unclosed mark of direction, and stands to the right of such a tiny act.
 - The same log always makes the same poster. The machine's own time zone is never used.
 - The star's name is set in capitals as an event is, and any run of spaces or line breaks in it is one space.
 - The run counts every billed event, and gives the earliest and the latest of their dates.

@@ -29,7 +29,7 @@ pub type Problem =
 // Any message that advises a new time or offset needs this, since an event can look like more of
 // that when it didn't before: "23:10 am so tired" is accepted, and "23:10 UTC-05:00 am" is a span.
 // Likewise "tonight" is the fourth word of "11:30 EST fed her tonight", until EST is taken out.
-const event_advice: Str = `An event such as "15:00 min feed" or "am so tired" can go in quotes, and one that names a part of the day, such as "night", needs am or pm in its time`
+const event_advice: Str = `An event such as "15:00 min feed" or "am so tired" can go in quotes, and one that names a part of the day, such as "night", may need am or pm in its time`
 
 pub fn Problem.message(self) -> Text {
   match self {

@@ -545,7 +545,7 @@ test "a line that's mended in any way that its message advises is accepted" {
       message = (problem_with("{time}{gap}{mark} {deed}") else continue).message()
       event = as_advised(deed, message)
       needs_half = time.ends_with(" 10:00") and deed.contains("night")
-      start = if needs_half and message.contains("needs am or pm") { "{time} pm" } else { time }
+      start = if needs_half and message.contains("need am or pm") { "{time} pm" } else { time }
       var mended = advised_times(message).map(better => "2026-07-03 {better} {event}")
       if mended.is_empty() {
         mended = advised_offsets(message).map(offset => "{start} {offset} {event}")
