@@ -392,6 +392,47 @@ test "a part of the day is refused just where it's early in the event and the ti
   }
 }
 
+test "24:00 is put in doubt by a phrase straight after it, but not by an early word" {
+  expect problem_with("2026-01-03 24:00 in the evening sang") == :stray_word("in the evening")
+  expect moments("2026-01-03 24:00 this evening sang") == [utc("2026-01-04T00:00:00Z")]
+}
+
+test "a line with several mistakes is refused for the first that's looked for" {
+  (line, problem) = each(
+    ("2026-02-30 25:10-03:40", Problem.span_of_time),
+    ("2026-02-03 25:10 EST fed her", Problem.bad_time),
+    ("2026-02-30 03:10 EST", Problem.abbreviated_zone("EST")),
+    ("2026-02-30 03:10 UTC +8", Problem.stray_word("+8")),
+    ("2026-02-30 03:10", Problem.bad_time),
+    ("2026-07-03 11:30 +2000 at night", Problem.stray_word("at night")),
+    ("2026-07-03 11:30 +2000 last night", Problem.unusual_offset("+2000")),
+    ("0000-01-01 11:30 UTC+14:00 last night", Problem.bad_time),
+  )
+
+  expect problem_with(line) == problem
+}
+
+test "the lines that README.md warns of are read as it says" {
+  (line, moment, deed) = each(
+    ("9:30 to 10 rocked her", "09:30", "to 10 rocked her"),
+    ("09:30 till midnight", "09:30", "till midnight"),
+    ("22:00 - 2026-11-03 06:00 night shift", "22:00", "2026-11-03 06:00 night shift"),
+    ("12:10 Am I awake", "00:10", "I awake"),
+    ("03:10 :) she smiled", "03:10", ") she smiled"),
+    ("03:10 ;) she winked", "03:10", ") she winked"),
+    ("03:10 \":) she smiled\"", "03:10", "\":) she smiled\""),
+  )
+
+  expect in_london("2026-11-02 {line}").map(event => (event.moment, event.deed))
+    == [(utc("2026-11-02T{moment}:00Z"), deed)]
+}
+
+test "a count is read as an offset in a log with no zone, or in a zone that has that offset" {
+  log = "{each("", "zone Australia/Brisbane\n")}2026-11-02 03:10 +1000 steps"
+  expect read(log, none).map(event => (event.moment, event.deed))
+    == [(utc("2026-11-01T17:10:00Z"), "steps")]
+}
+
 test "an event that begins with a count or an initial keeps it and its time, or is refused" {
   var words = "ABCDEFGHIJKLMNOPQRSTUVWXYZ".chars.map(letter => "{letter}")
   for count in 0..=2500 { words.extend(["+{count}", "-{count}"]) }

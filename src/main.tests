@@ -153,6 +153,45 @@ test "a time that its event puts in the other half of the day is refused" with s
   })
 }
 
+test "a line is refused, though lines much like it before it were accepted" with scenarios {
+  (lines, start) = each(
+    (
+      "2026-11-01 09:30 this evening sang\n2026-11-02 09:30 in the evening fed her",
+      "line 3: 'in the evening' may be part of the time",
+    ),
+    (
+      "2026-11-01 3:10 am PM's speech\n2026-11-02 03:10 P.T.A. minutes\n2026-11-03 03:10 PM's speech",
+      "line 4: 'PM' may be part of the time",
+    ),
+    (
+      "2026-11-01 03:10 wet/dirty nappy\n2026-11-02 9:30 to 10 rocked her\n2026-11-03 9:30 to 10 pm rocked her",
+      "line 4: this looks like a span of time",
+    ),
+  )
+
+  with_tool(() => {
+    refused = run_command("", input: "zone Europe/London\n{lines}\n")
+    expect refused.exit_code == 1 and refused.stdout == "" and refused.stderr.contains(start)
+  })
+}
+
+test "a time that the clocks skipped is refused in the zone that --zone gives" with scenarios {
+  log = "2026-03-29 00:59 fed her\n2026-03-29 02:00 sang\n2026-03-29 01:30 made tea\n"
+  with_tool(() => {
+    expect run_command("--zone Europe/London", input: log)
+      == refusal(1, "line 3: the clocks went forward, and skipped this time")
+  })
+}
+
+test "a zone line doesn't reach the lines above it" with scenarios {
+  log = "2026-11-02 03:10Z fed her\n2026-11-03 03:10 sang\nzone Europe/London\n"
+  with_tool(() => {
+    refused = run_command("", input: log)
+    expect refused.exit_code == 1 and refused.stdout == ""
+    expect refused.stderr.contains("line 2: which time zone is this?")
+  })
+}
+
 test "other events may speak of the night or the evening" with scenarios {
   log = """
     zone Europe/London
@@ -258,6 +297,19 @@ test "a bad command is refused, and leaves the log alone" with scenarios {
       == refusal(2, "there's no time zone called 'Narnia'. Use a name such as Europe/London")
     expect run_command("log -z UTC -o missing/new.svg").exit_code == 3
     expect read_file("log") == bottle
+  })
+}
+
+test "a log is unchanged when --out names it, or names a missing folder" with scenarios {
+  log = "zone Europe/London\n2026-11-02 00:10 warmed a bottle\n"
+  with_tool(() => {
+    write_file("log", log)
+    expect run_command("--out log", input: "zone Europe/London\n2026-11-03 03:10 sang\n")
+      == refusal(2, would_overwrite)
+    refused = run_command("log --out missing/poster.svg")
+    expect refused.exit_code == 3 and refused.stdout == ""
+    expect refused.stderr.contains("couldn't write the poster")
+    expect read_file("log") == log
   })
 }
 
@@ -469,6 +521,16 @@ test "the first week of the fortnight fills one sheet" with scenarios {
     expect words.contains("2 November 2026, and 1 encore") and words.count("encore") == 1
     expect words.contains("Paced the Landing, Before the Open") and words.count("A house of") == 6
     expect words.contains("YOU PLAYED TO AN ESTIMATED 3 BILLION")
+  })
+}
+
+test "a lone event that nobody woke for headlines a sheet of dark seats" with scenarios {
+  with_tool(() => {
+    words = saved_words("--paper A4", "zone Europe/London\n2026-11-15 16:00 sat down\n")
+    expect words.contains("PRESENTS SAT DOWN Before the Open Waves of the NORTH PACIFIC")
+    expect words.count("Before the") == 1 and words.contains("regrets Dhaka,")
+    saved = read_file("poster.svg") else panic("the poster should be saved")
+    expect saved.contains("href='#dark'") and not saved.contains("href='#lit'")
   })
 }
 
