@@ -1,71 +1,15 @@
 // Reads the user's log, whose lines are events such as "2026-11-03 03:10 warmed a bottle".
 import time { Date }
-import tzdata
 import unicode
 import zone { Zone }
+import ./problems { Problem }
+import ./zones
 
 // `clock` is the offset from UTC that the event was logged in. `date` is as it was written, which
 // for 24:00 is the day before the one that the clock shows.
 pub data Event { moment: Moment, clock: zone.Offset, date: Date, deed: Text }
 
-pub type Problem =
-  | not_utf8
-  | bad_time
-  | no_deed
-  | span_of_time
-  | span_or_offset(Text)
-  | stray_word(Text)
-  | doubtful_half(word: Text, time: Text, offset: Text)
-  | unusual_offset(Text)
-  | no_zone
-  | abbreviated_zone(Text)
-  | unknown_zone(Text)
-  | zone_without_summer(Text)
-  | backward_zone(Text)
-  | repeated_time(first: Text, second: Text)
-  | repeated_odd_time(first: Text, second: Text)
-  | skipped_time
-
-// Any message that advises a new time or offset needs this, since an event can look like more of
-// that when it didn't before: "23:10 am so tired" is accepted, and "23:10 UTC-05:00 am" is a span.
-// Likewise "tonight" is the fourth word of "11:30 EST fed her tonight", until EST is taken out.
-const event_advice: Str = `An event such as "15:00 min feed" or "am so tired" can go in quotes, and one that names a part of the day, such as "night", may need am or pm in its time`
-
-pub fn Problem.message(self) -> Text {
-  match self {
-    :not_utf8 => "this isn't UTF-8 text"
-    :bad_time => "expected a date, a time and an event, as in: 2026-11-03 03:10 warmed a bottle"
-    :no_deed => "there's a time here, but no event"
-    :span_of_time => "this looks like a span of time. Give one time. {event_advice}"
-    :span_or_offset(end) => "this looks like a span of time. Give one time, or if that's an offset from UTC, write it as UTC{end}. {event_advice}"
-    :stray_word(word) => "'{word}' may be part of the time. If so, write it as in 3:10 pm UTC-05:00, or replace a zone with a line such as 'zone America/New_York'. If not, put the event in quotes. {event_advice}"
-    :doubtful_half(word, time, offset) => "'{word}' may mean the other half of the day. Write the time as {time} am{offset} or {time} pm{offset}, with a space after it, or put the event in quotes"
-    :unusual_offset(word) => "'{word}' isn't a usual offset from UTC. Give just one time, and if the event begins that way, put it in quotes. {event_advice}"
-    :no_zone =>
-      "which time zone is this? Put a line such as 'zone Europe/London' above it, or use --zone"
-    :abbreviated_zone(name) => "'{name}' looks like a time zone. Use an offset such as UTC-05:00 in its place, or replace it with a line such as 'zone America/New_York'. If it isn't one, put the event in quotes. {event_advice}"
-    :unknown_zone(name) => "there's no time zone called '{name}'. Use a name such as Europe/London"
-    :zone_without_summer(name) =>
-      "'{name}' could be meant with summer time or without it. Use a place such as America/New_York"
-    :backward_zone(name) => "'{name}' could be meant as ahead of UTC or behind it, since such names have their signs reversed. Use a place such as America/New_York"
-    :repeated_time(first, second) => "the clocks went back, so this time came twice. Write {first} after it for the first, or {second} for the second, with spaces around it. {event_advice}"
-    :repeated_odd_time(first, second) => "the clocks went back, so this time came twice. Replace the date and time with {first} for the first, or {second} for the second. {event_advice}"
-    :skipped_time => "the clocks went forward, and skipped this time"
-  }
-}
-
 pub data BadLine { number: Int, problem: Problem }
-
-// The tz database has a few names that don't mean what most people would mean by them.
-pub fn zone_named(name: Str) -> Zone {
-  if name is "EST" | "MST" { fail Problem.zone_without_summer(name) }
-  if name.starts_with("Etc/GMT+") or name.starts_with("Etc/GMT-") {
-    hours = name.trim_prefix("Etc/GMT").to_int()
-    if hours is not none and hours != 0 { fail Problem.backward_zone(name) }
-  }
-
-  tzdata.load(name) else fail Problem.unknown_zone(name)
-}
 
 // Times are read in `first_zone` until a line such as "zone Asia/Tokyo" changes it.
 pub fn read(log: [u8], take first_zone: Zone?) -> List<Event> {
@@ -78,7 +22,7 @@ pub fn read(log: [u8], take first_zone: Zone?) -> List<Event> {
         line = unicode.trim(piece)
         (word, rest) = first_word(line)
         if word.trim_suffix(":").equals_no_case_ascii("zone") {
-          current_zone = zone_named(unicode.trim(rest))
+          current_zone = zones.named(unicode.trim(rest))
         } else if not line.is_empty() and not line.starts_with("#") {
           events.push(read_event(line, current_zone))
         }
@@ -152,7 +96,7 @@ fn read_event(line: Str, current_zone: Zone?) -> Event {
     fail Problem.doubtful_half(word, digits.trim_suffix(":"), "")
   }
 
-  event = event_at(stamp, current_zone, day.local_time().date, deed)
+  event = zones.event_at(stamp, current_zone, day.local_time().date, deed)
   if not offset.is_empty() {
     refuse_false_offset(event, after_time, current_zone, may_start_span: is_plain_time)
 
@@ -176,7 +120,7 @@ fn refuse_false_offset(event: Event, after_time: Str, current_zone: Zone?, may_s
   if current_zone?.offset_at(event.moment).seconds == event.clock.seconds { return }
 
   word = first_word(after_time).0.trim_suffix(":")
-  if not is_usual_offset(event.clock.seconds) { fail Problem.unusual_offset(word) }
+  if not zones.is_usual_offset(event.clock.seconds) { fail Problem.unusual_offset(word) }
 
   if current_zone is none { return }
   if may_start_span and word.strip_prefix("-") is some(end) and starts_with_time(end) {
@@ -191,66 +135,14 @@ fn refuse_false_offset(event: Event, after_time: Str, current_zone: Zone?, may_s
 // Offers to read the end of a span as an offset only if it would then be accepted.
 fn span_problem(after_time: Str) -> Problem {
   end = first_word(after_time).0.trim_suffix(":")
-  if zone.parse("%z", end)?.offset is some(seconds) and is_usual_offset(seconds) {
+  if zone.parse("%z", end)?.offset is some(seconds) and zones.is_usual_offset(seconds) {
     return :span_or_offset(end)
   }
 
   :span_of_time
 }
 
-// Every zone has kept to these since 1980.
-fn is_usual_offset(seconds: zone.OffsetSeconds) -> Bool {
-  step = if seconds < 0 { 30m } else { 15m }
-  -12h <= Duration.from_seconds(seconds) <= 14h and seconds % step.seconds() == 0
-}
-
-// An offset that's written after the time overrides the zone.
-fn event_at(stamp: zone.ParsedTime, current_zone: Zone?, date: Date, take deed: Text) -> Event {
-  claim if succeeds { result.deed == old deed and result.date == date }
-  claim if succeeds and stamp.offset is some(seconds) {
-    result.clock.seconds == seconds and result.moment == stamp.moment()
-  }
-
-  // A time is taken just when the zone's clocks showed it once, and is then kept by that clock.
-  claim if stamp.offset is none {
-    succeeds == (current_zone?.to_moment(stamp.local_time()) is some(:unique(_)))
-  }
-
-  claim if succeeds and stamp.offset is none {
-    current_zone is some(local_zone)
-      and local_zone.to_moment(stamp.local_time()) == :unique(result.moment)
-      and result.clock == local_zone.offset_at(result.moment)
-  }
-
-  if stamp.offset is some(seconds) {
-    moment = stamp.moment() else fail Problem.bad_time
-    return Event { moment, clock: zone.Offset { seconds, name: "" }, date, deed }
-  }
-
-  local_zone = current_zone else fail Problem.no_zone
-  moment = only_moment(stamp.local_time(), local_zone)
-  Event { moment, clock: local_zone.offset_at(moment), date, deed }
-}
-
 const separators = ascii_set(",;:| \t")
-
-// A guess here could be an hour out, and would bill the event before the wrong part of the world.
-fn only_moment(wall: zone.LocalTime, local_zone: Zone) -> Moment {
-  match local_zone.to_moment(wall) {
-    :unique(moment) => moment
-    :ambiguous(first, second) => fail repetition_problem(first, second, local_zone)
-    :skipped(_, _) => fail Problem.skipped_time
-  }
-}
-
-// Some old offsets have seconds, which a log can't write, so those times have to be given in UTC.
-fn repetition_problem(first: Moment, second: Moment, local_zone: Zone) -> Problem {
-  if [first, second].any(moment => local_zone.offset_at(moment).seconds % 60 != 0) {
-    return :repeated_odd_time(zone.format("%FT%TZ", first), zone.format("%FT%TZ", second))
-  }
-
-  :repeated_time(local_zone.format("%:z", first), local_zone.format("%:z", second))
-}
 
 // Returns the time as a 24-hour clock shows it, and what's left of `rest` after any am or pm.
 fn read_time(digits: Str, rest: Str) -> (Text, Str) {
@@ -266,20 +158,6 @@ fn read_time(digits: Str, rest: Str) -> (Text, Str) {
   }
 }
 
-// These would otherwise pass for the event's first word. Several stand for more than one zone.
-const abbreviations: [Str] = [
-  "EST", "EDT", "CST", "CDT", "MST", "MDT", "PST", "PDT", "AKST", "AKDT", "HST", "HDT", "AST",
-  "ADT", "NST", "NDT", "BRT", "CLT", "BST", "CET", "CEST", "MEST", "EET", "EEST", "MSK", "MSD",
-  "SAST", "IDT", "PKT", "IST", "NPT", "WIB", "WITA", "MYT", "HKT", "PHT", "JST", "KST", "AWST",
-  "AWDT", "ACST", "ACDT", "AEST", "AEDT", "NZST", "NZDT", "CHST", "SST",
-]
-
-// These are everyday words too, as in "wet nappy", so they count only in capitals.
-const capital_abbreviations: [Str] = [
-  "Z", "ET", "CT", "MT", "PT", "ART", "PET", "WET", "WEST", "MET", "WAT", "CAT", "EAT", "GST",
-  "ICT", "SGT", "WIT",
-]
-
 // Returns the offset from UTC that `rest` begins with, which is empty if there's none, and what's
 // left. After a space it needs all four digits, since "+10 ml of milk" is an event.
 fn read_offset(rest: Str) -> (Str, Str) {
@@ -290,7 +168,7 @@ fn read_offset(rest: Str) -> (Str, Str) {
   }
 
   if word is "Z" | "UTC" | "GMT" { return ("Z", after_word) }
-  if abbreviations.has(word) { fail Problem.abbreviated_zone(word) }
+  if zones.is_abbreviation(word) { fail Problem.abbreviated_zone(word) }
 
   signed = word.trim_prefix("UTC").trim_prefix("GMT")
   if signed.get(0) is some('+' | '-') and signed.get(1) is some('0'..='9') {
@@ -324,6 +202,7 @@ fn refuse_rest_of_time(deed: Str, open_hour: Int?, has_offset: Bool, may_have_fr
   for rest in rests {
     (marks, opening) = split_marks(rest)
     if stray_offset(marks, opening, has_offset) is some(word) { fail Problem.stray_word(word) }
+
     if is_end_of_span(opening) { fail Problem.span_of_time }
 
     start = unquoted_start(rest)
@@ -332,7 +211,7 @@ fn refuse_rest_of_time(deed: Str, open_hour: Int?, has_offset: Bool, may_have_fr
     }
 
     for name in [first_name(opening).0, first_letters(start)] {
-      if is_zone(name) and not has_offset { fail Problem.stray_word(name) }
+      if zones.looks_like_one(name) and not has_offset { fail Problem.stray_word(name) }
     }
   }
 }
@@ -499,20 +378,6 @@ fn word_against(hour: Int, deed: Str) -> Text? {
 
   none
 }
-
-fn is_zone(name: Str) -> Bool {
-  undotted = name.replace(".", "")
-  upper = undotted.upper_ascii()
-  upper is "UTC" | "GMT"
-    or abbreviations.has(upper)
-    or capital_abbreviations.has(undotted)
-    or zone_areas.any(area => upper.starts_with(area))
-}
-
-const zone_areas: [Str] = [
-  "AFRICA/", "AMERICA/", "ANTARCTICA/", "ARCTIC/", "ASIA/", "ATLANTIC/", "AUSTRALIA/", "BRAZIL/",
-  "CANADA/", "CHILE/", "ETC/", "EUROPE/", "INDIAN/", "MEXICO/", "PACIFIC/", "US/",
-]
 
 fn starts_with_time(text: Str) -> Bool {
   (hour, some(rest)) = text.first_bytes(5).cut(':') else return false

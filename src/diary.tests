@@ -1,6 +1,7 @@
+import tzdata
 import ./almanac { Second, utc }
 
-fn in_london(log: Str) -> List<Event> { read(log, zone_named("Europe/London")) }
+fn in_london(log: Str) -> List<Event> { read(log, zones.named("Europe/London")) }
 
 // This has every zone of the database, whether or not a log may name it.
 fn clocks_of(name: Str) -> Zone { tzdata.load(name) else panic("{name} should be a zone") }
@@ -243,7 +244,7 @@ test "no punctuation or symbol in Unicode hides a pm, a midnight's am or a zone"
     ("03:10", "E.T.", "08:10"),
   )
 
-  london = zone_named("Europe/London")
+  london = zones.named("Europe/London")
   wanted = utc("2026-01-03T{meant}:00Z")
   for sign in every_sign() {
     var starts: List<Text> = ["{word}{sign}fed", "{word}{sign}s", "{sign}{word} fed"]
@@ -369,7 +370,7 @@ test "a part of the day is refused just where it's early in the event and the ti
     ("\"\"Dune\" ", "\"", false),
   )
 
-  london = zone_named("Europe/London")
+  london = zones.named("Europe/London")
   for (word, hours) in telling_words {
     for hour in 0..24 {
       moment = utc("2026-01-03T{hour.zero_pad(2)}:30:00Z")
@@ -638,12 +639,12 @@ type RecentSecond = Second where it >= 100_000_000  // Since then, offsets are i
 test "what a clock showed is read as that moment, or refused" (second: RecentSecond) {
   name = each("America/St_Johns", "Australia/Lord_Howe", "Asia/Kathmandu", "Pacific/Kiritimati")
   moment = Moment.from_seconds(second)
-  shown = zone_named(name).format("%F %T", moment)
+  shown = zones.named(name).format("%F %T", moment)
   events = read("zone {name}\n{shown} woke", none) catch BadLine {
     problem: :repeated_time(_, _),
     ..,
   } {
-    read("{zone_named(name).format("%F %T %:z", moment)} woke", none)
+    read("{zones.named(name).format("%F %T %:z", moment)} woke", none)
   }
 
   expect events.map(event => event.moment) == [moment]
@@ -660,7 +661,7 @@ test "every quarter hour around a clock change is read as its one moment, or ref
     ("Pacific/Apia", "2011-12-30T10:00:00Z"),
   )
 
-  clocks = zone_named(name)
+  clocks = zones.named(name)
   quarters = List.filled_by(400, n => utc(change) + 15m * (n - 200))
   shown = quarters.map(moment => clocks.format("%F %R", moment))
   var refused = 0

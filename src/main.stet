@@ -10,6 +10,7 @@ import ./period { Period }
 import ./poster
 import ./press
 import ./star { Star }
+import ./zones
 
 // Turns a log of small events into a circus poster, as SVG.
 //
@@ -95,7 +96,7 @@ fn none_on_those_days(events: [diary.Event]) -> Failure {
 }
 
 fn read_events(log: [u8], options: Options) -> List<diary.Event> {
-  first_zone = options.zone.map(name => diary.zone_named(name)) catch problem {
+  first_zone = options.zone.map(name => zones.named(name)) catch problem {
     fail Failure.bad_command(problem.message())
   }
 
