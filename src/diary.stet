@@ -2,6 +2,7 @@
 import time { Date }
 import unicode
 import zone { Zone }
+import ./opening { Opening }
 import ./problems { Problem }
 import ./zones
 
@@ -20,7 +21,7 @@ pub fn read(log: [u8], take first_zone: Zone?) -> List<Event> {
       text = bytes.utf8() else fail Problem.not_utf8
       for piece in unicode.split_where(text, c => is_unnumbered_break(c)) {
         line = unicode.trim(piece)
-        (word, rest) = first_word(line)
+        (word, rest) = split_field(line)
         if word.trim_suffix(":").equals_no_case_ascii("zone") {
           current_zone = zones.named(unicode.trim(rest))
         } else if not line.is_empty() and not line.starts_with("#") {
@@ -86,7 +87,7 @@ fn read_event(line: Str, current_zone: Zone?) -> Event {
   day = zone.parse_iso8601(date) else fail Problem.bad_time
   is_plain_time = not is_timestamp and time.count(":") == 1
   doubt = if is_plain_time and not digits.starts_with("0") and open_hour is some(hour) {
-    word_against(hour, deed)
+    opening.find_early_word(deed, word => is_against(word.lower_ascii(), hour))
   } else {
     none
   }
@@ -119,7 +120,7 @@ fn refuse_false_offset(event: Event, after_time: Str, current_zone: Zone?, may_s
 
   if current_zone?.offset_at(event.moment).seconds == event.clock.seconds { return }
 
-  word = first_word(after_time).0.trim_suffix(":")
+  word = split_field(after_time).0.trim_suffix(":")
   if not zones.is_usual_offset(event.clock.seconds) { fail Problem.unusual_offset(word) }
 
   if current_zone is none { return }
@@ -134,7 +135,7 @@ fn refuse_false_offset(event: Event, after_time: Str, current_zone: Zone?, may_s
 
 // Offers to read the end of a span as an offset only if it would then be accepted.
 fn span_problem(after_time: Str) -> Problem {
-  end = first_word(after_time).0.trim_suffix(":")
+  end = split_field(after_time).0.trim_suffix(":")
   if zone.parse("%z", end)?.offset is some(seconds) and zones.is_usual_offset(seconds) {
     return :span_or_offset(end)
   }
@@ -150,7 +151,7 @@ fn read_time(digits: Str, rest: Str) -> (Text, Str) {
   hour = hour_digits.to_int() else fail Problem.bad_time
   if hour > 24 { fail Problem.bad_time }
 
-  (word, after_word) = first_word(rest)
+  (word, after_word) = split_field(rest)
   match word.lower_ascii().replace(".", "").trim_suffix(":") {
     "am" if hour <= 12 => ("{(hour % 12).zero_pad(2)}:{minutes}", after_word)
     "pm" if 1 <= hour <= 23 => ("{hour % 12 + 12}:{minutes}", after_word)
@@ -161,7 +162,7 @@ fn read_time(digits: Str, rest: Str) -> (Text, Str) {
 // Returns the offset from UTC that `rest` begins with, which is empty if there's none, and what's
 // left. After a space it needs all four digits, since "+10 ml of milk" is an event.
 fn read_offset(rest: Str) -> (Str, Str) {
-  (first, after_word) = first_word(rest)
+  (first, after_word) = split_field(rest)
   word = first.trim_suffix(":")
   if word is "UTC" | "GMT" and leading_hours(after_word) is some(hours) {
     fail Problem.stray_word(hours)
@@ -195,22 +196,19 @@ fn leading_hours(text: Str) -> Str? {
 fn refuse_rest_of_time(deed: Str, open_hour: Int?, has_offset: Bool, may_have_fraction: Bool) {
   // A fraction of a second or a needless "am" does no harm itself, but may hide what does.
   after_fraction = if may_have_fraction { deed.trim_start_chars(numerals) } else { deed }
-  after_half = split_half(unquoted_start(after_fraction))?.1 else after_fraction
+  after_half = split_half(Opening(after_fraction).unquoted)?.1 else after_fraction
 
   var rests: List<Str> = [deed, after_fraction, after_half]
   rests.dedup()
   for rest in rests {
-    (marks, opening) = split_marks(rest)
-    if stray_offset(marks, opening, has_offset) is some(word) { fail Problem.stray_word(word) }
-
-    if is_end_of_span(opening) { fail Problem.span_of_time }
-
-    start = unquoted_start(rest)
-    if open_hour is some(hour) and other_half_of_day(opening, start, hour) is some(words) {
+    start = Opening(rest)
+    if stray_offset(start, has_offset) is some(word) { fail Problem.stray_word(word) }
+    if is_end_of_span(start) { fail Problem.span_of_time }
+    if open_hour is some(hour) and other_half_of_day(start, hour) is some(words) {
       fail Problem.stray_word(words)
     }
 
-    for name in [first_name(opening).0, first_letters(start)] {
+    for name in [start.name(), start.abbreviation()] {
       if zones.looks_like_one(name) and not has_offset { fail Problem.stray_word(name) }
     }
   }
@@ -218,84 +216,13 @@ fn refuse_rest_of_time(deed: Str, open_hour: Int?, has_offset: Bool, may_have_fr
 
 const numerals = ascii_set("0123456789")
 
-// Splits off what may join more of a time to it: spaces, ASCII's punctuation, dashes and invisible
-// characters, but never a quote. Other symbols begin the event, as in "🍼 10:30 on the timer".
-fn split_marks(text: Str) -> (Str, Str) {
-  unicode.split_prefix_where(text, c => match c {
-    '"' | '\'' | '0'..='9' | 'A'..='Z' | 'a'..='z' => false
-    ' '..='~' | '−' | '–' | '—' | '→' => true
-    else => unicode.is_default_ignorable(c)
-  })
-}
-
-fn first_name(text: Str) -> (Str, Str) {
-  unicode.split_prefix_where(text, c => unicode.is_letter(c) or c is '.' | '\'' | '’' | '/' | '_')
-}
-
-// Skips all punctuation and symbols, to the first letter or number. If that's in quotes, it returns
-// nothing.
-fn unquoted_start(text: Str) -> Str {
-  (signs, start) = unicode.split_prefix_where(text, c => not is_letter_or_number(c))
-  if not signs.is_empty() and signs.size < quoted_opening(text).size { "" } else { start }
-}
-
-// Unicode counts a few invisible fillers as letters.
-fn is_letter(c: Char) -> Bool { unicode.is_letter(c) and not unicode.is_default_ignorable(c) }
-
-fn is_letter_or_number(c: Char) -> Bool {
-  c is 'a'..='z' | 'A'..='Z' or is_letter(c) or unicode.category(c).label[0] == 'N'
-}
-
-// If a quote opens before the first word, returns the text as far as the last quote, so that quotes
-// may hold others. One that's never closed, as in "'til she's fed", quotes nothing.
-fn quoted_opening(text: Str) -> Str {
-  (_, inside) =
-    unicode.split_prefix_where(text, c => not is_quote(c) and not is_letter_or_number(c))
-  if not (inside.chars.first() is some(first) and is_quote(first)) { return "" }
-
-  var end = 0
-  for (at, c) in unicode.char_indices(inside) {
-    after = inside[at + c.utf8_size()..]
-    is_apostrophe = c is '\'' | '’' and starts_with_letter(after)
-    if at > 0 and is_quote(c) and not is_apostrophe { end = text.size - after.size }
-  }
-
-  text[..end]
-}
-
-const quotation_marks: List<Int> =
-  unicode.property_ranges("Quotation_Mark") else panic("Unicode has that property")
-
-fn is_quote(c: Char) -> Bool {
-  quotation_marks.chunks(2).any(ends => ends[0] <= Int(c) <= ends[1])
-}
-
-fn starts_with_letter(text: Str) -> Bool { text.chars.first() is some(c) and is_letter(c) }
-
-// Splits off a run of letters, with any accents that were typed separately.
-fn split_letters(text: Str) -> (Str, Str) {
-  unicode.split_prefix_where(text, c => {
-    unicode.category(c).label[0] is 'L' | 'M' and not unicode.is_default_ignorable(c)
-  })
-}
-
-// Returns the first run of letters. Initials are kept together, since "P.T.A." isn't "P.T."
-fn first_letters(text: Str) -> Str {
-  var end = split_letters(text).0.size
-  if end == 1 {
-    while text.get(end) == '.' and split_letters(text[end + 1..]).0.size == 1 { end += 2 }
-  }
-
-  text[..end]
-}
-
 // Splits off an am or a pm, which may have dots. Anything but a letter ends it.
 fn split_half(text: Str) -> (Str, Str)? {
   start = text.trim_start_chars(".")
   if start.get(0) is not some('a' | 'A' | 'p' | 'P') { return none }
 
   second = start[1..].trim_start_chars(".")
-  if second.get(0) is not some('m' | 'M') or starts_with_letter(second[1..]) { return none }
+  if second.get(0) is not some('m' | 'M') or opening.starts_with_letter(second[1..]) { return none }
 
   rest = if start[1] == '.' { second[1..].trim_prefix(".") } else { second[1..] }
   (start[..start.size - rest.size], rest)
@@ -303,14 +230,14 @@ fn split_half(text: Str) -> (Str, Str)? {
 
 fn is_sign(c: Char) -> Bool { c is '+' | '-' | '−' | '–' }
 
-// Finds an offset such as -0500, +5:30 or +08, whose sign ends `marks`.
-fn stray_offset(marks: Str, opening: Str, has_offset: Bool) -> Text? {
-  (_, sign) = unicode.split_suffix_where(marks, c => is_sign(c))
+// Finds an offset such as -0500, +5:30 or +08, whose sign is the last of the joiners.
+fn stray_offset(start: Opening, has_offset: Bool) -> Text? {
+  (_, sign) = unicode.split_suffix_where(start.joiners, c => is_sign(c))
   if sign.is_empty() { return none }
 
-  (word, _) = first_word(opening)
+  (word, _) = split_field(start.joined)
   (number, after_number) = unicode.split_prefix_where(word, c => c is '0'..='9')
-  is_whole = split_marks(after_number).1.is_empty()
+  is_whole = after_number.chars.all(c => opening.is_joiner(c))
   is_offset = (is_whole and number.size == 4)
     or (is_whole and number.size == 2 and number.starts_with("0") and not has_offset)
     or (starts_with_time(word) and sign != "–")  // After an en dash, that's the end of a span.
@@ -320,9 +247,10 @@ fn stray_offset(marks: Str, opening: Str, has_offset: Bool) -> Text? {
 const span_words: [Str] = ["to", "until", "till", "til", "'til", "’til", "through", "thru"]
 
 // As in "3:40", "to 3:40" or "until 4 pm".
-fn is_end_of_span(opening: Str) -> Bool {
-  (word, after_word) = first_name(opening)
-  end = if span_words.has(word.lower_ascii()) { after_word.trim() } else { opening }
+fn is_end_of_span(start: Opening) -> Bool {
+  word = start.name()
+  is_linked = span_words.has(word.lower_ascii())
+  end = if is_linked { start.joined[word.size..].trim() } else { start.joined }
   (hour, after_hour) = unicode.split_prefix_where(end, c => c is '0'..='9' | '.')
   starts_with_time(end) or (not hour.is_empty() and split_half(after_hour.trim()) is not none)
 }
@@ -341,15 +269,17 @@ table TimeOfDay    | words: Str         | first: Int | last: Int | is_am_or_pm: 
   a_m_with_dots    | "a. m."            | 12         | 12        | true
 }
 
-// An am or a pm is looked for at `start`, which is past any symbol, and other words at `opening`.
-fn other_half_of_day(opening: Str, start: Str, hour: Int) -> Text? {
+// An am or a pm is looked for past any symbol, and other words only past the joiners.
+fn other_half_of_day(start: Opening, hour: Int) -> Text? {
   other_half: u8 = if hour == 12 { 'a' } else { 'p' }
-  if hour <= 12 and split_half(start) is some((half, _)) and half[0].lower_ascii() == other_half {
+  if hour <= 12
+      and split_half(start.unquoted) is some((half, _))
+      and half[0].lower_ascii() == other_half {
     return half
   }
 
   found = try TimeOfDay.all.first_where(phrase => {
-    text = if phrase.is_am_or_pm { start } else { opening }
+    text = if phrase.is_am_or_pm { start.unquoted } else { start.joined }
     phrase.first <= hour <= phrase.last
       and text.first_bytes(phrase.words.size).equals_no_case_ascii(phrase.words)
       and not (text.get(phrase.words.size) is some(next) and next.is_letter())
@@ -366,19 +296,6 @@ table is_against(word: Str, hour: Int) -> Bool {
   _                                  | _      => false
 }
 
-// Looks at those of the event's first three runs of letters that aren't in quotes.
-fn word_against(hour: Int, deed: Str) -> Text? {
-  quoted = quoted_opening(deed)
-  var rest = deed
-  for _ in 0..3 {
-    (word, after) = split_letters(unicode.split_prefix_where(rest, c => not is_letter(c)).1)
-    if deed.size - after.size > quoted.size and is_against(word.lower_ascii(), hour) { return word }
-    rest = after
-  }
-
-  none
-}
-
 fn starts_with_time(text: Str) -> Bool {
   (hour, some(rest)) = text.first_bytes(5).cut(':') else return false
   hour.parse_digits(10) is not none
@@ -386,6 +303,7 @@ fn starts_with_time(text: Str) -> Bool {
     and rest.first_bytes(2).parse_digits(10) is not none
 }
 
-fn first_word(text: Str) -> (Str, Str) {
+// A line's fields are separated by spaces, commas, semicolons or bars.
+fn split_field(text: Str) -> (Str, Str) {
   unicode.split_prefix_where(unicode.trim(text), c => not c.is_space() and c is not ',' | ';' | '|')
 }
