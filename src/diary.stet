@@ -2,6 +2,7 @@
 import time { Date }
 import unicode
 import zone { Zone }
+import ./half_day
 import ./opening { Opening }
 import ./problems { Problem }
 import ./zones
@@ -80,14 +81,14 @@ fn read_event(line: Str, current_zone: Zone?) -> Event {
   )
 
   // In "3:10 -04:00 am", the second time has passed for an offset.
-  if offset.starts_with("-") and not is_timestamp and split_half(deed) is not none {
+  if offset.starts_with("-") and not is_timestamp and half_day.am_or_pm(deed) is not none {
     fail span_problem(after_time)
   }
 
   day = zone.parse_iso8601(date) else fail Problem.bad_time
   is_plain_time = not is_timestamp and time.count(":") == 1
   doubt = if is_plain_time and not digits.starts_with("0") and open_hour is some(hour) {
-    opening.find_early_word(deed, word => is_against(word.lower_ascii(), hour))
+    half_day.early_word_against(hour, deed)
   } else {
     none
   }
@@ -152,11 +153,13 @@ fn read_time(digits: Str, rest: Str) -> (Text, Str) {
   if hour > 24 { fail Problem.bad_time }
 
   (word, after_word) = split_field(rest)
-  match word.lower_ascii().replace(".", "").trim_suffix(":") {
-    "am" if hour <= 12 => ("{(hour % 12).zero_pad(2)}:{minutes}", after_word)
-    "pm" if 1 <= hour <= 23 => ("{hour % 12 + 12}:{minutes}", after_word)
-    else => ("{hour.zero_pad(2)}:{minutes}", rest)
+  if half_day.am_or_pm(word) is some(half)
+      and half.rest.trim_chars(".") is "" | ":"
+      and half.hour_of_day(hour) is some(hour_of_day) {
+    return ("{hour_of_day.zero_pad(2)}:{minutes}", after_word)
   }
+
+  ("{hour.zero_pad(2)}:{minutes}", rest)
 }
 
 // Returns the offset from UTC that `rest` begins with, which is empty if there's none, and what's
@@ -196,7 +199,7 @@ fn leading_hours(text: Str) -> Str? {
 fn refuse_rest_of_time(deed: Str, open_hour: Int?, has_offset: Bool, may_have_fraction: Bool) {
   // A fraction of a second or a needless "am" does no harm itself, but may hide what does.
   after_fraction = if may_have_fraction { deed.trim_start_chars(numerals) } else { deed }
-  after_half = split_half(Opening(after_fraction).unquoted)?.1 else after_fraction
+  after_half = half_day.am_or_pm(Opening(after_fraction).unquoted)?.rest else after_fraction
 
   var rests: List<Str> = [deed, after_fraction, after_half]
   rests.dedup()
@@ -204,7 +207,7 @@ fn refuse_rest_of_time(deed: Str, open_hour: Int?, has_offset: Bool, may_have_fr
     start = Opening(rest)
     if stray_offset(start, has_offset) is some(word) { fail Problem.stray_word(word) }
     if is_end_of_span(start) { fail Problem.span_of_time }
-    if open_hour is some(hour) and other_half_of_day(start, hour) is some(words) {
+    if open_hour is some(hour) and half_day.start_against(hour, start) is some(words) {
       fail Problem.stray_word(words)
     }
 
@@ -215,18 +218,6 @@ fn refuse_rest_of_time(deed: Str, open_hour: Int?, has_offset: Bool, may_have_fr
 }
 
 const numerals = ascii_set("0123456789")
-
-// Splits off an am or a pm, which may have dots. Anything but a letter ends it.
-fn split_half(text: Str) -> (Str, Str)? {
-  start = text.trim_start_chars(".")
-  if start.get(0) is not some('a' | 'A' | 'p' | 'P') { return none }
-
-  second = start[1..].trim_start_chars(".")
-  if second.get(0) is not some('m' | 'M') or opening.starts_with_letter(second[1..]) { return none }
-
-  rest = if start[1] == '.' { second[1..].trim_prefix(".") } else { second[1..] }
-  (start[..start.size - rest.size], rest)
-}
 
 fn is_sign(c: Char) -> Bool { c is '+' | '-' | '−' | '–' }
 
@@ -252,48 +243,8 @@ fn is_end_of_span(start: Opening) -> Bool {
   is_linked = span_words.has(word.lower_ascii())
   end = if is_linked { start.joined[word.size..].trim() } else { start.joined }
   (hour, after_hour) = unicode.split_prefix_where(end, c => c is '0'..='9' | '.')
-  starts_with_time(end) or (not hour.is_empty() and split_half(after_hour.trim()) is not none)
-}
-
-// Each would move a time whose hour is from `first` to `last` into the other half of the day.
-table TimeOfDay    | words: Str         | first: Int | last: Int | is_am_or_pm: Bool {
-  p_m              | "p m"              | 0          | 11        | true
-  p_m_with_dots    | "p. m."            | 0          | 11        | true
-  in_the_afternoon | "in the afternoon" | 0          | 11        | false
-  in_the_evening   | "in the evening"   | 0          | 11        | false
-  at_night         | "at night"         | 6          | 12        | false
-  tonight          | "tonight"          | 6          | 12        | false
-  midnight         | "midnight"         | 11         | 12        | false
-  in_the_morning   | "in the morning"   | 12         | 12        | false
-  a_m              | "a m"              | 12         | 12        | true
-  a_m_with_dots    | "a. m."            | 12         | 12        | true
-}
-
-// An am or a pm is looked for past any symbol, and other words only past the joiners.
-fn other_half_of_day(start: Opening, hour: Int) -> Text? {
-  other_half: u8 = if hour == 12 { 'a' } else { 'p' }
-  if hour <= 12
-      and split_half(start.unquoted) is some((half, _))
-      and half[0].lower_ascii() == other_half {
-    return half
-  }
-
-  found = try TimeOfDay.all.first_where(phrase => {
-    text = if phrase.is_am_or_pm { start.unquoted } else { start.joined }
-    phrase.first <= hour <= phrase.last
-      and text.first_bytes(phrase.words.size).equals_no_case_ascii(phrase.words)
-      and not (text.get(phrase.words.size) is some(next) and next.is_letter())
-  })
-
-  found.words
-}
-
-// Whether a word in lower case says that an hour isn't the one that a 24-hour clock would mean.
-table is_against(word: Str, hour: Int) -> Bool {
-  "pm" or "afternoon" or "evening"   | 1..=11 => true
-  "night" or "tonight" or "midnight" | 6..=12 => true
-  "morning"                          | 12     => true
-  _                                  | _      => false
+  starts_with_time(end)
+    or (not hour.is_empty() and half_day.am_or_pm(after_hour.trim()) is not none)
 }
 
 fn starts_with_time(text: Str) -> Bool {
