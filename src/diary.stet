@@ -2,6 +2,7 @@
 import time { Date }
 import unicode
 import zone { Zone }
+import ./event_line { EventLine, When }
 import ./half_day
 import ./opening { Opening }
 import ./problems { Problem }
@@ -22,7 +23,7 @@ pub fn read(log: [u8], take first_zone: Zone?) -> List<Event> {
       text = bytes.utf8() else fail Problem.not_utf8
       for piece in unicode.split_where(text, c => is_unnumbered_break(c)) {
         line = unicode.trim(piece)
-        (word, rest) = split_field(line)
+        (word, rest) = event_line.split_field(line)
         if word.trim_suffix(":").equals_no_case_ascii("zone") {
           current_zone = zones.named(unicode.trim(rest))
         } else if not line.is_empty() and not line.starts_with("#") {
@@ -53,90 +54,47 @@ fn is_unnumbered_break(c: Char) -> Bool {
   c is '\u{b}' | '\u{c}' | '\u{85}' | '\u{2028}' | '\u{2029}'
 }
 
-fn read_event(line: Str, current_zone: Zone?) -> Event {
-  (date, after_date) = unicode.split_prefix_where(line, c => c is '0'..='9' | '-')
-  is_timestamp = after_date.starts_with("T")
-  (digits, after_digits) = unicode.split_prefix_where(
-    unicode.trim(after_date.trim_prefix("T").trim_prefix(",")),
-    c => c is '0'..='9' | ':' | '.',
-  )
-
-  // In "03:10-03:40 fed her", the second time would pass for an offset.
-  if after_digits.starts_with("-") and not is_timestamp and digits.count(":") == 1 {
-    if after_digits.get(1) is some(next) and next.is_digit() { fail span_problem(after_digits) }
-  }
-
-  (time, after_time) = read_time(digits.trim_suffix(":"), after_digits)
-  (offset, words) = read_offset(after_time)
-  stamp = zone.parse_iso8601("{date}T{time}{offset}") else fail Problem.bad_time
-  deed = unicode.words(words.trim_start_chars(separators).trim_prefix("- ")).join(" ")
-  if deed.is_empty() { fail Problem.no_deed }
-
-  open_hour: Int? = if after_time == after_digits { stamp.local_time().time.hour } else { none }
-  refuse_rest_of_time(
-    deed,
-    open_hour,
-    has_offset: not offset.is_empty(),
-    may_have_fraction: digits.count(":") == 2 and after_digits.starts_with(","),
-  )
-
-  // In "3:10 -04:00 am", the second time has passed for an offset.
-  if offset.starts_with("-") and not is_timestamp and half_day.am_or_pm(deed) is not none {
-    fail span_problem(after_time)
-  }
-
-  day = zone.parse_iso8601(date) else fail Problem.bad_time
-  is_plain_time = not is_timestamp and time.count(":") == 1
-  doubt = if is_plain_time and not digits.starts_with("0") and open_hour is some(hour) {
-    half_day.early_word_against(hour, deed)
-  } else {
-    none
-  }
-
-  // This comes before the zone is asked, since "1:30 this afternoon" isn't a time that came twice.
-  if offset.is_empty() and doubt is some(word) {
-    fail Problem.doubtful_half(word, digits.trim_suffix(":"), "")
-  }
-
-  event = zones.event_at(stamp, current_zone, day.local_time().date, deed)
-  if not offset.is_empty() {
-    refuse_false_offset(event, after_time, current_zone, may_start_span: is_plain_time)
-
-    // The offset is spelled out, since a Z or a +1000 after am or pm could be the event's.
-    if doubt is some(word) {
-      spelled_out = event.clock.format(" UTC%:z", event.moment)
-      fail Problem.doubtful_half(word, digits.trim_suffix(":"), spelled_out)
-    }
-  }
-
-  event
+fn read_event(text: Str, current_zone: Zone?) -> Event {
+  line = EventLine(text)
+  When { date, stamp } = check(line, current_zone)
+  zones.event_at(stamp, current_zone, date, take line.deed)
 }
 
-// What was read as an offset may be the start of the event, as in "03:10 +1000 steps", or the end
-// of a span, as in "22:00 -06:00 night shift". That can't move the event if the log's zone has the
-// same offset.
-fn refuse_false_offset(event: Event, after_time: Str, current_zone: Zone?, may_start_span: Bool) {
-  // The zone's own offset is the way to write a time in the hour that the clocks repeat.
-  claim if current_zone?.offset_at(event.moment).seconds == event.clock.seconds { succeeds }
+// Returns the line's date and time, unless they're missing or in doubt. Only a line's first mistake
+// is reported, so this order decides the message. A time that the clocks repeated or skipped is
+// found later, since "1:30 this afternoon" isn't one.
+fn check(line: EventLine, current_zone: Zone?) -> When {
+  refuse_touching_span(line)
+  if not line.has_time { fail Problem.bad_time }
+  refuse_unread_zone(line)
+  when = line.when else fail Problem.bad_time
+  if line.deed.is_empty() { fail Problem.no_deed }
 
-  if current_zone?.offset_at(event.moment).seconds == event.clock.seconds { return }
+  // An am or a pm settles the half of the day, and otherwise the event's words may unsettle it.
+  open_hour: Int? = if line.has_am_or_pm() { none } else { when.stamp.local_time().time.hour }
+  refuse_rest_of_time(line, open_hour)
+  refuse_span_read_as_offset(line)
+  refuse_false_offset(line, when.stamp, current_zone)
+  if open_hour is some(hour) { refuse_doubtful_half(line, when.stamp, hour) }
+  when
+}
 
-  word = split_field(after_time).0.trim_suffix(":")
-  if not zones.is_usual_offset(event.clock.seconds) { fail Problem.unusual_offset(word) }
-
-  if current_zone is none { return }
-  if may_start_span and word.strip_prefix("-") is some(end) and starts_with_time(end) {
-    fail Problem.span_or_offset(word)
+// In "03:10-03:40 fed her", the second time would pass for an offset.
+fn refuse_touching_span(line: EventLine) {
+  if not line.after_digits.starts_with("-") or line.is_timestamp { return }
+  if line.digits.count(":") == 1 and line.after_digits.get(1) is some('0'..='9') {
+    fail span_problem(line.next_field)
   }
+}
 
-  is_count_or_initial = word == "Z" or (word.to_int() is some(count) and count.abs() >= 1000)
-  is_detached = not after_time.starts_with(word)
-  if is_count_or_initial and is_detached { fail Problem.stray_word(word) }
+// In "3:10 -04:00 am", the second time has passed for an offset.
+fn refuse_span_read_as_offset(line: EventLine) {
+  if not line.offset.starts_with("-") or line.is_timestamp { return }
+  if half_day.am_or_pm(line.deed) is not none { fail span_problem(line.next_field) }
 }
 
 // Offers to read the end of a span as an offset only if it would then be accepted.
-fn span_problem(after_time: Str) -> Problem {
-  end = split_field(after_time).0.trim_suffix(":")
+fn span_problem(end: Str) -> Problem {
   if zone.parse("%z", end)?.offset is some(seconds) and zones.is_usual_offset(seconds) {
     return :span_or_offset(end)
   }
@@ -144,45 +102,57 @@ fn span_problem(after_time: Str) -> Problem {
   :span_of_time
 }
 
-const separators = ascii_set(",;:| \t")
-
-// Returns the time as a 24-hour clock shows it, and what's left of `rest` after any am or pm.
-fn read_time(digits: Str, rest: Str) -> (Text, Str) {
-  (hour_digits, some(minutes)) = digits.cut(':') else fail Problem.bad_time
-  hour = hour_digits.to_int() else fail Problem.bad_time
-  if hour > 24 { fail Problem.bad_time }
-
-  (word, after_word) = split_field(rest)
-  if half_day.am_or_pm(word) is some(half)
-      and half.rest.trim_chars(".") is "" | ":"
-      and half.hour_of_day(hour) is some(hour_of_day) {
-    return ("{hour_of_day.zero_pad(2)}:{minutes}", after_word)
+// What was read as an offset may be the start of the event, as in "03:10 +1000 steps", or the end
+// of a span, as in "22:00 -06:00 night shift". That can't move the event if the log's zone has the
+// same offset.
+fn refuse_false_offset(line: EventLine, stamp: zone.ParsedTime, current_zone: Zone?) {
+  // The zone's own offset is the way to write a time in the hour that the clocks repeat.
+  claim if stamp.offset is some(seconds) and stamp.moment() is some(moment) {
+    if current_zone?.offset_at(moment).seconds == seconds { succeeds }
   }
 
-  ("{hour.zero_pad(2)}:{minutes}", rest)
+  seconds = stamp.offset else return
+  moment = stamp.moment() else fail Problem.bad_time
+  if current_zone?.offset_at(moment).seconds == seconds { return }
+
+  word = line.next_field
+  if not zones.is_usual_offset(seconds) { fail Problem.unusual_offset(word) }
+
+  if current_zone is none { return }
+  if line.is_plain_time() and word.strip_prefix("-") is some(end) and starts_with_time(end) {
+    fail Problem.span_or_offset(word)
+  }
+
+  is_count_or_initial = word == "Z" or (word.to_int() is some(count) and count.abs() >= 1000)
+  is_detached = not line.after_time.starts_with(word)
+  if is_count_or_initial and is_detached { fail Problem.stray_word(word) }
 }
 
-// Returns the offset from UTC that `rest` begins with, which is empty if there's none, and what's
-// left. After a space it needs all four digits, since "+10 ml of milk" is an event.
-fn read_offset(rest: Str) -> (Str, Str) {
-  (first, after_word) = split_field(rest)
-  word = first.trim_suffix(":")
-  if word is "UTC" | "GMT" and leading_hours(after_word) is some(hours) {
+// As in "11:30 last night". A leading zero, seconds or a T shows that a 24-hour clock was meant.
+fn refuse_doubtful_half(line: EventLine, stamp: zone.ParsedTime, hour: Int) {
+  if not line.is_plain_time() or line.digits.starts_with("0") { return }
+  word = half_day.early_word_against(hour, line.deed) else return
+  fail Problem.doubtful_half(word, line.written_time(), spelled_offset(stamp))
+}
+
+// The advice spells out any offset, since a Z or a +1000 after am or pm could be the event's.
+fn spelled_offset(stamp: zone.ParsedTime) -> Text {
+  (some(seconds), some(moment)) = (stamp.offset, stamp.moment()) else return ""
+  zone.Offset { seconds, name: "" }.format(" UTC%:z", moment)
+}
+
+// The field after the time may be a zone that wasn't read, or was only partly read.
+fn refuse_unread_zone(line: EventLine) {
+  field = line.next_field
+  if field is "UTC" | "GMT" and leading_hours(line.after_next_field) is some(hours) {
     fail Problem.stray_word(hours)
   }
 
-  if word is "Z" | "UTC" | "GMT" { return ("Z", after_word) }
-  if zones.is_abbreviation(word) { fail Problem.abbreviated_zone(word) }
+  if line.has_offset() { return }
+  if zones.is_abbreviation(field) { fail Problem.abbreviated_zone(field) }
 
-  signed = word.trim_prefix("UTC").trim_prefix("GMT")
-  if signed.get(0) is some('+' | '-') and signed.get(1) is some('0'..='9') {
-    is_detached = not rest.starts_with(word) and signed == word
-    if not is_detached or signed.bytes.count(b => b.is_digit()) == 4 { return (signed, after_word) }
-  }
-
-  // Letters that touch the time, as in "3:10p" or "03:10EST", may have been meant to change it.
-  if rest.get(0) is some(next) and next.is_letter() { fail Problem.bad_time }
-  ("", rest)
+  // Letters that touch the time, as in "3:10p" or "03:10est", may have been meant to change it.
+  if line.after_time.get(0) is some(next) and next.is_letter() { fail Problem.bad_time }
 }
 
 // Returns what may be the rest of an offset after "UTC", as in " +8" or " - 5".
@@ -196,8 +166,12 @@ fn leading_hours(text: Str) -> Str? {
 
 // A part of the time that wasn't understood, as in "3:10 (pm)" or "3:10 - 3:40 pm", would pass for
 // the start of the event, and leave it hours out. `open_hour` is the hour, if it had no am or pm.
-fn refuse_rest_of_time(deed: Str, open_hour: Int?, has_offset: Bool, may_have_fraction: Bool) {
+fn refuse_rest_of_time(line: EventLine, open_hour: Int?) {
+  deed: Str = line.deed
+  has_offset = line.has_offset()
+
   // A fraction of a second or a needless "am" does no harm itself, but may hide what does.
+  may_have_fraction = line.after_digits.starts_with(",") and line.digits.count(":") == 2
   after_fraction = if may_have_fraction { deed.trim_start_chars(numerals) } else { deed }
   after_half = half_day.am_or_pm(Opening(after_fraction).unquoted)?.rest else after_fraction
 
@@ -226,7 +200,7 @@ fn stray_offset(start: Opening, has_offset: Bool) -> Text? {
   (_, sign) = unicode.split_suffix_where(start.joiners, c => is_sign(c))
   if sign.is_empty() { return none }
 
-  (word, _) = split_field(start.joined)
+  (word, _) = event_line.split_field(start.joined)
   (number, after_number) = unicode.split_prefix_where(word, c => c is '0'..='9')
   is_whole = after_number.chars.all(c => opening.is_joiner(c))
   is_offset = (is_whole and number.size == 4)
@@ -252,9 +226,4 @@ fn starts_with_time(text: Str) -> Bool {
   hour.parse_digits(10) is not none
     and rest.size >= 2
     and rest.first_bytes(2).parse_digits(10) is not none
-}
-
-// A line's fields are separated by spaces, commas, semicolons or bars.
-fn split_field(text: Str) -> (Str, Str) {
-  unicode.split_prefix_where(unicode.trim(text), c => not c.is_space() and c is not ',' | ';' | '|')
 }
