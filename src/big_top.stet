@@ -3,6 +3,7 @@ import markup
 import ./bill { Bill }
 import ./globe
 import ./house { House }
+import ./medium { Medium }
 import ./pennants
 import ./ringmaster
 import ./seating
@@ -18,14 +19,12 @@ const ring = Point { x: 550.0, y: 626.0 }
 
 const flagged_turns = 3
 
-// On paper, no lettering is smaller than `least_size`, and the flags keep clear of the signs.
-pub fn draw(bill: Bill, house: House, least_size: F64? = none) -> Html {
+pub fn draw(bill: Bill, house: House, medium: Medium) -> Html {
   seats = seating.plan()
   billed = bill.turns.first_items(flagged_turns).filter_map(turn => {
     if turn.venue is :city(city) { city } else { none }
   })
 
-  limits = least_size.map(least => flag_limits(least))
   """
     <clipPath id="tent"><rect width="{width}" height="{height}"/></clipPath>
     <g clip-path="url(#tent)">
@@ -36,18 +35,24 @@ pub fn draw(bill: Bill, house: House, least_size: F64? = none) -> Html {
     </g>
     {svg.moved(ring, stands.draw(seats, house))}
     {svg.moved(ring, globe.draw(bill.turns[0].act, house, bill.tiny))}
-    {svg.moved(ring, Html.join(Gallery.all.map(gallery => sign(gallery, least_size))))}
-    {svg.moved(ring, pennants.draw(billed, house.regret(), seats, limits))}
-    {key(house, least_size)}
-    {svg.moved(Point { x: width - 122.0, y: height - 118.0 }, rosette(least_size))}
+    {svg.moved(ring, Html.join(Gallery.all.map(gallery => sign(gallery, medium))))}
+    {svg.moved(ring, pennants.draw(billed, house.regret(), seats, flag_limits(medium)))}
+    {key(house, medium)}
+    {svg.moved(Point { x: width - 122.0, y: height - 118.0 }, rosette(medium))}
     <rect width="{width}" height="{height}" fill="none" stroke="{gold}" stroke-width="4"/>
 
     """
 }
 
-fn flag_limits(least_size: F64) -> pennants.Limits {
-  signs = Gallery.all.map(gallery => sign_area(gallery, least_size))
-  pennants.Limits { least_size, roof: 20.0 - ring.y, signs }
+// Only on paper do the flags keep under the roof and clear of the signs.
+fn flag_limits(medium: Medium) -> pennants.Limits {
+  match medium {
+    :long_poster => pennants.Limits { medium }
+    :paper(_) => {
+      signs = Gallery.all.map(gallery => sign_area(gallery, medium))
+      pennants.Limits { medium, roof: 20.0 - ring.y, signs }
+    }
+  }
 }
 
 // Signs behind the stands. `turn` is the lettering's angle, clockwise.
@@ -63,21 +68,19 @@ const sign_size = 15.0
 fn Gallery.length(self) -> F64 { typesetting.ems(@words, :bold) * sign_size }
 
 // On paper a sign is held to its length, so larger letters only stand closer together.
-fn sign(gallery: Gallery, least_size: F64?) -> Html {
+fn sign(gallery: Gallery, medium: Medium) -> Html {
   placing = "translate({polar(gallery.radius, gallery.degrees).pair()}) rotate({gallery.turn})"
   words = gallery.words.replace(" ", "\u{a0}")
-  least = least_size else return """
-    <text class="bold" transform="{placing}" font-size="{sign_size}" fill="#a9b7b8">{words}</text>
-    """
+  length: F64? = if medium is :paper(_) { short(gallery.length()) } else { none }
   """
-    <text class="bold" transform="{placing}" font-size="{max(sign_size, least)}" fill="#a9b7b8" textLength="{short(gallery.length())}">{words}</text>
+    <text class="bold" transform="{placing}" font-size="{medium.legible(sign_size)}" fill="#a9b7b8" textLength="{length}">{words}</text>
     """
 }
 
-fn sign_area(gallery: Gallery, least_size: F64) -> Area {
+fn sign_area(gallery: Gallery, medium: Medium) -> Area {
   middle = polar(gallery.radius, gallery.degrees)
   along = polar(gallery.length() / 2.0, gallery.turn)
-  up = polar(max(sign_size, least_size), gallery.turn + 90.0)
+  up = polar(medium.legible(sign_size), gallery.turn + 90.0)
   (half_width, half_height) = (along.x.abs() + up.x.abs(), along.y.abs() + up.y.abs())
   Area {
     left: middle.x - half_width,
@@ -108,15 +111,15 @@ fn valance() -> Html {
 }
 
 // Where its lettering has to be larger, the key grows upward and to the right.
-fn key(house: House, least_size: F64?) -> Html {
+fn key(house: House, medium: Medium) -> Html {
   note = Face { style: :italic, size: 16.0, ink: paper }
-  growth = max((least_size else 0.0) - 13.0, 0.0)
+  growth = medium.growth(13.0)
   top = height - 132.0 - 6.0 * growth
   var column = Column {
     center: 150.0 + 4.0 * growth,
     width: 200.0 + 8.0 * growth,
     bottom: top,
-    least_size,
+    medium,
   }
 
   column.print("Their sun rose as you performed", note)
@@ -134,10 +137,10 @@ fn key(house: House, least_size: F64?) -> Html {
     """
 }
 
-fn rosette(least_size: F64?) -> Html {
+fn rosette(medium: Medium) -> Html {
   points =
     List.filled_by(64, step => polar(if step % 2 == 0 { 98.0 } else { 87.0 }, 5.625 * F64(step)))
-  var words = Column { center: 0.0, width: 124.0, bottom: -60.0, least_size }
+  var words = Column { center: 0.0, width: 124.0, bottom: -60.0, medium }
   words.print("An estimated", Face { style: :italic, size: 17.0, ink: navy })
   words.skip(2.0)
   words.print("EIGHT", Face { style: :ornate, size: 39.0, ink: red })

@@ -1,5 +1,6 @@
 // The sizes of paper. A frame of `sheet.width` units is scaled to fit inside each one's margin.
 import markup
+import ./medium { Medium }
 import ./sheet
 import ./svg
 
@@ -43,10 +44,10 @@ pub fn Paper.frame_height(self) -> F64 {
   svg.short((@height_mm() - 2.0 * margin_mm) / @mm_per_unit() - 0.05)
 }
 
-// Returns the least size for lettering in a drawing that's put in the frame at `scale`. It's
-// rounded up to a tenth, as sizes are written in tenths.
-pub fn Paper.least_size(self, scale: F64) -> F64 {
-  (least_type_mm / @mm_per_unit() / scale * 10.0).ceil() / 10.0
+// The medium of a drawing that's put in the frame at `scale`. Its least size is rounded up to a
+// tenth, as sizes are written in tenths.
+pub fn Paper.medium(self, scale: F64) -> Medium {
+  :paper((least_type_mm / @mm_per_unit() / scale * 10.0).ceil() / 10.0)
 }
 
 // Without this, a browser would print on its usual paper, with a margin of its own. A style can't

@@ -2,6 +2,7 @@
 import markup
 import unicode
 import ./cities { City }
+import ./medium { Medium }
 import ./seating { Seat }
 import ./stands
 import ./svg { Area, Point, navy, paper, red, short }
@@ -16,28 +17,27 @@ fn Pennant.left(self) -> F64 {
   if @flies_left { @foot.x - @length } else { @foot.x }
 }
 
-// What the flags have to allow for on paper: how small their words may be, how high they may fly,
-// and what they mustn't hide.
-pub data Limits { least_size: F64, roof: F64, signs: List<Area> }
+// What the flags have to allow for: what their words are set on, how high they may fly, and what
+// they mustn't hide.
+pub data Limits { medium: Medium, roof: F64? = none, signs: List<Area> = [] }
 
-fn Pennant.hides_a_sign(self, limits: Limits?) -> Bool {
+fn Pennant.hides_a_sign(self, limits: Limits) -> Bool {
   cloth = Area { left: @left(), top: @top, width: @length, height: cloth_height }
-  limits is some(Limits { signs, .. }) and signs.any(sign => sign.meets(cloth))
+  limits.signs.any(sign => sign.meets(cloth))
 }
 
 fn style(is_lit: Bool) -> typesetting.Style {
   if is_lit { :bold } else { :italic }
 }
 
-pub fn draw(billed: [City], regret: City?, seats: [Seat], limits: Limits?) -> Html {
+pub fn draw(billed: [City], regret: City?, seats: [Seat], limits: Limits) -> Html {
   pennants = plant(billed, regret, seats, limits)
   Html.join(
-    pennants.map(pennant => pole(pennant))
-      + pennants.map(pennant => flag(pennant, limits?.least_size))
+    pennants.map(pennant => pole(pennant)) + pennants.map(pennant => flag(pennant, limits.medium))
   )
 }
 
-fn plant(billed: [City], regret: City?, seats: [Seat], limits: Limits? = none) -> List<Pennant> {
+fn plant(billed: [City], regret: City?, seats: [Seat], limits: Limits) -> List<Pennant> {
   var wanted = Set.of(billed), planted = List<Pennant>()
   if regret is some(city) { wanted.add(city) }
   for city in wanted {
@@ -46,7 +46,7 @@ fn plant(billed: [City], regret: City?, seats: [Seat], limits: Limits? = none) -
     foot = middle_seat(city, seats)
     length = max(
       30.0 + (if is_lit { 10.0 } else { 6.6 }) * F64(words.char_count()),
-      21.0 + typesetting.ems(words, style(is_lit)) * (limits?.least_size else 0.0),
+      21.0 + typesetting.ems(words, style(is_lit)) * limits.medium.least_size(),
     )
 
     // A flag flies away from the middle of the tent, where it's less likely to hide a neighbor's
@@ -59,7 +59,7 @@ fn plant(billed: [City], regret: City?, seats: [Seat], limits: Limits? = none) -
     // It's raised until it's clear, or lowered if it comes to the roof first.
     var step = -4.0
     while pennant.hides_a_sign(limits) or planted.any(other => overlaps(pennant, other)) {
-      if limits?.roof is some(roof) and pennant.top + step < roof { step = 4.0 }
+      if limits.roof is some(roof) and pennant.top + step < roof { step = 4.0 }
       pennant.top += step
     }
 
@@ -88,15 +88,15 @@ fn pole(pennant: Pennant) -> Html {
     """
 }
 
-fn flag(pennant: Pennant, least_size: F64?) -> Html {
+fn flag(pennant: Pennant, medium: Medium) -> Html {
   direction = if pennant.flies_left { -1.0 } else { 1.0 }
   length = short(pennant.length)
-  bottom = 3.5 - 0.6 * max((least_size else 0.0) - label_size, 0.0)
+  bottom = 3.5 - 0.6 * medium.growth(label_size)
   var label = Column {
     center: direction * (length / 2.0 - 4.0),
     width: length - 20.0,
     bottom,
-    least_size,
+    medium,
   }
 
   label.print(pennant.words, Face { style: style(pennant.is_lit), size: label_size, ink: paper })

@@ -5,6 +5,7 @@ import ./big_top
 import ./bill { Act, Bill, Turn }
 import ./globe
 import ./house { House, is_house_of }
+import ./medium { Medium }
 import ./pennants
 import ./ringmaster
 import ./sheet { width }
@@ -57,7 +58,7 @@ pub fn draw(acts: [Act], star: Star? = none, unbilled: [Act] = []) -> Text {
   playbill = bill.draw_up(acts)
   Bill { turns, tiny } = playbill
   house = House(acts, unbilled)
-  var page = Column { center: width / 2.0, width: text_width, bottom: 70.0 }
+  var page = Column { center: width / 2.0, width: text_width, bottom: 70.0, medium: :long_poster }
   print_masthead(edit page)
   if star is some(who) { print_star(edit page, who, acts) }
   print_headliner(edit page, turns[0])
@@ -149,7 +150,7 @@ pub fn print_headliner(edit page: Column, turn: Turn, largest: F64 = headline_si
 
 fn print_big_top(edit page: Column, playbill: Bill, house: House) {
   corner = Point { x: page.center - big_top.width / 2.0, y: page.bottom }
-  page.drawing.add(svg.moved(corner, big_top.draw(playbill, house)))
+  page.drawing.add(svg.moved(corner, big_top.draw(playbill, house, page.medium)))
   page.skip(big_top.height + 30.0)
 }
 
@@ -201,7 +202,7 @@ pub fn print_row(edit page: Column, row: [Turn], rank: Rank, scale: F64 = 1.0, g
   claim set_turn.calls.size == row.size
 
   cell_width = page.width / F64(row.size)
-  cells = row.map(turn => set_turn(turn, rank, cell_width - gutter, page.least_size, scale))
+  cells = row.map(turn => set_turn(turn, rank, cell_width - gutter, page.medium, scale))
   height = cells.map(cell => cell.bottom).max() else return
   for index, cell in cells {
     left = page.center - page.width / 2.0 + cell_width * F64(index)
@@ -215,13 +216,13 @@ pub fn print_row(edit page: Column, row: [Turn], rank: Rank, scale: F64 = 1.0, g
   page.skip(height)
 }
 
-pub fn set_turn(turn: Turn, rank: Rank, cell_width: F64, least_size: F64?, scale: F64) -> Column {
+pub fn set_turn(turn: Turn, rank: Rank, cell_width: F64, medium: Medium, scale: F64) -> Column {
   claim was_printed(ringmaster.deed_in_capitals(turn.act))
   claim was_printed(unicode.upper(ringmaster.name(turn.venue)))
   claim was_printed(ringmaster.crowd(turn, rank.names))
     and was_printed(ringmaster.performances(turn))
 
-  var cell = Column { center: 0.0, width: cell_width, bottom: 0.0, least_size }
+  var cell = Column { center: 0.0, width: cell_width, bottom: 0.0, medium }
   note = Face { style: :italic, size: rank.note_size * scale, ink: soot }
   deed = ringmaster.deed_in_capitals(turn.act)
   venue = unicode.upper(ringmaster.name(turn.venue))

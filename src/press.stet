@@ -123,7 +123,7 @@ fn Job.page(self, setting: Setting) -> Column {
     center: sheet.width / 2.0,
     width: poster.text_width / setting.scale,
     bottom: 0.0,
-    least_size: @paper.least_size(setting.scale),
+    medium: @paper.medium(setting.scale),
   }
 }
 
@@ -264,9 +264,15 @@ fn set_pair(page: Column, turns: [Turn], place: Size, picture: F64, setting: Set
 
   width = ((wings_span - big_top.width * picture) / 2.0 - picture_gap) / setting.scale
   reach = wings_span / 2.0 / setting.scale - width / 2.0
-  left = poster.set_turn(turns[place], poster.rank_at(place), width, page.least_size, 1.0)
-  right = poster.set_turn(turns[place + 1], poster.rank_at(place + 1), width, page.least_size, 1.0)
-  var pair = Column { center: 0.0, width, bottom: max(left.bottom, right.bottom) }
+  left = poster.set_turn(turns[place], poster.rank_at(place), width, page.medium, 1.0)
+  right = poster.set_turn(turns[place + 1], poster.rank_at(place + 1), width, page.medium, 1.0)
+  var pair = Column {
+    center: 0.0,
+    width,
+    bottom: max(left.bottom, right.bottom),
+    medium: page.medium,
+  }
+
   for (x, cell) in [(-reach, left), (reach, right)] {
     pair.drawing.add(svg.moved(Point { x, y: (pair.bottom - cell.bottom) / 2.0 }, cell.drawing))
   }
@@ -306,7 +312,7 @@ fn print_wings(edit page: Column, turns: [Turn], top: F64, plan: Plan) {
 const company_ems = 21.0
 
 fn company_size(page: Column, setting: Setting) -> F64 {
-  max(Rank.company.note_size * setting.company, page.least_size else 0.0)
+  page.medium.legible(Rank.company.note_size * setting.company)
 }
 
 // A row has turns of one rank. The company has as many across as its type allows.
@@ -388,7 +394,7 @@ fn Job.print_picture(self, edit page: Column, plan: Plan) {
   scale = plan.picture / plan.setting.scale
   page.skip(picture_gap / plan.setting.scale)
   corner = Point { x: page.center - big_top.width * scale / 2.0, y: page.bottom }
-  picture = big_top.draw(@playbill, @house, @paper.least_size(plan.picture))
+  picture = big_top.draw(@playbill, @house, @paper.medium(plan.picture))
   page.drawing.add(svg.scaled(corner, scale, picture))
   print_wings(edit page, @playbill.turns, corner.y, plan)
   page.skip(big_top.height * scale + picture_gap / plan.setting.scale)

@@ -2,6 +2,7 @@
 import markup
 import unicode
 import ./direction
+import ./medium { Medium }
 import ./svg { Point, short }
 import ./wood_type
 
@@ -19,15 +20,8 @@ const longest_ornate = 160
 // On paper, a word of up to this many ems shrinks further, so that a narrow column won't break it.
 const longest_whole_word = 12.0
 
-// `bottom` is where the next line will go. Only a column on paper has a `least_size`, which no
-// words are set below, whatever their face asks for.
-pub data Column {
-  center: F64,
-  width: F64,
-  bottom: F64,
-  least_size: F64? = none,
-  drawing: Html = "",
-}
+// `bottom` is where the next line will go.
+pub data Column { center: F64, width: F64, bottom: F64, medium: Medium, drawing: Html = "" }
 
 pub fn Column.skip(edit self, height: F64) { @bottom += height }
 
@@ -41,7 +35,7 @@ pub fn Column.print(edit self, words: Str, face: Face, english_from: Size? = non
 
   lines = @lines(words, face)
   widest = lines.map(line => ems(line, face.style)).max() else return
-  size = max(min(face.size, @width / widest), @least_size else 0.0)
+  size = @medium.legible(min(face.size, @width / widest))
   opening = words[..english_from else words.size]
   is_right_to_left = direction.is_right_to_left(opening)
 
@@ -49,7 +43,7 @@ pub fn Column.print(edit self, words: Str, face: Face, english_from: Size? = non
   // since those are lost where lines break.
   var apart = if is_right_to_left or direction.is_left_open(opening) { inked(opening) } else { 0 }
   for line in lines {
-    if @least_size is not none { @skip(headroom(line, face.style) * size) }
+    if @medium is :paper(_) { @skip(headroom(line, face.style) * size) }
     middle = Point { x: @center, y: @bottom + 0.86 * size }
     if face.style == :ornate {
       @drawing.add(wood_type.line(line, middle, size, face.ink))
@@ -87,8 +81,8 @@ pub fn Column.print_run_in(
 ) {
   (first_ems, second_ems) = (ems(first, first_face.style), ems(second, second_face.style))
   total = first_ems + 0.3 + second_ems
-  if @least_size is some(least) and total * least <= @width {
-    size = max(min(second_face.size, @width / total), least)
+  if @medium is :paper(least) and total * least <= @width {
+    size = @medium.legible(min(second_face.size, @width / total))
     left = Point { x: @center + (first_ems - total) * size / 2.0, y: @bottom + 0.86 * size }
     right = Point { ..left, x: @center + (total - second_ems) * size / 2.0 }
     @drawing.add(plain_line(first, left, Face { ..first_face, size }))
@@ -102,12 +96,17 @@ pub fn Column.print_run_in(
 
 fn Column.lines(self, words: Str, face: Face) -> List<Text> {
   room = @width / (face.size * least_shrink)
-  least = @least_size else return balanced_lines(words, face.style, room)
+  match @medium {
+    :long_poster => balanced_lines(words, face.style, room)
+    :paper(least_size) => legible_lines(words, face.style, room, @width / least_size)
+  }
+}
 
-  longest = words.split(' ').map(word => ems(word, face.style)).max() else return []
-  legible_room = min(max(room, min(longest, longest_whole_word)), @width / least)
-  balanced_lines(words, face.style, legible_room)
-    .flat_map(line => cut_to_fit(line, face.style, legible_room))
+// A line may take more than `room` ems to keep a word whole, but never more than `most_room`.
+fn legible_lines(words: Str, style: Style, room: F64, most_room: F64) -> List<Text> {
+  longest = words.split(' ').map(word => ems(word, style)).max() else return []
+  legible_room = min(max(room, min(longest, longest_whole_word)), most_room)
+  balanced_lines(words, style, legible_room).flat_map(line => cut_to_fit(line, style, legible_room))
 }
 
 // A plain line has room for one accent on a capital, but not for two, as in Vietnamese.

@@ -7,27 +7,27 @@ expect balanced_lines("one two one two one two", :bold, 9.5) == ["one two one", 
 expect wrap("a 夜中に猫", :bold, 2.2) == ["a 夜", "中に", "猫"]
 
 test "markup in the words is shown as words" {
-  var column = Column { center: 100.0, width: 200.0, bottom: 0.0 }
+  var column = Column { center: 100.0, width: 200.0, bottom: 0.0, medium: :long_poster }
   column.print("<b>&", face)
   expect column.drawing.text().contains(">&lt;b&gt;&amp;</text>")
   expect column.bottom.is_near(23.2, 0.01)
 }
 
 test "words that the ornate type lacks are set in bold" {
-  var column = Column { center: 100.0, width: 200.0, bottom: 0.0 }
+  var column = Column { center: 100.0, width: 200.0, bottom: 0.0, medium: :long_poster }
   column.print("ПЕЛА", Face { ..face, style: :ornate })
   expect column.drawing.text().contains(">ПЕЛА</text>")
 }
 
 test "a paragraph is set in bold" {
-  var column = Column { center: 100.0, width: 200.0, bottom: 0.0 }
+  var column = Column { center: 100.0, width: 200.0, bottom: 0.0, medium: :long_poster }
   column.print("LA ".repeat(100), Face { ..face, style: :ornate })
   expect not column.drawing.text().contains("<use")
 }
 
 test "ornate type takes 160 characters, and no more" {
   length = each(160, 161)
-  var column = Column { center: 100.0, width: 200.0, bottom: 0.0 }
+  var column = Column { center: 100.0, width: 200.0, bottom: 0.0, medium: :long_poster }
   column.print("É".repeat(length), Face { ..face, style: :ornate })
   expect column.drawing.text().contains("<use") == (length == 160)
 }
@@ -45,7 +45,7 @@ test "wrapping loses no character, and overfills no line" (words: List<Text>, ro
 }
 
 fn on_paper(width: F64, words: Str, style: Style, size: F64) -> Column {
-  var column = Column { center: 0.0, width, bottom: 0.0, least_size: 10.0 }
+  var column = Column { center: 0.0, width, bottom: 0.0, medium: :paper(10.0) }
   column.print(words, Face { ..face, style, size })
   column
 }
