@@ -33,6 +33,16 @@ pub fn rank_at(place: Int) -> Rank {
   if place <= Rank.featured.across + supporting_turns { :supporting } else { :company }
 }
 
+// Returns where the rank of the turn at `place` ends, but looks no further than `limit`.
+pub fn rank_end(place: Size, limit: Int) -> Size {
+  claim place < result <= max(limit, place + 1)
+
+  rank = rank_at(place)
+  var end = place + 1
+  while end < limit and rank_at(end) == rank { end += 1 }
+  end
+}
+
 // `unbilled` is the rest of the log, which only has a say in the regret and the key.
 pub fn draw(acts: [Act], star: Star? = none, unbilled: [Act] = []) -> Text {
   require not acts.is_empty()
@@ -73,14 +83,21 @@ pub fn draw(acts: [Act], star: Star? = none, unbilled: [Act] = []) -> Text {
     <svg xmlns="http://www.w3.org/2000/svg" viewBox="0 0 {width} {height}" role="img">
     <title>Your Audience Was Waking</title>
     <desc>{ringmaster.announce(turns[0])}.</desc>
-    {typesetting.style_sheet}
-    {wood_type.type_case()}
-    {sheet.blank(height, glory)}
-    {page.drawing}
-    {sheet.weather(height)}</svg>
+    {layers(page.drawing, height, glory)}</svg>
 
     """
   document.xml()
+}
+
+// Puts the print between the blank poster and its weather. The sun's rays spread from `glory`.
+pub fn layers(print: Html, height: F64, glory: Point) -> Html {
+  """
+    {typesetting.style_sheet}
+    {wood_type.type_case()}
+    {sheet.blank(height, glory)}
+    {print}
+    {sheet.weather(height)}
+    """
 }
 
 spec fn was_printed(text: Str) -> Bool {
@@ -158,37 +175,18 @@ fn print_undercard(edit page: Column, turns: [Turn]) {
   claim before set_turn(turn, _, _, _, _) { turns.get(set_turn.calls.size) == turn }
   claim set_turn.calls.size == turns.size
 
-  featured = turns.first_items(Rank.featured.across)
-  supporting = turns[featured.size..].first_items(supporting_turns)
-  company = turns[featured.size + supporting.size..]
-  print_rank(edit page, featured, :featured)
-  print_rank(edit page, supporting, :supporting)
-  print_rank(edit page, company, :company)
-}
-
-fn print_rank(edit page: Column, turns: [Turn], rank: Rank) {
-  claim before set_turn(turn, _, _, _, _) { turns.get(set_turn.calls.size) == turn }
-  claim set_turn.calls.size == turns.size
-
-  if turns.is_empty() { return }
-  if rank == :company { print_company_heading(edit page) }
-
   var done = 0
   while done < turns.size {
     invariant 0 <= done <= turns.size and set_turn.calls.size == done
 
-    row = turns[done..].first_items(rank.across)
-    print_row(edit page, row, rank)
-    done += row.size
-    page.skip(rank.note_size * 1.2)
+    place = 1 + done
+    rank = rank_at(place)
+    end = rank_end(place, place + min(rank.across, turns.size - done))
+    spacing = Spacing { width: page.width, gutter: 30.0, gap: rank.note_size * 1.2, scale: 1.0 }
+    print_row(edit page, turns[done..end - 1], place, spacing)
+    done = end - 1
+    if done == turns.size or rank_at(end) != rank { print_rule(edit page) }
   }
-
-  print_rule(edit page)
-}
-
-pub fn print_company_heading(edit page: Column) {
-  page.print("SUPPORTED BY THE ENTIRE COMPANY", Face { style: :bold, size: 19.0, ink: teal })
-  page.skip(14.0)
 }
 
 pub fn print_rule(edit page: Column) {
@@ -196,16 +194,27 @@ pub fn print_rule(edit page: Column) {
   page.skip(26.0)
 }
 
-// Shorter turns are centered on the tallest. `scale` shrinks their type.
-pub fn print_row(edit page: Column, row: [Turn], rank: Rank, scale: F64 = 1.0, gutter: F64 = 30.0) {
+// A row's turns share its `width`, with a `gutter` between them and a `gap` below. `scale` shrinks
+// their type.
+pub data Spacing { width: F64, gutter: F64, gap: F64, scale: F64 }
+
+// `place` is where the row begins on the bill. Shorter turns are centered on the tallest.
+pub fn print_row(edit page: Column, row: [Turn], place: Size, spacing: Spacing) {
   claim before set_turn(turn, _, _, _, _) { row.get(set_turn.calls.size) == turn }
   claim set_turn.calls.size == row.size
 
-  cell_width = page.width / F64(row.size)
-  cells = row.map(turn => set_turn(turn, rank, cell_width - gutter, page.medium, scale))
+  rank = rank_at(place)
+  if rank == :company and rank_at(place - 1) != :company {
+    page.print("SUPPORTED BY THE ENTIRE COMPANY", Face { style: :bold, size: 19.0, ink: teal })
+    page.skip(14.0)
+  }
+
+  cell_width = spacing.width / F64(row.size)
+  cells =
+    row.map(turn => set_turn(turn, rank, cell_width - spacing.gutter, page.medium, spacing.scale))
   height = cells.map(cell => cell.bottom).max() else return
   for index, cell in cells {
-    left = page.center - page.width / 2.0 + cell_width * F64(index)
+    left = page.center - spacing.width / 2.0 + cell_width * F64(index)
     corner = Point { x: left + cell_width / 2.0, y: page.bottom + (height - cell.bottom) / 2.0 }
     page.drawing.add(svg.moved(corner, cell.drawing))
     if index > 0 {
@@ -214,6 +223,7 @@ pub fn print_row(edit page: Column, row: [Turn], rank: Rank, scale: F64 = 1.0, g
   }
 
   page.skip(height)
+  page.skip(spacing.gap)
 }
 
 pub fn set_turn(turn: Turn, rank: Rank, cell_width: F64, medium: Medium, scale: F64) -> Column {

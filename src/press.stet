@@ -4,13 +4,12 @@ import ./big_top
 import ./bill { Act, Bill, Turn }
 import ./house { House, is_house_of }
 import ./paper { Paper }
-import ./poster { Rank }
+import ./poster { Rank, Spacing }
 import ./ringmaster
 import ./sheet
 import ./star { Star }
 import ./svg { Point, soot, teal }
 import ./typesetting { Column, Face }
-import ./wood_type
 
 // These are in the frame's units, and keep the print inside the border.
 const inset = 58.0
@@ -223,7 +222,7 @@ fn fill(edit page: Column, turns: [Turn], from: Size, setting: Setting, limit: F
   while at < last {
     end = row_end(page, turns[..last], at, setting)
     var trial = Column { ..page, drawing: "" }
-    print_row(edit trial, turns[at..end], at, setting)
+    poster.print_row(edit trial, turns[at..end], at, row_spacing(page, turns, at, setting))
     if trial.bottom > limit {
       last = end - 1
     } else {
@@ -327,8 +326,9 @@ fn row_end(page: Column, turns: [Turn], from: Size, setting: Setting) -> Size {
     rank.across
   }
 
+  last = poster.rank_end(from, min(from + across, turns.size))
   var end = from + 1
-  while end < min(from + across, turns.size) and poster.rank_at(end) == rank {
+  while end < last {
     if max(length(turns[from]), length(turns[end])) > longest_sure_to_fit { break }
     end += 1
   }
@@ -336,28 +336,17 @@ fn row_end(page: Column, turns: [Turn], from: Size, setting: Setting) -> Size {
   end
 }
 
-// `place` is where the row begins on the bill.
-fn print_row(edit page: Column, row: [Turn], place: Size, setting: Setting) {
-  claim before poster.set_turn(turn, _, _, _, _) { row.get(poster.set_turn.calls.size) == turn }
-  claim poster.set_turn.calls.size == row.size
-
-  rank = poster.rank_at(place)
-  if rank == :company and poster.rank_at(place - 1) != :company {
-    poster.print_company_heading(edit page)
-  }
-
-  shrink = min(1.0, F64(longest_sure_to_fit) / F64(length(row[0])))
-  text_width = replace(edit page.width, row_width / setting.scale)
+// A row is wider than the page's other print, and one with a very long event has smaller type.
+fn row_spacing(page: Column, turns: [Turn], from: Size, setting: Setting) -> Spacing {
+  rank = poster.rank_at(from)
+  width = row_width / setting.scale
+  shrink = min(1.0, F64(longest_sure_to_fit) / F64(length(turns[from])))
   if rank == :company {
     size = company_size(page, setting)
-    poster.print_row(edit page, row, rank, setting.company * shrink, gutter: size)
-    page.skip(size * 0.45)
+    Spacing { width, gutter: size, gap: size * 0.45, scale: setting.company * shrink }
   } else {
-    poster.print_row(edit page, row, rank, shrink, gutter: 3.5 * rank.note_size)
-    page.skip(rank.note_size * 1.2)
+    Spacing { width, gutter: 3.5 * rank.note_size, gap: rank.note_size * 1.2, scale: shrink }
   }
-
-  page.width = text_width
 }
 
 fn print_rows(edit page: Column, turns: [Turn], from: Size, setting: Setting) {
@@ -373,7 +362,8 @@ fn print_rows(edit page: Column, turns: [Turn], from: Size, setting: Setting) {
     invariant at <= turns.size and at == from + poster.set_turn.calls.size
 
     end = row_end(page, turns, at, setting)
-    print_row(edit page, turns[at..end], at, setting)
+    spacing = row_spacing(page, turns, at, setting)
+    poster.print_row(edit page, turns[at..end], at, spacing)
     at = end
   }
 }
@@ -489,11 +479,6 @@ fn Job.framed(self, page: Column, setting: Setting, horizon: F64, description: S
   height = @paper.frame_height()
   glory = Point { x: page.center, y: (inset + horizon * setting.scale + picture_gap).round() }
   corner = Point { x: page.center * (1.0 - setting.scale), y: inset }
-  @paper.document(description, """
-    {typesetting.style_sheet}
-    {wood_type.type_case()}
-    {sheet.blank(height, glory)}
-    {svg.scaled(corner, setting.scale, page.drawing)}
-    {sheet.weather(height)}
-    """)
+  print = svg.scaled(corner, setting.scale, page.drawing)
+  @paper.document(description, poster.layers(print, height, glory))
 }
