@@ -101,7 +101,7 @@ pub fn layers(print: Html, height: F64, glory: Point) -> Html {
 }
 
 spec fn was_printed(text: Str) -> Bool {
-  any Column.print(_, words, _, _) returned _ { words == text }
+  any Column.print(_, words, _) returned _ { words == text }
     or any Column.print_run_in(_, _, _, words, _) returned _ { words == text }
 }
 
@@ -252,13 +252,16 @@ pub fn set_turn(turn: Turn, rank: Rank, cell_width: F64, medium: Medium, scale: 
 }
 
 pub fn print_tiny_act(edit page: Column, act: Act) {
-  claim was_printed(ringmaster.tiny_billing(act))
+  claim any Column.print_with_english(_, words, english, _) returned _ {
+    words == ringmaster.deed(act) and english == ringmaster.tiny_venue(act)
+  }
+
   claim was_printed("{ringmaster.when(act)}. {ringmaster.tiny_crowd(act)}")
 
   page.drawing.add(svg.moved(Point { x: page.center, y: page.bottom + 12.0 }, globe.whale(teal)))
   page.skip(23.0)
   face = Face { style: :bold, size: 13.0, ink: teal }
-  page.print(ringmaster.tiny_billing(act), face, english_from: ringmaster.deed(act).size)
+  page.print_with_english(ringmaster.deed(act), ringmaster.tiny_venue(act), face)
   note = "{ringmaster.when(act)}. {ringmaster.tiny_crowd(act)}"
   page.print(note, Face { style: :italic, size: 12.0, ink: soot })
   page.skip(22.0)

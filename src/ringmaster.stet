@@ -144,7 +144,8 @@ pub fn more(count: Int, sheets: Int) -> Text {
 
 pub fn sheet_number(number: Int, count: Int) -> Text { "Sheet {number} of {count}" }
 
-pub fn tiny_billing(act: Act) -> Text { "{deed(act)}, Before the Open {act.water().ocean.title}" }
+// This runs on from the tiny act's deed.
+pub fn tiny_venue(act: Act) -> Text { ", Before the Open {act.water().ocean.title}" }
 
 pub fn tiny_crowd(act: Act) -> Text {
   patron = "Estimated attendance: {act.water().ocean.patron}"

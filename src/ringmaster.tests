@@ -31,8 +31,9 @@ test "encores are counted" {
 }
 
 test "the tiny act owns up to any crowd ashore" {
-  expect tiny_billing(equinox_act("15:00", "sighed")) == "Sighed, Before the Open North Pacific"
-  expect tiny_crowd(equinox_act("15:00", "sighed")) == "Estimated attendance: one albatross."
+  sigh = equinox_act("15:00", "sighed")
+  expect "{deed(sigh)}{tiny_venue(sigh)}" == "Sighed, Before the Open North Pacific"
+  expect tiny_crowd(sigh) == "Estimated attendance: one albatross."
   expect tiny_crowd(equinox_act("17:30", "sighed")).ends_with("ashore, an estimated 1 million.")
 }
 

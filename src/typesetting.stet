@@ -25,49 +25,58 @@ pub data Column { center: F64, width: F64, bottom: F64, medium: Medium, drawing:
 
 pub fn Column.skip(edit self, height: F64) { @bottom += height }
 
-// Every line runs the way that the words begin. But if the poster's own English follows the user's
-// words, from the byte at `english_from`, that keeps its order.
-pub fn Column.print(edit self, words: Str, face: Face, english_from: Size? = none) {
+// Every line runs the way that the words begin.
+pub fn Column.print(edit self, words: Str, face: Face) {
   if face.style == :ornate
       and (words.char_count() > longest_ornate or not wood_type.can_set(words)) {
-    return @print(words, Face { ..face, style: :bold }, english_from)
+    return @print(words, Face { ..face, style: :bold })
   }
 
-  lines = @lines(words, face)
-  widest = lines.map(line => ems(line, face.style)).max() else return
-  size = @medium.legible(min(face.size, @width / widest))
-  opening = words[..english_from else words.size]
-  is_right_to_left = direction.is_right_to_left(opening)
-
-  // This counts the characters still to come that are set apart from any English, but no spaces,
-  // since those are lost where lines break.
-  var apart = if is_right_to_left or direction.is_left_open(opening) { inked(opening) } else { 0 }
+  (lines, size) = @fit(words, face)
+  is_right_to_left = direction.is_right_to_left(words)
   for line in lines {
-    if @medium is :paper(_) { @skip(headroom(line, face.style) * size) }
-    middle = Point { x: @center, y: @bottom + 0.86 * size }
-    if face.style == :ornate {
-      @drawing.add(wood_type.line(line, middle, size, face.ink))
-      @bottom += 1.02 * size
-    } else {
-      (first, english) = split_after(line, apart)
-      apart -= inked(first)
-      @drawing.add(mixed_line(first, english, middle, Face { ..face, size }, is_right_to_left))
-      @bottom += 1.16 * size
-    }
+    middle = @place_line(line, face.style, size)
+    @drawing.add(
+      if face.style == :ornate {
+        wood_type.line(line, middle, size, face.ink)
+      } else {
+        plain_line(line, middle, Face { ..face, size }, is_right_to_left)
+      }
+    )
   }
 }
 
-fn inked(words: Str) -> Int { words.char_count() - words.count(" ") }
+// Runs the poster's own English on from the user's words. It keeps its order, whatever theirs is.
+pub fn Column.print_with_english(edit self, words: Str, english: Str, face: Face) {
+  require face.style != :ornate
 
-// Splits a line after `count` characters that aren't spaces.
-fn split_after(line: Str, count: Int) -> (Str, Str) {
-  var seen = 0
-  for (at, c) in unicode.char_indices(line) {
-    if seen == count { return (line[..at], line[at..]) }
-    if c != ' ' { seen += 1 }
+  whole = "{words}{english}"
+  is_right_to_left = direction.is_right_to_left(words)
+  if not is_right_to_left and not direction.is_left_open(words) { return @print(whole, face) }
+
+  (lines, size) = @fit(whole, face)
+  var unset = words
+  for line in lines {
+    own = line.first_bytes(unset.size)
+    unset = unset[own.size..].trim_prefix(" ")  // A space is lost where a line breaks.
+    middle = @place_line(line, face.style, size)
+    @drawing.add(mixed_line(own, line[own.size..], middle, Face { ..face, size }, is_right_to_left))
   }
+}
 
-  (line, "")
+// Breaks the words into lines, and finds the size at which the widest of them fits.
+fn Column.fit(self, words: Str, face: Face) -> (List<Text>, F64) {
+  lines = @lines(words, face)
+  widest = lines.map(line => ems(line, face.style)).max() else return (lines, face.size)
+  (lines, @medium.legible(min(face.size, @width / widest)))
+}
+
+// Moves down past a line, and returns the middle of its baseline.
+fn Column.place_line(edit self, line: Str, style: Style, size: F64) -> Point {
+  if @medium is :paper(_) { @skip(headroom(line, style) * size) }
+  middle = Point { x: @center, y: @bottom + 0.86 * size }
+  @skip(if style == :ornate { 1.02 * size } else { 1.16 * size })
+  middle
 }
 
 // Sets two phrases in plain faces on one line, no larger than the second's size. If they'd then be

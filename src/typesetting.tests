@@ -1,3 +1,4 @@
+import ./proofreader
 import ./surveyor
 
 const face = Face { style: :bold, size: 20.0, ink: svg.red }
@@ -75,6 +76,18 @@ test "on paper, an accent is kept clear of the line above" {
 
 test "so are two accents on one plain letter" {
   expect on_paper(200.0, "Ễ", :bold, 50.0).bottom > on_paper(200.0, "É", :bold, 50.0).bottom + 8.0
+}
+
+test "English after right-to-left words is set apart, wherever the lines break" (room: Room) {
+  words = each("שרתי", "שרתי 5 CALPOL לתינוקת", "ש".repeat(45), "ש {"👩\u{200d}".repeat(20)}🍼")
+  medium = each(Medium.long_poster, Medium.paper(10.0))
+  var column = Column { center: 0.0, width: 10.0 * F64(room), bottom: 0.0, medium }
+  column.print_with_english(words, ", Before the Sea", face)
+  lines = proofreader.lines_in(column.drawing.text())
+  for (wanted, is_right_to_left) in [(words, true), (", Before the Sea", false)] {
+    found = lines.filter(line => line.is_right_to_left == is_right_to_left).map(line => line.words)
+    expect found.join("").replace(" ", "") == wanted.replace(" ", "")
+  }
 }
 
 fn ornate_lines(words: Str) -> List<surveyor.Line> {
