@@ -7,7 +7,7 @@ import ./cities { City }
 import ./fixtures { fortnight }
 import ./logbook { Day, Jotting }
 import ./model
-import ./proofreader { Billing, Mark, Tent }
+import ./proofreader { Billing, Mark, Tent, read_poster, words_of }
 import ./seating { Seat }
 import ./sun
 
@@ -19,8 +19,24 @@ fn with_tool(scene: fn()) {
   scenarios.run(main, autostart: false, files: [("log", bottle), ("old.svg", old_poster)], scene)
 }
 
-fn refusal(exit_code: u8, message: Str) -> CommandResult {
-  CommandResult { exit_code, stderr: "audience: {message}\n" }
+// Runs a command that should succeed in silence, and returns its poster. That has to be the same
+// whether it's saved or printed.
+fn poster_of(arguments: Str, log: Str = "") -> Text {
+  expect run_command("{arguments} -o poster.svg", input: log) == CommandResult {}
+  saved = read_file("poster.svg") else panic("the poster should be saved")
+  expect run_command(arguments, input: log) == CommandResult { stdout: saved }
+  saved
+}
+
+// Runs a command that should be refused with this exit code, and returns its message. It must print
+// no poster, and leave the log and the old poster as they were.
+fn refusal(exit_code: u8, arguments: Str, log: Str = "") -> Text {
+  files = [read_file("log"), read_file("old.svg")]
+  refused = run_command(arguments, input: log)
+  message = refused.stderr.trim_prefix("audience: ").trim_suffix("\n")
+  expect refused == CommandResult { exit_code, stderr: "audience: {message}\n" }
+  expect [read_file("log"), read_file("old.svg")] == files
+  message
 }
 
 test "the poster is printed or saved, from a file or from standard input" with scenarios {
@@ -52,7 +68,7 @@ test "the same hour in another zone plays to another city" with scenarios {
 test "micrograms aren't billed as milligrams" with scenarios {
   with_tool(() => {
     printed = run_command("-z UTC", input: "2026-03-20 00:00 gave her 10 µg").stdout
-    expect proofreader.read_poster(printed).turns[0].deed == "GAVE HER 10 µg"
+    expect read_poster(printed).turns[0].deed == "GAVE HER 10 µg"
   })
 }
 
@@ -67,7 +83,7 @@ test "events that differ only in their capitals are one turn, and two doses aren
     2026-11-15 16:00 sat down
     """
   with_tool(() => {
-    turns = poster_of(log).turns
+    turns = read_poster(poster_of("", log)).turns
     expect turns.map(turn => (turn.deed, turn.encores))
       == [("FED HER", 2), ("GAVE 5 µg", 0), ("GAVE 5 MG", 0)]
     expect turns[0].venue == "PATNA"
@@ -83,17 +99,16 @@ test "the first and last minutes of the calendar are billed by the log's clock" 
   town = each(logbook.Town.all)
   with_tool(() => {
     printed = run_command("-z {town.zone}", input: "{time} woke").stdout
-    expect proofreader.read_poster(printed).turns[0].when == shown
+    expect read_poster(printed).turns[0].when == shown
   })
 }
 
 test "a bad log is refused, and leaves an earlier poster alone" with scenarios {
   with_tool(() => {
-    expect run_command("-z UTC -o old.svg", input: "{bottle}2026-03-20 04:00\n")
-      == refusal(1, "line 2: there's a time here, but no event")
-    expect run_command("-o old.svg", input: "# nothing\n")
-      == refusal(1, "the log has no events, so there's nothing to bill")
-    expect read_file("old.svg") == old_poster
+    expect refusal(1, "-z UTC -o old.svg", "{bottle}2026-03-20 04:00\n")
+      == "line 2: there's a time here, but no event"
+    expect refusal(1, "-o old.svg", "# nothing\n")
+      == "the log has no events, so there's nothing to bill"
   })
 }
 
@@ -112,10 +127,7 @@ test "a time that's in doubt is refused with what to write" with scenarios {
     ("2026-01-03 03:10 +2000 steps", "'+2000' isn't a usual offset"),
   )
 
-  with_tool(() => {
-    refused = run_command("-z Europe/London", input: line)
-    expect refused.exit_code == 1 and refused.stdout == "" and refused.stderr.contains(advice)
-  })
+  with_tool(() => { expect refusal(1, "-z Europe/London", line).contains(advice) })
 }
 
 test "a pm or a zone that's joined to the event is refused, as it is with a dash" with scenarios {
@@ -128,9 +140,9 @@ test "a pm or a zone that's joined to the event is refused, as it is with a dash
   )
 
   with_tool(() => {
-    refused = run_command("", input: "zone Europe/London\n2026-11-02 {line}\n")
-    expect refused.exit_code == 1 and refused.stdout == "" and refused.stderr.contains("line 2: ")
-    expect refused == run_command("", input: "zone Europe/London\n2026-11-02 {dashed}\n")
+    message = refusal(1, "", "zone Europe/London\n2026-11-02 {line}\n")
+    expect message.starts_with("line 2: ")
+    expect message == refusal(1, "", "zone Europe/London\n2026-11-02 {dashed}\n")
   })
 }
 
@@ -147,9 +159,10 @@ test "a time that its event puts in the other half of the day is refused" with s
   )
 
   with_tool(() => {
-    refused = run_command("", input: "zone Europe/London\n{log}\n")
-    expect refused.exit_code == 1 and refused.stdout == "" and refused.stderr.contains("line 3: ")
-    expect refused.stderr.contains(advice) and refused.stderr.contains("in quotes")
+    message = refusal(1, "", "zone Europe/London\n{log}\n")
+    expect message.starts_with("line 3: ")
+      and message.contains(advice)
+      and message.contains("in quotes")
   })
 }
 
@@ -170,25 +183,22 @@ test "a line is refused, though lines much like it before it were accepted" with
   )
 
   with_tool(() => {
-    refused = run_command("", input: "zone Europe/London\n{lines}\n")
-    expect refused.exit_code == 1 and refused.stdout == "" and refused.stderr.contains(start)
+    expect refusal(1, "", "zone Europe/London\n{lines}\n").starts_with(start)
   })
 }
 
 test "a time that the clocks skipped is refused in the zone that --zone gives" with scenarios {
   log = "2026-03-29 00:59 fed her\n2026-03-29 02:00 sang\n2026-03-29 01:30 made tea\n"
   with_tool(() => {
-    expect run_command("--zone Europe/London", input: log)
-      == refusal(1, "line 3: the clocks went forward, and skipped this time")
+    expect refusal(1, "--zone Europe/London", log)
+      == "line 3: the clocks went forward, and skipped this time"
   })
 }
 
 test "a zone line doesn't reach the lines above it" with scenarios {
   log = "2026-11-02 03:10Z fed her\n2026-11-03 03:10 sang\nzone Europe/London\n"
   with_tool(() => {
-    refused = run_command("", input: log)
-    expect refused.exit_code == 1 and refused.stdout == ""
-    expect refused.stderr.contains("line 2: which time zone is this?")
+    expect refusal(1, "", log).starts_with("line 2: which time zone is this?")
   })
 }
 
@@ -205,7 +215,8 @@ test "other events may speak of the night or the evening" with scenarios {
     2026-11-09 12:30 afternoon nap
     """
   with_tool(() => {
-    turns = poster_of(log).turns.map(turn => (turn.deed, "{turn.when.cut(',').0}", turn.venue))
+    turns = read_poster(poster_of("", log)).turns
+      .map(turn => (turn.deed, "{turn.when.cut(',').0}", turn.venue))
     expect turns.size == 7
     expect turns.has(("LAST NIGHT SANG", "3:10 am", "ADDIS ABABA"))
     expect turns.has(("LAST NIGHT FED HER", "11:30 pm", "CHENGDU"))
@@ -216,22 +227,17 @@ test "other events may speak of the night or the evening" with scenarios {
 test "the end of a shift isn't taken for an offset" with scenarios {
   time = each("22:00", "10:00 pm")
   with_tool(() => {
-    refused = run_command("", input: "zone Europe/London\n2026-07-03 {time} -06:00 night shift\n")
-    expect refused.exit_code == 1 and refused.stdout == "" and refused.stderr.contains("line 2: ")
-    expect refused.stderr.contains("Give one time") and refused.stderr.contains("UTC-06:00")
+    message = refusal(1, "", "zone Europe/London\n2026-07-03 {time} -06:00 night shift\n")
+    expect message.starts_with("line 2: ")
+    expect message.contains("Give one time") and message.contains("UTC-06:00")
   })
-}
-
-fn poster_of(log: Str) -> proofreader.Reading {
-  expect run_command("-o poster.svg", input: log) == CommandResult {}
-  proofreader.read_poster(read_file("poster.svg") else panic("the poster should be saved"))
 }
 
 test "an offset that can't be the end of a shift overrides the zone" with scenarios {
   times = [" 22:00 UTC-06:00", " 22:00 -0600", " 22:00:00 -06:00", "T22:00-06:00"]
   lines = times.map(time => "2026-07-03{time} landed\n").join("")
   with_tool(() => {
-    reading = poster_of("zone Europe/London\n{lines}")
+    reading = read_poster(poster_of("", "zone Europe/London\n{lines}"))
     expect reading.turns.map(turn => (turn.deed, turn.venue, turn.crowd, turn.when, turn.encores))
       == [("LANDED", "KAMPALA", "an estimated 370 million", "10:00 pm, 3 July 2026", 2)]
     expect reading.foot.starts_with("Landed, Before the Open")
@@ -240,16 +246,14 @@ test "an offset that can't be the end of a shift overrides the zone" with scenar
 
 test "the zone's own offset picks one of the times that came twice" with scenarios {
   with_tool(() => {
-    both = poster_of(
-      "zone America/New_York\n2026-11-01 01:30 -04:00 fed her\n2026-11-01 01:30 -05:00 sang\n"
-    )
-
+    log = "zone America/New_York\n2026-11-01 01:30 -04:00 fed her\n2026-11-01 01:30 -05:00 sang\n"
+    both = read_poster(poster_of("", log))
     expect both.turns.map(turn => (turn.deed, turn.venue, turn.crowd))
       == [("FED HER", "LAGOS", "an estimated 470 million")]
     expect both.foot.starts_with("Sang, ")
       and both.foot.contains("ashore, an estimated 320 million")
 
-    first = poster_of("zone Australia/Sydney\n2026-04-05 02:30 +1100 fed her\n")
+    first = read_poster(poster_of("", "zone Australia/Sydney\n2026-04-05 02:30 +1100 fed her\n"))
     expect first.description == "Fed Her, Before the Early Risers of Anchorage."
     expect first.turns[0].when == "2:30 am, 5 April 2026"
   })
@@ -266,14 +270,13 @@ test "a zone whose name is in doubt is refused, and a place is asked for" with s
   with_tool(() => {
     feed = "2026-07-03 01:10 fed her\n"
     for (arguments, log, exit_code, place) in [
-      ("--zone {name}", feed, 2, ""),
+      ("--zone {name}", feed, u8(2), ""),
       ("", "zone {name}\n{feed}", 1, "line 1: "),
       ("", "zone America/Denver\n{feed}zone {name}\n{feed}", 1, "line 3: "),
     ] {
-      refused = run_command(arguments, input: log)
-      expect refused.exit_code == exit_code and refused.stdout == ""
-      expect refused.stderr.starts_with("audience: {place}'{name}'")
-      expect refused.stderr.contains(reason) and refused.stderr.contains("America/New_York")
+      message = refusal(exit_code, arguments, log)
+      expect message.starts_with("{place}'{name}'")
+      expect message.contains(reason) and message.contains("America/New_York")
     }
 
     expect run_command("--zone America/New_York", input: feed).stdout.contains("Millions of Kano.")
@@ -282,21 +285,19 @@ test "a zone whose name is in doubt is refused, and a place is asked for" with s
 
 test "the machine's own time zone is never used" with scenarios {
   with_tool(() => {
-    refused = run_command("TZ=Asia/Tokyo log")
-    expect refused.exit_code == 1 and refused.stderr.contains("line 1: which time zone is this?")
+    expect refusal(1, "TZ=Asia/Tokyo log").starts_with("line 1: which time zone is this?")
     expect run_command("TZ=Asia/Tokyo log -z UTC") == run_command("log -z UTC")
   })
 }
 
 test "a bad command is refused, and leaves the log alone" with scenarios {
   with_tool(() => {
-    expect run_command("log -z UTC -o ./log") == refusal(2, would_overwrite)
-    expect run_command("-z UTC -o log", input: bottle) == refusal(2, would_overwrite)
-    expect run_command("missing") == refusal(2, "\"missing\": no such file or folder")
-    expect run_command("log -z Narnia")
-      == refusal(2, "there's no time zone called 'Narnia'. Use a name such as Europe/London")
-    expect run_command("log -z UTC -o missing/new.svg").exit_code == 3
-    expect read_file("log") == bottle
+    expect refusal(2, "log -z UTC -o ./log") == would_overwrite
+    expect refusal(2, "-z UTC -o log", bottle) == would_overwrite
+    expect refusal(2, "missing") == "\"missing\": no such file or folder"
+    expect refusal(2, "log -z Narnia")
+      == "there's no time zone called 'Narnia'. Use a name such as Europe/London"
+    expect refusal(3, "log -z UTC -o missing/new.svg").starts_with("couldn't write the poster")
   })
 }
 
@@ -304,12 +305,8 @@ test "a log is unchanged when --out names it, or names a missing folder" with sc
   log = "zone Europe/London\n2026-11-02 00:10 warmed a bottle\n"
   with_tool(() => {
     write_file("log", log)
-    expect run_command("--out log", input: "zone Europe/London\n2026-11-03 03:10 sang\n")
-      == refusal(2, would_overwrite)
-    refused = run_command("log --out missing/poster.svg")
-    expect refused.exit_code == 3 and refused.stdout == ""
-    expect refused.stderr.contains("couldn't write the poster")
-    expect read_file("log") == log
+    expect refusal(2, "--out log", "zone Europe/London\n2026-11-03 03:10 sang\n") == would_overwrite
+    expect refusal(3, "log --out missing/poster.svg").starts_with("couldn't write the poster")
   })
 }
 
@@ -325,18 +322,15 @@ test "a log that gains a line during the run still isn't overwritten" with scena
     )
 
     if operation == 20 { expect added is none }  // So no operation was left out.
-    expect refused == refusal(2, would_overwrite)
+    expect refused == CommandResult { exit_code: 2, stderr: "audience: {would_overwrite}\n" }
     expect read_file("log") == if added is none { bottle } else { longer }
   })
 }
 
 test "a log isn't overwritten when only part of it is piped in" with scenarios {
   with_tool(() => {
-    whole = "{bottle}2026-03-20 03:00 sang\n"
-    write_file("log", whole)
-    refused = run_command("-z UTC -o log", input: bottle)
-    expect read_file("log") == whole
-    expect refused == refusal(2, would_overwrite)
+    write_file("log", "{bottle}2026-03-20 03:00 sang\n")
+    expect refusal(2, "-z UTC -o log", bottle) == would_overwrite
   })
 }
 
@@ -344,13 +338,10 @@ test "no log is overwritten, whatever is read" (kept: List<Jotting>, fed: Jottin
   heading = each("zone UTC\n", "\u{feff}\n# <svg>\n", "date,time,event\n")
   source = each("", "other")
   with_tool(() => {
-    log = "{heading}{logbook.log_of(kept)}"
     input = logbook.log_of([fed])
-    write_file("log", log)
+    write_file("log", "{heading}{logbook.log_of(kept)}")
     write_file("other", input)
-    refused = run_command("{source} -o log", input: input)
-    expect read_file("log") == log
-    expect refused == refusal(2, would_overwrite)
+    expect refusal(2, "{source} -o log", input) == would_overwrite
   })
 }
 
@@ -359,20 +350,13 @@ test "a crash or a failing disk leaves the old poster or the new one" with scena
   with_tool(() => check_all_or_nothing("log -z UTC -o old.svg"))
 }
 
-fn expect_billing(name: Str, log: Str, words: Str) {
-  printed = run_command("--starring '{name}'", input: log)
-  expect printed.exit_code == 0 and printed.stderr == ""
-  expect proofreader.words_of(printed.stdout).contains("PROUDLY PRESENTS {words}")
-}
-
 test "the star and the run come between the masthead and the headliner" with scenarios {
   (name, shown) =
     each(("  Mum ", "MUM"), ("Mum & <Dad>", "MUM & <DAD>"), ("--zoë", "--ZOË"), ("5 µg", "5 µg"))
   with_tool(() => {
-    expect_billing(
-      name,
-      "2026-07-03 03:10Z fed her",
-      "{shown} One performance only, 3 July 2026 FED HER Before",
+    words = words_of(poster_of("--starring '{name}'", "2026-07-03 03:10Z fed her"))
+    expect words.contains(
+      "PROUDLY PRESENTS {shown} One performance only, 3 July 2026 FED HER Before"
     )
   })
 }
@@ -391,7 +375,9 @@ test "the run counts every event, and has the dates that were written" with scen
     ("2026-07-03 24:00Z a\n2026-07-03 23:59:60Z a\n", "2 performances, 3 July 2026 A "),
   )
 
-  with_tool(() => expect_billing("Mum", log, "MUM {words}"))
+  with_tool(() => {
+    expect words_of(poster_of("--starring Mum", log)).contains("PROUDLY PRESENTS MUM {words}")
+  })
 }
 
 test "Hebrew reads from right to left, and the English beside it doesn't" with scenarios {
@@ -416,9 +402,8 @@ test "a name or a headline with two accents on a letter is set in the plain face
 test "a star's name that's blank or too long is refused" with scenarios {
   name = each("", "   ", "x".repeat(61))
   with_tool(() => {
-    expect run_command("log -z UTC -o old.svg --starring '{name}'")
-      == refusal(2, "--starring needs a name of 1 to 60 characters")
-    expect read_file("old.svg") == old_poster
+    expect refusal(2, "log -z UTC -o old.svg --starring '{name}'")
+      == "--starring needs a name of 1 to 60 characters"
   })
 }
 
@@ -434,15 +419,15 @@ test "a size of paper may be written in either case" with scenarios {
     expect printed.exit_code == 0 and printed.stderr == "" and printed.stdout.contains(size)
     expect run_command("log -z UTC --paper {name} -o old.svg") == CommandResult {}
     expect read_file("old.svg") == printed.stdout
-    expect run_command("log -z UTC --paper {name} -o log") == refusal(2, would_overwrite)
+    expect refusal(2, "log -z UTC --paper {name} -o log") == would_overwrite
   })
 }
 
 test "any other size is refused with the list" with scenarios {
   name = each("A5", "''", "24x18", "inches_18x24")
   with_tool(() => {
-    expect run_command("log -z UTC --paper {name}")
-      == refusal(2, "--paper takes one of A4, A3, A2, A1, letter, tabloid, 18x24, 24x36")
+    expect refusal(2, "log -z UTC --paper {name}")
+      == "--paper takes one of A4, A3, A2, A1, letter, tabloid, 18x24, 24x36"
   })
 }
 
@@ -462,16 +447,16 @@ test "each of several sheets says which it is" with scenarios {
     note = "of {count}. Use --sheet for the others\n"
     expect first.exit_code == 0 and first.stderr == "audience: this is sheet 1 {note}"
     expect run_command("log --paper Letter --sheet 1") == first
-    billed = proofreader.words_of(first.stdout).count("A house of")
+    billed = words_of(first.stdout).count("A house of")
     expect first.stdout.contains(">And {399 - billed} more performances on the following sheets<")
 
     expect run_command("log --paper Letter --sheet 2 -o second.svg")
       == CommandResult { stderr: "audience: this is sheet 2 {note}" }
-    second = proofreader.words_of(read_file("second.svg") else panic("it should be saved"))
-    next = proofreader.read_poster(run_command("log").stdout).turns[billed]
+    second = words_of(read_file("second.svg") else panic("it should be saved"))
+    next = read_poster(run_command("log").stdout).turns[billed]
     expect second.starts_with("YOUR AUDIENCE WAS WAKING Sheet 2 of {count} {next.deed} Before")
-    expect run_command("log --paper Letter --sheet 400")
-      == refusal(2, "--sheet is past the end, as this bill takes {count} sheets")
+    expect refusal(2, "log --paper Letter --sheet 400")
+      == "--sheet is past the end, as this bill takes {count} sheets"
   })
 }
 
@@ -489,8 +474,7 @@ test "a sheet that there can't be is refused, and nothing is written" with scena
   )
 
   with_tool(() => {
-    expect run_command("log -z UTC -o old.svg {arguments}") == refusal(2, message)
-    expect read_file("old.svg") == old_poster
+    expect refusal(2, "log -z UTC -o old.svg {arguments}") == message
   })
 }
 
@@ -498,23 +482,15 @@ test "an event that no sheet can hold is refused by its first words" with scenar
   (words, start) = each(("www ", "www ".repeat(10).trim()), ("夜", "夜".repeat(40)))
   with_tool(() => {
     log = "2026-07-03 03:10Z fed her\n2026-07-04 03:10Z {words.repeat(10_000)}\n"
-    expect run_command("--paper A4 -o old.svg", input: log) == refusal(
-      1,
-      "the event that begins '{start}' is too long for a sheet. Shorten it to 200 characters, or leave out --paper",
-    )
-    expect read_file("old.svg") == old_poster
+    expect refusal(1, "--paper A4 -o old.svg", log)
+      == "the event that begins '{start}' is too long for a sheet. Shorten it to 200 characters, or leave out --paper"
   })
-}
-
-fn saved_words(arguments: Str, log: Str) -> Text {
-  expect run_command("{arguments} -o poster.svg", input: log) == CommandResult {}
-  proofreader.words_of(read_file("poster.svg") else panic("the poster should be saved"))
 }
 
 test "the first week of the fortnight fills one sheet" with scenarios {
   with_tool(() => {
     write_file("log", fortnight)
-    words = saved_words("log --from 2026-11-01 --to 2026-11-08 --paper A4 --starring Mum", "")
+    words = words_of(poster_of("log --from 2026-11-01 --to 2026-11-08 --paper A4 --starring Mum"))
     expect words.contains(
       "MUM 8 performances, 2 November 2026 to 8 November 2026 WARMED A BOTTLE Before the Waking Millions of DHAKA"
     )
@@ -526,10 +502,10 @@ test "the first week of the fortnight fills one sheet" with scenarios {
 
 test "a lone event that nobody woke for headlines a sheet of dark seats" with scenarios {
   with_tool(() => {
-    words = saved_words("--paper A4", "zone Europe/London\n2026-11-15 16:00 sat down\n")
+    saved = poster_of("--paper A4", "zone Europe/London\n2026-11-15 16:00 sat down\n")
+    words = words_of(saved)
     expect words.contains("PRESENTS SAT DOWN Before the Open Waves of the NORTH PACIFIC")
     expect words.count("Before the") == 1 and words.contains("regrets Dhaka,")
-    saved = read_file("poster.svg") else panic("the poster should be saved")
     expect saved.contains("href='#dark'") and not saved.contains("href='#lit'")
   })
 }
@@ -537,7 +513,7 @@ test "a lone event that nobody woke for headlines a sheet of dark seats" with sc
 test "an event's day is the one that's written, whatever its zone" with scenarios {
   log = "zone Pacific/Auckland\n2026-11-03 01:00 packed\nzone America/Los_Angeles\n2026-11-02 20:00 unpacked\n"
   with_tool(() => {
-    words = saved_words("--from 2026-11-02 --to 2026-11-02 --starring Dad", log)
+    words = words_of(poster_of("--from 2026-11-02 --to 2026-11-02 --starring Dad", log))
     expect words.contains(
       "DAD One performance only, 2 November 2026 UNPACKED Before the Waking Millions of CAIRO"
     )
@@ -548,12 +524,12 @@ test "an event's day is the one that's written, whatever its zone" with scenario
 test "or its place in the log, and 24:00 belongs to the day that it ends" with scenarios {
   log = "zone America/New_York\n2026-11-04 03:00 made tea\n2026-11-02 23:59 fed her\n2026-11-02 24:00 yawned\n2026-11-03 00:00 sang\n"
   with_tool(() => {
-    later = unicode.upper(saved_words("--from 2026-11-03", log))
+    later = unicode.upper(words_of(poster_of("--from 2026-11-03", log)))
     expect later.contains("PRESENTS SANG BEFORE THE WAKING MILLIONS OF KANO")
     expect later.contains("MADE TEA, BEFORE THE OPEN")
     expect not later.contains("FED HER") and not later.contains("YAWNED")
 
-    earlier = unicode.upper(saved_words("--to 2026-11-02", log))
+    earlier = unicode.upper(words_of(poster_of("--to 2026-11-02", log)))
     expect earlier.contains("FED HER") and earlier.contains("YAWNED")
     expect not earlier.contains("SANG") and not earlier.contains("MADE TEA")
   })
@@ -563,9 +539,9 @@ test "a city that was reached on another day stays dark, but isn't regretted" wi
   toast = "2026-03-21 11:00 made toast\n"
   size = each("", "--paper A4")
   with_tool(() => {
-    cut_by_hand = saved_words("-z UTC {size}", toast)
+    cut_by_hand = words_of(poster_of("-z UTC {size}", toast))
     expect cut_by_hand.contains("Dhaka, missed") and cut_by_hand.contains("regrets Dhaka,")
-    expect saved_words("-z UTC {size} --from 2026-03-21", "{bottle}{toast}")
+    expect words_of(poster_of("-z UTC {size} --from 2026-03-21", "{bottle}{toast}"))
       == cut_by_hand
         .replace("Dhaka", "Shanghai")
         .replace("Never woke for one of your acts", "Woke for no act on these days")
@@ -575,7 +551,7 @@ test "a city that was reached on another day stays dark, but isn't regretted" wi
 test "the key doesn't say that seats never woke, if the days leave out an event" with scenarios {
   log = "zone Europe/London\n2026-11-06 00:10 warmed a bottle\n2026-11-20 03:10 sang\n"
   with_tool(() => {
-    words = saved_words("--from 2026-11-20 --paper A4", log)
+    words = words_of(poster_of("--from 2026-11-20 --paper A4", log))
     expect words.contains("Woke for no act on these days") and not words.contains("Never woke")
     expect words.contains("regrets Shanghai,")
   })
@@ -594,9 +570,8 @@ test "days with no events are refused with the log's earliest and latest dates" 
   )
 
   with_tool(() => {
-    expect run_command("{days} -o old.svg", input: log)
-      == refusal(1, "the log has no events on those days. It runs from {dates}")
-    expect read_file("old.svg") == old_poster
+    expect refusal(1, "{days} -o old.svg", log)
+      == "the log has no events on those days. It runs from {dates}"
   })
 }
 
@@ -607,9 +582,8 @@ test "a bad line or an empty log is refused as it is without any days" with scen
   )
 
   with_tool(() => {
-    refused = run_command("--to {each("2026-07-03", "2026-07-02")}", input: log)
-    expect refused.exit_code == 1 and refused.stdout == "" and refused.stderr.contains(message)
-    expect refused == run_command("", input: log)
+    found = refusal(1, "--to {each("2026-07-03", "2026-07-02")}", log)
+    expect found.contains(message) and found == refusal(1, "", log)
   })
 }
 
@@ -618,18 +592,16 @@ test "a date that's misspelled or doesn't exist is refused by its option's name"
   date =
     each("2026-09-31", "2027-02-29", "2026-3-20", "20260320", "2026-03-20T00:00", " 2026-03-20", "")
   with_tool(() => {
-    expect run_command("log -z UTC -o old.svg {option} '{date}'")
-      == refusal(2, "{option} must be a date, such as 2026-01-02 (see --help)")
-    expect read_file("old.svg") == old_poster
+    expect refusal(2, "log -z UTC -o old.svg {option} '{date}'")
+      == "{option} must be a date, such as 2026-01-02 (see --help)"
   })
 }
 
 test "so is a --from that's later than --to" with scenarios {
   log = "zone Europe/London\n2026-07-03 03:10 fed her\n"
   with_tool(() => {
-    expect run_command("--from 2026-07-04 --to 2026-07-03 -o old.svg", input: log)
-      == refusal(2, "--from is later than --to")
-    expect read_file("old.svg") == old_poster
+    expect refusal(2, "--from 2026-07-04 --to 2026-07-03 -o old.svg", log)
+      == "--from is later than --to"
   })
 }
 
@@ -644,7 +616,7 @@ fn expect_faithful_poster(whole_log: [Jotting], from: Day? = none, to: Day? = no
   log = model.on_days(whole_log, from, to)
   printed = run_command(choosing(from, to), input: logbook.log_of(whole_log))
   expect printed.exit_code == 0
-  reading = proofreader.read_poster(printed.stdout)
+  reading = read_poster(printed.stdout)
   expect reading.turns == model.turns(log)
   expect reading.foot == model.foot(log, whole_log)
   expect reading.tent.dark_caption == model.dark_caption(log, whole_log)
@@ -797,16 +769,13 @@ test "a poster of some days says what they do, if there can be one" (
   with_tool(() => {
     if not model.on_days(log, from, to).is_empty() { return expect_faithful_poster(log, from, to) }
 
-    is_backward = (from, to) is (some(start), some(end)) and start.written() > end.written()
-    expect run_command(choosing(from, to), input: logbook.log_of(log))
-      == if is_backward {
-        refusal(2, "--from is later than --to")
-      } else {
-        refusal(
-          1,
-          "the log has no events on those days. It runs from {dates[0]} to {dates[dates.size - 1]}",
-        )
-      }
+    (days, text) = (choosing(from, to), logbook.log_of(log))
+    if (from, to) is (some(start), some(end)) and start.written() > end.written() {
+      expect refusal(2, days, text) == "--from is later than --to"
+    } else {
+      expect refusal(1, days, text)
+        == "the log has no events on those days. It runs from {dates[0]} to {dates[dates.size - 1]}"
+    }
   })
 }
 
@@ -852,7 +821,7 @@ test "the sheets of some days bill each of their events once, and no other" with
         input: lines.join(""),
       )
       expect sheet.exit_code == 0
-      words.add("{unicode.upper(proofreader.words_of(sheet.stdout))} ")
+      words.add("{unicode.upper(words_of(sheet.stdout))} ")
       if sheet.stderr.contains("sheet {number} of {number}.") { break }
       number += 1
     }
