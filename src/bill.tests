@@ -80,7 +80,7 @@ test "events that are printed alike share a turn, however they were typed" {
   expect encores_of(first, second) == [1]
 }
 
-test "events that are printed differently don't" {
+test "events that are printed differently don't share a turn" {
   (first, second) = each(
     ("5 \u{b5}g", "5 mg"),
     ("5 \u{3bc}g", "5 \u{39c}G"),

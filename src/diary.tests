@@ -258,7 +258,7 @@ test "no punctuation or symbol in Unicode hides a pm, a midnight's am or a zone"
   }
 }
 
-test "nor the pm that ends a span" {
+test "no punctuation or symbol hides the pm that ends a span" {
   for sign in every_sign().filter(c => Int(c) < 0x2100) {
     expect problem_with("2026-01-03 09:10 to 11 pm{sign}fed her") == :span_of_time
   }

@@ -57,7 +57,7 @@ test "an earlier poster or an empty file is replaced" with scenarios {
   })
 }
 
-test "the same hour in another zone plays to another city" with scenarios {
+test "midnight in New York plays to Cairo" with scenarios {
   with_tool(() => {
     expect run_command("log -z America/New_York").stdout.contains("Millions of Cairo.")
   })
@@ -200,7 +200,7 @@ test "a zone line doesn't reach the lines above it" with scenarios {
   })
 }
 
-test "other events may speak of the night or the evening" with scenarios {
+test "an event may speak of the night or the evening if its time isn't in doubt" with scenarios {
   log = """
     zone Europe/London
     2026-11-02 11:30 pm last night fed her
@@ -421,7 +421,7 @@ test "a size of paper may be written in either case" with scenarios {
   })
 }
 
-test "any other size is refused with the list" with scenarios {
+test "an unknown size of paper is refused with the list of sizes" with scenarios {
   name = each("A5", "''", "24x18", "inches_18x24")
   with_tool(() => {
     expect refusal(2, "log -z UTC --paper {name}")
@@ -519,7 +519,8 @@ test "an event's day is the one that's written, whatever its zone" with scenario
   })
 }
 
-test "or its place in the log, and 24:00 belongs to the day that it ends" with scenarios {
+test "an event's day doesn't depend on its place in the log, and 24:00 ends its day"
+    with scenarios {
   log = "zone America/New_York\n2026-11-04 03:00 made tea\n2026-11-02 23:59 fed her\n2026-11-02 24:00 yawned\n2026-11-03 00:00 sang\n"
   with_tool(() => {
     later = unicode.upper(words_of(poster_of("--from 2026-11-03", log)))
@@ -595,7 +596,7 @@ test "a date that's misspelled or doesn't exist is refused by its option's name"
   })
 }
 
-test "so is a --from that's later than --to" with scenarios {
+test "a --from that's later than --to is refused" with scenarios {
   log = "zone Europe/London\n2026-07-03 03:10 fed her\n"
   with_tool(() => {
     expect refusal(2, "--from 2026-07-04 --to 2026-07-03 -o old.svg", log)
@@ -622,7 +623,7 @@ test "the poster says what its log does" (first: Jotting, rest: List<Jotting>) w
   with_tool(() => expect_faithful_poster([first] + rest))
 }
 
-test "so does a poster with any number of ranks" with scenarios {
+test "a poster with any number of ranks says what its log does" with scenarios {
   with_tool(() => expect_faithful_poster(logbook.scattered(each(1, 2, 3, 5, 12, 60))))
 }
 
@@ -633,7 +634,7 @@ fn vigil(events: Size) -> List<Jotting> {
   })
 }
 
-test "so does the poster of a full house, a nearly full one or an empty one" with scenarios {
+test "the poster of a full, nearly full or empty house says what its log does" with scenarios {
   full = vigil(48)
   (log, words) = each(
     (full, "YOU REACHED THEM ALL"),
@@ -667,7 +668,7 @@ test "a poster of some days says what they do, if there can be one" (
   })
 }
 
-test "so does one day's, when other days reached many cities or all" with scenarios {
+test "one day's poster is true when other days reached many cities or all" with scenarios {
   day = Day { month: 5, number: 15 }
   (log, words) = each(
     (vigil(48)[40..] + logbook.scattered(60), "The Management regrets"),

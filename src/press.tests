@@ -118,7 +118,7 @@ test "the sample fortnight fits one sheet of any size" {
   _ = expect_one_faithful_sheet(acts, each(names), each(Paper.all))
 }
 
-test "so does a bill that ends anywhere in the wings or the first rows" {
+test "a bill that ends anywhere in the wings or the first rows fits one A4 sheet" {
   _ = expect_one_faithful_sheet(different_acts(each(2..=14)), "Mum", :a4)
 }
 
@@ -246,7 +246,7 @@ fn with_essay_at(place: Size, essay: Str) -> List<Act> {
   acts_in_order(List.filled_by(14, n => if n == place { "{essay}" } else { "feat {n}" }))
 }
 
-test "a far longer event is printed if there's room" {
+test "an event of far more than 200 characters is printed if there's room" {
   _ = expect_faithful_sheets(
     with_essay_at(each(0, 1, 4, 10, 13), cut_to(1200, "la la land ")),
     "",
@@ -254,7 +254,7 @@ test "a far longer event is printed if there's room" {
   )
 }
 
-test "one that can't fit is named, whichever sheet is asked for" {
+test "an event that can't fit is named, whichever sheet is asked for" {
   essay = cut_to(12_000, "www ")
   acts = with_essay_at(each(0, 1, 4, 10, 13), essay)
   expect draw(acts, none, :a4, each(1, 2, 99)) fails :too_long(deed) and deed == essay

@@ -3,7 +3,7 @@ import ./model
 
 fn headliner(acts: [Act]) -> Turn { bill.draw_up(acts).turns[0] }
 
-test "the spec's own act" {
+test "a bottle at midnight is billed before Dhaka, in the spec's own words" {
   turn = headliner([equinox_act("00:00", "warmed a bottle")])
   expect announce(turn) == "Warmed a Bottle, Before the Waking Millions of Dhaka"
   expect crowd(turn, 2) == "A house of an estimated 380 million, with Kolkata, Guwahati & more"

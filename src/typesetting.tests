@@ -74,7 +74,7 @@ test "on paper, an accent is kept clear of the line above" {
     > on_paper(200.0, "E", :ornate, 50.0).bottom + 8.0
 }
 
-test "so are two accents on one plain letter" {
+test "on paper, two accents on one plain letter are kept clear of the line above" {
   expect on_paper(200.0, "Ễ", :bold, 50.0).bottom > on_paper(200.0, "É", :bold, 50.0).bottom + 8.0
 }
 
@@ -100,7 +100,7 @@ test "no accent is drawn over another, wherever they're typed" {
   expect not ornate_lines(words).any(line => line.has_blot())
 }
 
-test "nor on any Latin letter, though one accent above and one below stay ornate" {
+test "no Latin letter's accents overlap, though one above and one below stay ornate" {
   for code in 0xc0..0x1f00 {
     letter = unicode.upper("{Char.of(u32(code)) else continue}")
     expect (letter, ornate_lines(letter).any(line => line.has_blot())) == (letter, false)
