@@ -27,6 +27,15 @@ pub const fortnight: Str = """
   2026-11-15 16:00 sat down
   """
 
+// A log in which no two events are alike.
+pub fn bottles(count: Size) -> Text {
+  lines = List.filled_by(count, n => {
+    "{utc("2026-11-02T00:30:00Z") + 157m * n} gave bottle number {n + 1}\n"
+  })
+
+  lines.join("")
+}
+
 // Few deeds and few hours, so that generated events often share a turn or tie.
 pub data Entry { month: Month, half_hour: HalfHour, is_feed: Bool }
 pub type Month = Int where 0 <= it < 12
