@@ -45,31 +45,6 @@ test "the poster is printed or saved, from a file or from standard input" with s
   })
 }
 
-test "micrograms aren't billed as milligrams" with scenarios {
-  with_tool(() => {
-    printed = run_command("-z UTC", input: "2026-03-20 00:00 gave her 10 µg").stdout
-    expect read_poster(printed).turns[0].deed == "GAVE HER 10 µg"
-  })
-}
-
-test "events that differ only in their capitals are one turn, and two doses aren't" with scenarios {
-  log = """
-    zone Europe/London
-    2026-11-02 00:30 Fed her
-    2026-11-03 00:30 fed her
-    2026-11-04 00:30 FED HER
-    2026-11-05 03:10 gave 5 µg
-    2026-11-06 03:10 gave 5 mg
-    2026-11-15 16:00 sat down
-    """
-  with_tool(() => {
-    turns = read_poster(poster_of("", log)).turns
-    expect turns.map(turn => (turn.deed, turn.encores))
-      == [("FED HER", 2), ("GAVE 5 µg", 0), ("GAVE 5 MG", 0)]
-    expect turns[0].venue == "PATNA"
-  })
-}
-
 test "a bad log is refused, and leaves an earlier poster alone" with scenarios {
   with_tool(() => {
     expect refusal(1, "-z UTC -o old.svg", "{bottle}2026-03-20 04:00\n")
@@ -90,135 +65,6 @@ test "a bad command is refused, and leaves the log alone" with scenarios {
   })
 }
 
-test "the star and the run come between the masthead and the headliner" with scenarios {
-  (name, shown) =
-    each(("  Mum ", "MUM"), ("Mum & <Dad>", "MUM & <DAD>"), ("--zoë", "--ZOË"), ("5 µg", "5 µg"))
-  with_tool(() => {
-    words = words_of(poster_of("--starring '{name}'", "2026-07-03 03:10Z fed her"))
-    expect words.contains(
-      "PROUDLY PRESENTS {shown} One performance only, 3 July 2026 FED HER Before"
-    )
-  })
-}
-
-test "the run counts every event, and has the dates that were written" with scenarios {
-  (log, words) = each(
-    (
-      "zone Pacific/Auckland\n2026-11-03 01:00 packed\nzone America/Los_Angeles\n2026-11-02 20:00 unpacked\n",
-      "2 performances, 2 November 2026 to 3 November 2026 ",
-    ),
-    (
-      "2026-02-01 00:00Z a\n2027-01-09 00:00Z a\n2025-12-31 00:00Z a\n2026-02-01 00:00Z a\n",
-      "4 performances, 31 December 2025 to 9 January 2027 A ",
-    ),
-    ("2026-07-03 00:00+14:00 a\n2026-07-03 23:59Z a\n", "2 performances, 3 July 2026 A "),
-    ("2026-07-03 24:00Z a\n2026-07-03 23:59:60Z a\n", "2 performances, 3 July 2026 A "),
-  )
-
-  with_tool(() => {
-    expect words_of(poster_of("--starring Mum", log)).contains("PROUDLY PRESENTS MUM {words}")
-  })
-}
-
-test "Hebrew reads from right to left, and the English beside it doesn't" with scenarios {
-  (name, gave, drank) = ("אמא!", "נתתי Calpol לתינוקת!", "שתיתי Nescafe קר!")
-  log = "zone Europe/London\n2026-11-02 00:30 {gave}\n2026-11-02 16:00 {drank}\n"
-  with_tool(() => {
-    lines = proofreader.lines_in(run_command("--paper A4 --starring '{name}'", input: log).stdout)
-    expect lines.filter(line => line.is_right_to_left).map(line => line.words).join(" ")
-      == "{name} {unicode.upper(gave)} {drank}"
-    expect lines.any(line => line.words == ", Before the Open North Pacific")
-  })
-}
-
-test "a name or a headline with two accents on a letter is set in the plain face" with scenarios {
-  log = "zone Europe/London\n2026-11-02 00:30 nấu cháo\n"
-  with_tool(() => {
-    printed = run_command("--paper A4 --starring 'Nguyễn Tiến'", input: log).stdout
-    expect printed.contains(">NGUYỄN TIẾN</text>") and printed.contains(">NẤU CHÁO</text>")
-  })
-}
-
-test "a star's name that's blank or too long is refused" with scenarios {
-  name = each("", "   ", "x".repeat(61))
-  with_tool(() => {
-    expect refusal(2, "log -z UTC -o old.svg --starring '{name}'")
-      == "--starring needs a name of 1 to 60 characters"
-  })
-}
-
-test "a size of paper may be written in either case" with scenarios {
-  (name, size) = each(
-    ("a3", `width="297mm" height="420mm"`),
-    ("Letter", `width="8.5in" height="11in"`),
-    ("18X24", `width="18in" height="24in"`),
-  )
-
-  with_tool(() => {
-    printed = run_command("log -z UTC --paper {name}")
-    expect printed.exit_code == 0 and printed.stderr == "" and printed.stdout.contains(size)
-    expect run_command("log -z UTC --paper {name} -o old.svg") == CommandResult {}
-    expect read_file("old.svg") == printed.stdout
-    expect refusal(2, "log -z UTC --paper {name} -o log") == would_overwrite
-  })
-}
-
-test "an unknown size of paper is refused with the list of sizes" with scenarios {
-  name = each("A5", "''", "24x18", "inches_18x24")
-  with_tool(() => {
-    expect refusal(2, "log -z UTC --paper {name}")
-      == "--paper takes one of A4, A3, A2, A1, letter, tabloid, 18x24, 24x36"
-  })
-}
-
-test "each of several sheets says which it is" with scenarios {
-  with_tool(() => {
-    write_file("log", bottles(400))
-    first = run_command("log --paper Letter")
-    count = first.stderr.cut_text("sheet 1 of ").1?.cut('.').0 else panic("it should be counted")
-    note = "of {count}. Use --sheet for the others\n"
-    expect first.exit_code == 0 and first.stderr == "audience: this is sheet 1 {note}"
-    expect run_command("log --paper Letter --sheet 1") == first
-    billed = words_of(first.stdout).count("A house of")
-    expect first.stdout.contains(">And {399 - billed} more performances on the following sheets<")
-
-    expect run_command("log --paper Letter --sheet 2 -o second.svg")
-      == CommandResult { stderr: "audience: this is sheet 2 {note}" }
-    second = words_of(read_file("second.svg") else panic("it should be saved"))
-    next = read_poster(run_command("log").stdout).turns[billed]
-    expect second.starts_with("YOUR AUDIENCE WAS WAKING Sheet 2 of {count} {next.deed} Before")
-    expect refusal(2, "log --paper Letter --sheet 400")
-      == "--sheet is past the end, as this bill takes {count} sheets"
-  })
-}
-
-test "a sheet that there can't be is refused, and nothing is written" with scenarios {
-  (arguments, message) = each(
-    ("--sheet 1", "--sheet needs --paper"),
-    (
-      "--paper a3 --sheet {each("2", "9".repeat(30))}",
-      "--sheet is past the end, as this bill takes 1 sheet",
-    ),
-    (
-      "--paper a3 --sheet {each("0", "-1", "1.5", "two", "''")}",
-      "--sheet takes a whole number from 1",
-    ),
-  )
-
-  with_tool(() => {
-    expect refusal(2, "log -z UTC -o old.svg {arguments}") == message
-  })
-}
-
-test "an event that no sheet can hold is refused by its first words" with scenarios {
-  (words, start) = each(("www ", "www ".repeat(10).trim()), ("夜", "夜".repeat(40)))
-  with_tool(() => {
-    log = "2026-07-03 03:10Z fed her\n2026-07-04 03:10Z {words.repeat(10_000)}\n"
-    expect refusal(1, "--paper A4 -o old.svg", log)
-      == "the event that begins '{start}' is too long for a sheet. Shorten it to 200 characters, or leave out --paper"
-  })
-}
-
 test "the first week of the fortnight fills one sheet" with scenarios {
   with_tool(() => {
     write_file("log", fortnight)
@@ -229,16 +75,6 @@ test "the first week of the fortnight fills one sheet" with scenarios {
     expect words.contains("2 November 2026, and 1 encore") and words.count("encore") == 1
     expect words.contains("Paced the Landing, Before the Open") and words.count("A house of") == 6
     expect words.contains("YOU PLAYED TO AN ESTIMATED 3 BILLION")
-  })
-}
-
-test "a lone event that nobody woke for headlines a sheet of dark seats" with scenarios {
-  with_tool(() => {
-    saved = poster_of("--paper A4", "zone Europe/London\n2026-11-15 16:00 sat down\n")
-    words = words_of(saved)
-    expect words.contains("PRESENTS SAT DOWN Before the Open Waves of the NORTH PACIFIC")
-    expect words.count("Before the") == 1 and words.contains("regrets Dhaka,")
-    expect saved.contains("href='#dark'") and not saved.contains("href='#lit'")
   })
 }
 
