@@ -4,7 +4,8 @@ import ./almanac { utc }
 import ./diary
 import ./fixtures { Entry, act_at, acts_of, equinox_act, fortnight }
 import ./proofreader
-import ./surveyor { Area, Survey, attribute }
+import ./surveyor { Area, Survey }
+import ./svg_text { attribute }
 
 // The width and height as the SVG should give them, and then in millimetres.
 table true_size(size: Paper) -> (Str, Str, F64, F64) {

@@ -1,21 +1,13 @@
 // Reads a finished poster back from its SVG, as someone looking at it would. It shares no code with
 // what draws the poster.
 import unicode
+import ./svg_text { attribute, decimal, decimals, number, unescaped }
 
 // An element, with the point that its own coordinates are measured from. `group` counts the groups
 // that are directly on the sheet, and is none outside them.
 data Element { tag: Str, words: Str, x: F64, y: F64, group: Int? }
 
 fn Element.is_a(self, name: Str) -> Bool { @tag.words().first() == name }
-
-fn Element.attribute(self, name: Str) -> Str? {
-  rest = try @tag.cut_text(" {name}=").1
-  rest[1..].cut_text(rest[..1]).0
-}
-
-fn Element.number(self, name: Str) -> F64 { decimal(@attribute(name) else "0") }
-
-fn decimal(text: Str) -> F64 { text.to_float() else panic("'{text}' should be a number") }
 
 // Of a group's transforms, this follows only a translation that comes first.
 fn elements(svg: Str) -> List<Element> {
@@ -30,7 +22,7 @@ fn elements(svg: Str) -> List<Element> {
     if element.is_a("g") {
       if open.is_empty() { groups += 1 }
       element.group = groups
-      if element.attribute("transform")?.strip_prefix("translate(") is some(rest) {
+      if attribute(element.tag, "transform")?.strip_prefix("translate(") is some(rest) {
         element.x += decimal(rest.cut(' ').0)
         element.y += decimal(between(rest, " ", ")"))
       }
@@ -45,7 +37,7 @@ fn elements(svg: Str) -> List<Element> {
 }
 
 fn with_id(all: [Element], id: Str) -> Size {
-  all.find_where(element => element.attribute("id") == id) else panic("there should be a {id}")
+  all.find_where(element => attribute(element.tag, "id") == id) else panic("there should be a {id}")
 }
 
 fn after(text: Str, start: Str) -> Str {
@@ -63,15 +55,11 @@ fn lines_of(all: [Element]) -> List<Line> {
     .filter(element => element.is_a("text") or (element.is_a("title") and element.group != none))
     .map(element => Line {
       words: unescaped(element.words),
-      x: element.x + element.number("x"),
-      y: element.y + element.number("y"),
+      x: element.x + number(element.tag, "x"),
+      y: element.y + number(element.tag, "y"),
       group: element.group,
-      is_right_to_left: element.attribute("direction") == "rtl",
+      is_right_to_left: attribute(element.tag, "direction") == "rtl",
     })
-}
-
-pub fn unescaped(words: Str) -> Text {
-  words.replace("&#39;", "'").replace("&lt;", "<").replace("&gt;", ">").replace("&amp;", "&")
 }
 
 // Every line of print, in the order that it's drawn.
@@ -122,17 +110,17 @@ fn ornate_words(all: [Element]) -> Text {
     var spelled = ""
     for letter in all[at + 1..] {
       if not letter.is_a("use") and not letter.is_a("path") { break }
-      if letter.attribute("href")?.strip_prefix("#sort")?.to_int() is some(code) {
+      if attribute(letter.tag, "href")?.strip_prefix("#sort")?.to_int() is some(code) {
         spelled.push_char(Char.of(u32(code)) else panic("a sort should be a character"))
       }
     }
 
-    words = unicode.nfd(element.words.replace("&amp;", "&"))
+    words = unicode.nfd(unescaped(element.words))
     expect spelled.char_list() == words.chars.filter(c => c is not ' ' | '\u{300}'..='\u{36f}')
     titles.push(element.words)
   }
 
-  titles.join(" ").replace("&amp;", "&")
+  unescaped(titles.join(" "))
 }
 
 // A point in the tent, in tenths of a pixel from the middle of the ring.
@@ -146,8 +134,8 @@ fn tenths(pixels: F64) -> Int {
 
 // Takes path data that's only pairs of numbers, with letters between them.
 fn marks_along(path: Element) -> List<Mark> {
-  steps = (path.attribute("d") else "").replace("h0", "").replace("M", " ").trim_suffix("Z")
-  steps.words().map(word => decimal(word)).chunks(2).map(pair => mark(pair[0], pair[1]))
+  steps = (attribute(path.tag, "d") else "").replace("h0", "").replace("M", " ").trim_suffix("Z")
+  decimals(steps).chunks(2).map(pair => mark(pair[0], pair[1]))
 }
 
 // `flags` has each flag's words, and the foot of its pole.
@@ -199,15 +187,17 @@ const whale_outline: Str = "M-13 5C"
 const cloth_outline: Str = "l-9 11.5 9 11.5H0Z"
 
 fn marks_where(inside: [Element], ring: Element, name: Str, value: Str) -> List<Mark> {
-  inside.filter(element => element.attribute(name) == value).map(element => {
-    x = element.x + element.number("x") + element.number("cx")
-    y = element.y + element.number("y") + element.number("cy")
+  inside.filter(element => attribute(element.tag, name) == value).map(element => {
+    x = element.x + number(element.tag, "x") + number(element.tag, "cx")
+    y = element.y + number(element.tag, "y") + number(element.tag, "cy")
     mark(x - ring.x, y - ring.y)
   })
 }
 
 fn paths_where(inside: [Element], name: Str, value: Str) -> List<Mark> {
-  inside.filter(element => element.attribute(name) == value).flat_map(path => marks_along(path))
+  inside
+    .filter(element => attribute(element.tag, name) == value)
+    .flat_map(path => marks_along(path))
 }
 
 // Returns the words that the key has beside a seat's figure.
@@ -226,10 +216,10 @@ pub fn read_poster(svg: Str) -> Reading {
   all = elements(svg)
   tent = with_id(all, "tent")
   tent_top = all[tent].y
-  tent_bottom = tent_top + all[tent + 1].number("height")
+  tent_bottom = tent_top + number(all[tent + 1].tag, "height")
   lines = lines_of(all)
-  [_, _, width, height] = (all[0].attribute("viewBox") else "").words().map(word => decimal(word))
-    else panic("the sheet should have a size")
+  [_, _, width, height] =
+    decimals(attribute(all[0].tag, "viewBox") else "") else panic("the sheet should have a size")
   expect lines.all(line => 0.0 < line.x < width and 0.0 < line.y < height)
 
   above = lines.filter(line => line.y < tent_top)
@@ -245,7 +235,7 @@ pub fn read_poster(svg: Str) -> Reading {
   // The last turn may be shorter than its neighbors.
   lowest = turns.map(turn => turn[turn.size - 1].y).max() else panic("there's a headliner")
   Reading {
-    description: between(svg, "<desc>", "</desc>").replace("&amp;", "&"),
+    description: unescaped(between(svg, "<desc>", "</desc>")),
     turns: turns.map(turn => billing(turn)),
     foot: joined(below.filter(line => line.y > lowest)),
     ornate: ornate_words(all),

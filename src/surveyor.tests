@@ -1,6 +1,6 @@
 // Measures where the words of an SVG fall, and how large they are. It shares no code with what
 // draws them.
-import ./proofreader { unescaped }
+import ./svg_text { attribute, decimals, number, unescaped }
 
 data Point { x: F64, y: F64 }
 
@@ -19,7 +19,7 @@ fn Placing.after(self, transform: Str) -> Placing? {
   for step in transform.split(')').filter(step => not step.is_blank()) {
     (name, arguments) = step.trim().cut('(')
     Placing { origin, along } = copy placing
-    placing = match (name, numbers(arguments else "")) {
+    placing = match (name, decimals(arguments else "")) {
       ("translate", [x, y]) => Placing { origin: placing.at(x, y), along }
       ("scale", [k]) => Placing { origin, along: Point { x: along.x * k, y: along.y * k } }
       ("rotate", [degrees]) => placing.turned(degrees, 0.0, 0.0)
@@ -92,17 +92,6 @@ pub fn area_of(lines: [Line]) -> Area { around(lines.flat_map(line => line.patch
 
 // `rectangles` has the tag of each.
 pub data Survey { lines: List<Line>, rectangles: List<(Text, Area)> }
-
-pub fn attribute(tag: Str, name: Str) -> Str? {
-  rest = try tag.cut_text(" {name}=").1
-  rest[1..].cut_text(rest[..1]).0
-}
-
-pub fn numbers(text: Str) -> List<F64> {
-  text.words().map(word => word.to_float() else panic("'{word}' should be a number"))
-}
-
-fn number(tag: Str, name: Str) -> F64 { numbers(attribute(tag, name) else "0")[0] }
 
 // Any other mark is an accent above its letter.
 const cedilla: Str = "M0 100Q"
