@@ -8,7 +8,7 @@ import ./pennants
 import ./ringmaster
 import ./seating
 import ./stands
-import ./svg { Area, Point, gold, navy, paper, polar, red, short }
+import ./svg { Area, Point, cream, gold, navy, polar, red, short }
 import ./typesetting { Column, Face }
 
 pub const width = 1100.0
@@ -103,7 +103,7 @@ fn valance() -> Html {
   var scallops = List<Html>()
   for index in 0..25 {
     scallops.push("""
-      <path d="M{44 * index} 0v12a22 22 0 0 0 44 0V0" fill="{if index % 2 == 0 { paper } else { red }}"/>
+      <path d="M{44 * index} 0v12a22 22 0 0 0 44 0V0" fill="{if index % 2 == 0 { cream } else { red }}"/>
       """)
   }
 
@@ -112,7 +112,7 @@ fn valance() -> Html {
 
 // Where its lettering has to be larger, the key grows upward and to the right.
 fn key(house: House, medium: Medium) -> Html {
-  note = Face { style: :italic, size: 16.0, ink: paper }
+  note = Face { style: :italic, size: 16.0, ink: cream }
   growth = medium.growth(13.0)
   top = height - 132.0 - 6.0 * growth
   var column = Column {
@@ -148,6 +148,6 @@ fn rosette(medium: Medium) -> Html {
   words.print("in the house", Face { style: :italic, size: 17.0, ink: navy })
   """
     <g transform="rotate(-9)"><path d="{svg.line(points)}Z" fill="{gold}"/>
-    <circle r="80" fill="{paper}" stroke="{red}" stroke-width="3"/>{words.drawing}</g>
+    <circle r="80" fill="{cream}" stroke="{red}" stroke-width="3"/>{words.drawing}</g>
     """
 }

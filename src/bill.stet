@@ -2,6 +2,7 @@
 import ./audience
 import ./cities { City }
 import ./diary { Event }
+import ./likeness
 import ./oceans { Ocean }
 import ./ringmaster
 import ./sun { Dawn }
@@ -51,7 +52,7 @@ spec fn plays_to(act: Act, venue: Venue) -> Bool {
 spec fn is_truthful(turn: Turn) -> Bool {
   plays_to(turn.act, turn.venue) and every encore in turn.encores {
     plays_to(encore, turn.venue)
-      and ringmaster.look(encore) == ringmaster.look(turn.act)
+      and likeness.of(encore) == likeness.of(turn.act)
       and encore.millions <= turn.act.millions
   }
 }
@@ -65,13 +66,12 @@ spec fn is_grandest_first(turns: [Turn]) -> Bool {
 spec fn has_no_repeats(turns: [Turn]) -> Bool {
   every i in 0..turns.size {
     every j in 0..i {
-      turns[i].venue != turns[j].venue
-        or ringmaster.look(turns[i].act) != ringmaster.look(turns[j].act)
+      turns[i].venue != turns[j].venue or likeness.of(turns[i].act) != likeness.of(turns[j].act)
     }
   }
 }
 
-pub spec fn performances(turns: [Turn]) -> Int { turns.sum(turn => 1 + turn.encores.size) }
+pub spec fn performance_count(turns: [Turn]) -> Int { turns.sum(turn => 1 + turn.encores.size) }
 
 spec fn includes(turn: Turn, act: Act) -> Bool { turn.act == act or turn.encores.has(act) }
 
@@ -106,7 +106,7 @@ pub fn draw_up(acts: [Act]) -> Bill {
   }
 
   claim (result.tiny is none) == (acts.size < 2)
-  claim performances(result.turns) == if acts.size < 2 { acts.size } else { acts.size - 1 }
+  claim performance_count(result.turns) == if acts.size < 2 { acts.size } else { acts.size - 1 }
   claim if result.tiny is some(tiny) {
     every act in acts { tiny.millions <= act.millions }
   }
@@ -128,13 +128,13 @@ fn book(ranked: [Act]) -> List<Turn> {
     any turn in result { includes(turn, act) }
   }
 
-  claim performances(result) == ranked.size
+  claim performance_count(result) == ranked.size
   claim every act: Act { times_billed(result, act) == ranked.count_of(act) }
 
   var turns = Map<(Text, Venue), Turn>(), named = Set<Venue>()
   for done, act in ranked {
     invariant every key, turn in turns {
-      is_truthful(turn) and key == (ringmaster.look(turn.act), turn.venue)
+      is_truthful(turn) and key == (likeness.of(turn.act), turn.venue)
     }
 
     invariant every _, turn in turns {
@@ -142,12 +142,12 @@ fn book(ranked: [Act]) -> List<Turn> {
     }
 
     invariant is_grandest_first(turns.values())
-    invariant performances(turns.values()) == done
+    invariant performance_count(turns.values()) == done
     invariant every booked: Act {
       times_billed(turns.values(), booked) == ranked[..done].count_of(booked)
     }
 
-    words = ringmaster.look(act)
+    words = likeness.of(act)
     venues = venues_for(act)
 
     // Joining a turn keeps the bill short, and a fresh name keeps it from being all Dhaka.

@@ -4,7 +4,7 @@ import ./bill { Act }
 import ./cities { City }
 import ./house { House }
 import ./sun { Spot }
-import ./svg { Point, gold, navy, paper, polar, red, short, soot }
+import ./svg { Point, cream, gold, navy, polar, red, short, soot }
 
 const map_radius = 222.0
 pub const curb_radius = 244.0
@@ -28,7 +28,7 @@ pub fn draw(headliner: Act, house: House, tiny: Act?) -> Html {
     <g clip-path="url(#map)">
     <circle r="{map_radius}" fill="#7fa9a0"/>
     {graticule()}
-    <path d="{land()}" fill="{paper}" fill-rule="evenodd" stroke="{soot}" stroke-width=".9" stroke-linejoin="round"/>
+    <path d="{land()}" fill="{cream}" fill-rule="evenodd" stroke="{soot}" stroke-width=".9" stroke-linejoin="round"/>
     {night_and_dawn(sun.overhead(headliner.event.moment))}
     {lamps(house)}
     </g>
@@ -39,7 +39,8 @@ pub fn draw(headliner: Act, house: House, tiny: Act?) -> Html {
 
 fn curb() -> Html {
   middle = (map_radius + curb_radius) / 2.0
-  stars = List.filled_by(24, hour => svg.star(polar(middle, 15.0 * F64(hour)), 7.0, paper))
+  stars =
+    List.filled_by(24, hour => svg.five_pointed_star(polar(middle, 15.0 * F64(hour)), 7.0, cream))
   """
     <circle r="{curb_radius}" fill="{red}" stroke="{gold}" stroke-width="3"/>
     <circle r="{map_radius + 2.0}" fill="{gold}"/>
@@ -55,7 +56,7 @@ fn graticule() -> Html {
     parallels.push("<circle r='{short(project(latitude, 0.0).x)}'/>")
   }
 
-  "<g fill='none' stroke='{paper}' opacity='.45'><path d='{meridians.join("")}'/>{parallels}</g>"
+  "<g fill='none' stroke='{cream}' opacity='.45'><path d='{meridians.join("")}'/>{parallels}</g>"
 }
 
 const coasts: Str = embed "coasts.txt"
@@ -139,8 +140,8 @@ fn whale_at(center: Point) -> Html { svg.moved(center, whale(navy)) }
 
 pub fn whale(ink: Str) -> Html {
   """
-    <path d="M-13 5C-16-6-4-7 2-2C5 1 9 1 10-3L7-7L11-6L15-8L13-3C13 3 8 6 3 6H-11Z" fill="{ink}" stroke="{paper}" stroke-width=".8"/>
+    <path d="M-13 5C-16-6-4-7 2-2C5 1 9 1 10-3L7-7L11-6L15-8L13-3C13 3 8 6 3 6H-11Z" fill="{ink}" stroke="{cream}" stroke-width=".8"/>
     <path d="M-7-6q0-6-4-5M-7-6q0-6 4-5" fill="none" stroke="{ink}"/>
-    <circle cx="-8" cy="1" r=".9" fill="{paper}"/>
+    <circle cx="-8" cy="1" r=".9" fill="{cream}"/>
     """
 }

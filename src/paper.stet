@@ -1,7 +1,7 @@
-// The sizes of paper. A frame of `sheet.width` units is scaled to fit inside each one's margin.
+// The sizes of paper. The poster's frame is scaled to fit inside each one's margin.
 import markup
 import ./medium { Medium }
-import ./sheet
+import ./ornament
 import ./svg
 
 // `tightest` is the least scale that its poster's type is set at.
@@ -35,7 +35,9 @@ fn Paper.width_mm(self) -> F64 { (@width * @unit.millimetres).round_to(1) }
 
 fn Paper.height_mm(self) -> F64 { (@height * @unit.millimetres).round_to(1) }
 
-fn Paper.mm_per_unit(self) -> F64 { ((@width_mm() - 2.0 * margin_mm) / sheet.width).round_to(6) }
+fn Paper.mm_per_unit(self) -> F64 {
+  ((@width_mm() - 2.0 * margin_mm) / ornament.frame_width).round_to(6)
+}
 
 // The width of the whole sheet, in the frame's units.
 pub fn Paper.full_width(self) -> F64 { @width_mm() / @mm_per_unit() }
@@ -69,7 +71,7 @@ pub fn Paper.document(self, description: Str, frame: Html) -> Text {
     <title>Your Audience Was Waking</title>
     <desc>{description}.</desc>
     {page_rule(self)}
-    <rect width="{@width_mm()}" height="{@height_mm()}" fill="{svg.paper}"/>
+    <rect width="{@width_mm()}" height="{@height_mm()}" fill="{svg.cream}"/>
     <g transform="translate({margin_mm} {margin_mm}) scale({@mm_per_unit()})">
     {frame}</g></svg>
 

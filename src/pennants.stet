@@ -5,7 +5,7 @@ import ./cities { City }
 import ./medium { Medium }
 import ./seating { Seat }
 import ./stands
-import ./svg { Area, Point, navy, paper, red, short }
+import ./svg { Area, Point, cream, navy, red, short }
 import ./typesetting { Column, Face }
 
 const cloth_height = 23.0
@@ -83,8 +83,8 @@ fn overlaps(a: Pennant, b: Pennant) -> Bool {
 fn pole(pennant: Pennant) -> Html {
   """
     <path d="M{pennant.foot.pair()}V{short(pennant.top)}" stroke="{navy}" stroke-width="4.5"/>
-    <path d="M{pennant.foot.pair()}V{short(pennant.top)}" stroke="{paper}" stroke-width="2"/>
-    <circle cx="{short(pennant.foot.x)}" cy="{short(pennant.foot.y)}" r="3.5" fill="{paper}" stroke="{navy}"/>
+    <path d="M{pennant.foot.pair()}V{short(pennant.top)}" stroke="{cream}" stroke-width="2"/>
+    <circle cx="{short(pennant.foot.x)}" cy="{short(pennant.foot.y)}" r="3.5" fill="{cream}" stroke="{navy}"/>
     """
 }
 
@@ -99,10 +99,10 @@ fn flag(pennant: Pennant, medium: Medium) -> Html {
     medium,
   }
 
-  label.print(pennant.words, Face { style: style(pennant.is_lit), size: label_size, ink: paper })
+  label.print(pennant.words, Face { style: style(pennant.is_lit), size: label_size, ink: cream })
   half = cloth_height / 2.0
   svg.moved(Point { x: pennant.foot.x, y: pennant.top }, """
-    <path d="M0 0H{length}l-9 {half} 9 {half}H0Z" transform="scale({direction} 1)" fill="{if pennant.is_lit { red } else { navy }}" stroke="{paper}" stroke-width="1.3"/>
+    <path d="M0 0H{length}l-9 {half} 9 {half}H0Z" transform="scale({direction} 1)" fill="{if pennant.is_lit { red } else { navy }}" stroke="{cream}" stroke-width="1.3"/>
     {label.drawing}
     """)
 }

@@ -6,9 +6,9 @@ import ./bill { Act, Bill, Turn }
 import ./globe
 import ./house { House, is_house_of }
 import ./medium { Medium }
+import ./ornament { frame_width }
 import ./pennants
 import ./ringmaster
-import ./sheet { width }
 import ./stands
 import ./star { Star }
 import ./svg { Point, navy, red, soot, teal }
@@ -68,7 +68,13 @@ pub fn draw(acts: [Act], star: Star? = none, unbilled: [Act] = []) -> Text {
   playbill = bill.draw_up(acts)
   Bill { turns, tiny } = playbill
   house = House(acts, unbilled)
-  var page = Column { center: width / 2.0, width: text_width, bottom: 70.0, medium: :long_poster }
+  var page = Column {
+    center: frame_width / 2.0,
+    width: text_width,
+    bottom: 70.0,
+    medium: :long_poster,
+  }
+
   print_masthead(edit page)
   if star is some(who) { print_star(edit page, who, acts) }
   print_headliner(edit page, turns[0])
@@ -80,7 +86,7 @@ pub fn draw(acts: [Act], star: Star? = none, unbilled: [Act] = []) -> Text {
 
   height = (page.bottom + 68.0).ceil()
   document: Html = """
-    <svg xmlns="http://www.w3.org/2000/svg" viewBox="0 0 {width} {height}" role="img">
+    <svg xmlns="http://www.w3.org/2000/svg" viewBox="0 0 {frame_width} {height}" role="img">
     <title>Your Audience Was Waking</title>
     <desc>{ringmaster.announce(turns[0])}.</desc>
     {layers(page.drawing, height, glory)}</svg>
@@ -94,9 +100,9 @@ pub fn layers(print: Html, height: F64, glory: Point) -> Html {
   """
     {typesetting.style_sheet}
     {wood_type.type_case()}
-    {sheet.blank(height, glory)}
+    {ornament.blank(height, glory)}
     {print}
-    {sheet.weather(height)}
+    {ornament.weather(height)}
     """
 }
 
@@ -141,7 +147,7 @@ pub const headline_size = 120.0
 pub fn print_headliner(edit page: Column, turn: Turn, largest: F64 = headline_size) {
   claim was_printed(ringmaster.deed_in_capitals(turn.act))
   claim was_printed(unicode.upper(ringmaster.name(turn.venue)))
-  claim was_printed(ringmaster.crowd(turn, 3)) and was_printed(ringmaster.performances(turn))
+  claim was_printed(ringmaster.crowd(turn, 3)) and was_printed(ringmaster.when_and_encores(turn))
 
   deed = ringmaster.deed_in_capitals(turn.act)
   size = if deed.char_count() > 70 { min(66.0, largest) } else { largest }
@@ -149,7 +155,7 @@ pub fn print_headliner(edit page: Column, turn: Turn, largest: F64 = headline_si
   page.skip(8.0)
   for direction in [1.0, -1.0] {
     tip = Point { x: page.center - direction * 280.0, y: page.bottom + 20.0 }
-    page.drawing.add(sheet.fist(tip, direction))
+    page.drawing.add(ornament.fist(tip, direction))
   }
 
   page.print(ringmaster.before(turn.venue), Face { style: :italic, size: 40.0, ink: soot })
@@ -161,7 +167,7 @@ pub fn print_headliner(edit page: Column, turn: Turn, largest: F64 = headline_si
   })
 
   page.print(ringmaster.crowd(turn, 3), Face { style: :bold, size: 23.0, ink: red })
-  page.print(ringmaster.performances(turn), Face { style: :italic, size: 20.0, ink: soot })
+  page.print(ringmaster.when_and_encores(turn), Face { style: :italic, size: 20.0, ink: soot })
   page.skip(24.0)
 }
 
@@ -190,7 +196,7 @@ fn print_undercard(edit page: Column, turns: [Turn]) {
 }
 
 pub fn print_rule(edit page: Column) {
-  page.drawing.add(sheet.rule(page.bottom + 2.0))
+  page.drawing.add(ornament.rule(page.bottom + 2.0))
   page.skip(26.0)
 }
 
@@ -218,7 +224,7 @@ pub fn print_row(edit page: Column, row: [Turn], place: Size, spacing: Spacing) 
     corner = Point { x: left + cell_width / 2.0, y: page.bottom + (height - cell.bottom) / 2.0 }
     page.drawing.add(svg.moved(corner, cell.drawing))
     if index > 0 {
-      page.drawing.add(sheet.divider(left, page.bottom, page.bottom + height))
+      page.drawing.add(ornament.divider(left, page.bottom, page.bottom + height))
     }
   }
 
@@ -230,7 +236,7 @@ pub fn set_turn(turn: Turn, rank: Rank, cell_width: F64, medium: Medium, scale: 
   claim was_printed(ringmaster.deed_in_capitals(turn.act))
   claim was_printed(unicode.upper(ringmaster.name(turn.venue)))
   claim was_printed(ringmaster.crowd(turn, rank.names))
-    and was_printed(ringmaster.performances(turn))
+    and was_printed(ringmaster.when_and_encores(turn))
 
   var cell = Column { center: 0.0, width: cell_width, bottom: 0.0, medium }
   note = Face { style: :italic, size: rank.note_size * scale, ink: soot }
@@ -247,7 +253,7 @@ pub fn set_turn(turn: Turn, rank: Rank, cell_width: F64, medium: Medium, scale: 
   }
 
   cell.print(ringmaster.crowd(turn, rank.names), note)
-  cell.print(ringmaster.performances(turn), note)
+  cell.print(ringmaster.when_and_encores(turn), note)
   cell
 }
 

@@ -3,10 +3,10 @@
 import ./big_top
 import ./bill { Act, Bill, Turn }
 import ./house { House, is_house_of }
+import ./ornament
 import ./paper { Paper }
 import ./poster { Rank, Spacing }
 import ./ringmaster
-import ./sheet
 import ./star { Star }
 import ./svg { Point, soot, teal }
 import ./typesetting { Column, Face }
@@ -119,7 +119,7 @@ spec fn was_planned(job: Job, plan: Plan) -> Bool {
 // A page is in the long poster's units, and is scaled as a whole as it's put in the frame.
 fn Job.page(self, setting: Setting) -> Column {
   Column {
-    center: sheet.width / 2.0,
+    center: ornament.frame_width / 2.0,
     width: poster.text_width / setting.scale,
     bottom: 0.0,
     medium: @paper.medium(setting.scale),
@@ -405,7 +405,8 @@ fn Job.first_sheet(self, plan: Plan) -> Text {
 
   // It counts all the performances that it leaves out, and the sheets that they're on.
   claim before print_more(_, rest, sheets) {
-    bill.performances(@playbill.turns[..plan.ends[0]]) + rest == bill.performances(@playbill.turns)
+    bill.performance_count(@playbill.turns[..plan.ends[0]]) + rest
+        == bill.performance_count(@playbill.turns)
       and 1 + sheets == plan.ends.size
   }
 

@@ -7,7 +7,7 @@ test "a bottle at midnight is billed before Dhaka, in the spec's own words" {
   turn = headliner([equinox_act("00:00", "warmed a bottle")])
   expect announce(turn) == "Warmed a Bottle, Before the Waking Millions of Dhaka"
   expect crowd(turn, 2) == "A house of an estimated 380 million, with Kolkata, Guwahati & more"
-  expect performances(turn) == "12:00 am, 20 March 2026"
+  expect when_and_encores(turn) == "12:00 am, 20 March 2026"
 }
 
 expect deed(equinox_act("00:00", "a look at émile's iPad to go to"))
@@ -27,7 +27,8 @@ test "every crowd that the house can hold is rounded to two figures" {
 
 test "encores are counted" {
   act = equinox_act("00:00", "sang")
-  expect performances(headliner([act, act, act, act])) == "12:00 am, 20 March 2026, and 2 encores"
+  expect when_and_encores(headliner([act, act, act, act]))
+    == "12:00 am, 20 March 2026, and 2 encores"
 }
 
 test "the tiny act owns up to any crowd ashore" {

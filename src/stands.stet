@@ -68,7 +68,7 @@ fn benches(section: Int, seats: [Seat]) -> Html {
   """
     <path d="{back}L{front} {polar(row_radius(-1), from).pair()}Z" fill="#18273a" stroke="#33485f"/>
     <path d="{List.filled_by(rows, row => arc(row_radius(row), from + 0.8, to - 0.8)).join("")}" fill="none" stroke="#2f445c" stroke-width="2.5"/>
-    <path d="{back}" fill="none" stroke="{if section % 2 == 0 { svg.red } else { svg.paper }}" stroke-width="4"/>
+    <path d="{back}" fill="none" stroke="{if section % 2 == 0 { svg.red } else { svg.cream }}" stroke-width="4"/>
     """
 }
 

@@ -1,7 +1,7 @@
 // The printer's inks, and the little geometry that every part of the picture needs.
 import markup
 
-pub const paper: Str = "#efdfb9"
+pub const cream: Str = "#efdfb9"
 pub const red: Str = "#b23a2c"
 pub const navy: Str = "#22364d"
 pub const gold: Str = "#e3a93c"
@@ -41,7 +41,7 @@ pub fn scaled(to: Point, scale: F64, drawing: Html) -> Html {
   "<g transform='translate({to.pair()}) scale({scale.round_to(6)})'>{drawing}</g>"
 }
 
-pub fn star(center: Point, radius: F64, ink: Str) -> Html {
+pub fn five_pointed_star(center: Point, radius: F64, ink: Str) -> Html {
   corners = List.filled_by(10, step => {
     offset = polar(if step % 2 == 0 { radius } else { radius * 0.42 }, 90.0 + 36.0 * F64(step))
     Point { x: center.x + offset.x, y: center.y + offset.y }

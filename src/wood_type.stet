@@ -1,7 +1,7 @@
 // The ornate type. Its letters are drawn, so they look the same whatever fonts the viewer has.
 import markup
 import unicode
-import ./svg { Point, paper, short }
+import ./svg { Point, cream, short }
 
 // One block of type. wood_type.txt describes the fields.
 data Sort {
@@ -147,13 +147,13 @@ fn define(code: Int, sort: Sort) -> Html {
   for x in sort.feet { trimmings.push("<use href='#serif' x='{x}' y='100'/>") }
   for x in sort.spurs {
     trimmings.push("<use href='#spur' x='{x}' y='50'/>")
-    jewels.push("<path d='M{x} 42l6 8-6 8-6-8Z' fill='{paper}' stroke='none'/>")
+    jewels.push("<path d='M{x} 42l6 8-6 8-6-8Z' fill='{cream}' stroke='none'/>")
   }
 
   """
     <path id="stroke{code}" d="{sort.heavy}"/>
     <g id="body{code}" stroke-width="0"><g fill="none" stroke-width="10" stroke-linejoin="round"><use href="#stroke{code}" x="-5"/><use href="#stroke{code}"/><use href="#stroke{code}" x="5"/><path d="{sort.light}"/></g><path d="{sort.solid}"/>{trimmings}</g>
-    <g id="sort{code}"><g fill="{shade}" stroke="{shade}"><use href="#body{code}" x="6" y="6"/><use href="#body{code}" x="4" y="4"/></g><use href="#body{code}" x="2" y="2" fill="{paper}" stroke="{paper}"/><use href="#body{code}"/><use href="#stroke{code}" fill="none" stroke="{paper}" stroke-width="3.6" stroke-linecap="round" stroke-dasharray="0 9" stroke-dashoffset="-5"/>{jewels}</g>
+    <g id="sort{code}"><g fill="{shade}" stroke="{shade}"><use href="#body{code}" x="6" y="6"/><use href="#body{code}" x="4" y="4"/></g><use href="#body{code}" x="2" y="2" fill="{cream}" stroke="{cream}"/><use href="#body{code}"/><use href="#stroke{code}" fill="none" stroke="{cream}" stroke-width="3.6" stroke-linecap="round" stroke-dasharray="0 9" stroke-dashoffset="-5"/>{jewels}</g>
 
     """
 }
