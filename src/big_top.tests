@@ -18,7 +18,7 @@ test "on paper, the flags of any city and its neighbors are clear of all other l
   least = each(6.5, 13.5, 18.6)
   on_paper = Medium.paper(least)
   act = equinox_act("00:00", "sang")
-  house = each(House([act]), House([act], unbilled: [act]))
+  house = each(House([act], unbilled: []), House([act], unbilled: [act]))
   seats = seating.plan()
   lettering = Html.join(Gallery.all.map(gallery => sign(gallery, on_paper)))
   seal = svg.moved(Point { x: width - 122.0, y: height - 118.0 }, rosette(on_paper))

@@ -73,8 +73,6 @@ spec fn has_no_repeats(turns: [Turn]) -> Bool {
 
 pub spec fn performance_count(turns: [Turn]) -> Int { turns.sum(turn => 1 + turn.encores.size) }
 
-spec fn includes(turn: Turn, act: Act) -> Bool { turn.act == act or turn.encores.has(act) }
-
 spec fn times_billed(turns: [Turn], act: Act) -> Int {
   turns.sum(turn => (if turn.act == act { 1 } else { 0 }) + turn.encores.count_of(act))
 }
@@ -94,10 +92,6 @@ pub fn draw_up(acts: [Act]) -> Bill {
         or ringmaster.deed_in_capitals(result.turns[i].act)
           != ringmaster.deed_in_capitals(result.turns[j].act)
     }
-  }
-
-  claim every act in acts {
-    result.tiny == act or any turn in result.turns { includes(turn, act) }
   }
 
   // An event that's logged twice is billed twice, and nothing is billed that wasn't logged.
@@ -124,10 +118,6 @@ fn book(ranked: [Act]) -> List<Turn> {
   claim every turn in result { is_truthful(turn) }
   claim is_grandest_first(result)
   claim has_no_repeats(result)
-  claim every act in ranked {
-    any turn in result { includes(turn, act) }
-  }
-
   claim performance_count(result) == ranked.size
   claim every act: Act { times_billed(result, act) == ranked.count_of(act) }
 

@@ -22,7 +22,7 @@ pub spec fn is_house_of(house: House, acts: [Act], unbilled: [Act]) -> Bool {
   }
 }
 
-pub fn House.new(acts: [Act], unbilled: [Act] = []) -> House {
+pub fn House.new(acts: [Act], unbilled: [Act]) -> House {
   claim is_house_of(result, acts, unbilled)
 
   House {

@@ -44,7 +44,7 @@ pub fn rank_end(place: Size, limit: Int) -> Size {
 }
 
 // `unbilled` is the rest of the log, which only has a say in the regret and the key.
-pub fn draw(acts: [Act], star: Star? = none, unbilled: [Act] = []) -> Text {
+pub fn draw(acts: [Act], star: Star?, unbilled: [Act]) -> Text {
   require not acts.is_empty()
 
   // Each turn of the bill is set once and in order, and then its tiny act.

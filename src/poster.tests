@@ -4,7 +4,7 @@ import ./fixtures { Entry, acts_of, equinox_act }
 
 test "every event of a long log is printed" {
   acts = List.filled_by(40, n => equinox_act("{(n % 24).zero_pad(2)}:00", "feat {n}."))
-  picture = unicode.upper(draw(acts))
+  picture = unicode.upper(draw(acts, none, unbilled: []))
   for n in 0..40 { expect picture.contains(">FEAT {n}.") }
 }
 
@@ -16,7 +16,7 @@ test "the poster names no city that wasn't waking, apart from the one it regrets
   })
 
   acts = acts_of(entries)
-  picture = draw(acts)
+  picture = draw(acts, none, unbilled: [])
   for city in cities.City.all {
     is_named = picture.contains(city.title) or picture.contains(">{unicode.upper(city.title)}<")
     if is_named and not picture.contains("regrets {city.title},") {
@@ -30,7 +30,8 @@ test "the poster names no city that wasn't waking, apart from the one it regrets
 
 test "nothing that's measured in micros gains an M, wherever it's billed" {
   measure = "{each("", "10", "10 ", "(")}{each("\u{b5}", "\u{3bc}")}{each("g", "L")}"
-  picture = draw(List.filled_by(12, n => equinox_act("00:00", "{measure} no. {n}")))
+  picture =
+    draw(List.filled_by(12, n => equinox_act("00:00", "{measure} no. {n}")), none, unbilled: [])
   expect picture.count("\u{39c}") == 0
   expect picture.count(measure) == 13  // The description repeats the headliner.
 }

@@ -84,7 +84,7 @@ pub data Printed { svg: Text, count: Size }
 
 // Sheets are numbered from 1. `unbilled` is the rest of the log, which only has a say in the
 // regret and the key.
-pub fn draw(acts: [Act], star: Star?, paper: Paper, number: Int, unbilled: [Act] = []) -> Printed {
+pub fn draw(acts: [Act], star: Star?, paper: Paper, number: Int, unbilled: [Act]) -> Printed {
   require not acts.is_empty()
 
   // Every sheet is drawn from the whole bill and house, by a plan that isn't told the number.

@@ -74,9 +74,9 @@ fn seats_of(printed: Str) -> List<Str> {
 }
 
 fn expect_one_faithful_sheet(acts: [Act], name: Str, size: Paper) -> Survey {
-  Printed { svg: printed, count } = draw(acts, star.named(name), size, 1)
+  Printed { svg: printed, count } = draw(acts, star.named(name), size, 1, unbilled: [])
   expect count == 1
-  long = poster.draw(acts, star.named(name))
+  long = poster.draw(acts, star.named(name), unbilled: [])
   expect_well_printed(printed, size)
   expect squeezed_words(printed) == squeezed_words(long)
   expect seats_of(printed) == seats_of(long) and seats_of(printed).size > 2000
@@ -142,15 +142,15 @@ fn performances_in(words: Str) -> Int {
 // Laid in order, the sheets must read as the long poster does. Returns how many there are.
 fn expect_faithful_sheets(acts: [Act], name: Str, size: Paper) -> Size {
   starring = star.named(name)
-  Printed { svg: first, count } = draw(acts, starring, size, 1)
-  long = poster.draw(acts, starring)
+  Printed { svg: first, count } = draw(acts, starring, size, 1, unbilled: [])
+  long = poster.draw(acts, starring, unbilled: [])
   expect_well_printed(first, size)
   expect seats_of(first) == seats_of(long)
-  expect draw(acts, starring, size, count + 1) fails :no_such_sheet(_)
+  expect draw(acts, starring, size, count + 1, unbilled: []) fails :no_such_sheet(_)
 
   var rest = ""
   for number in 2..=count {
-    later = draw(acts, starring, size, number)
+    later = draw(acts, starring, size, number, unbilled: [])
     expect_well_printed(later.svg, size)
     expect later.count == count and not later.svg.contains("tent") and seats_of(later.svg) == []
     heading =
@@ -228,15 +228,15 @@ test "words that begin right to left read so on every line, and no other words d
   name = cut_to(60, deeds[0])
   acts = acts_in_order(deeds)
   wanted = if is_right_to_left { "{name}{deeds.join("")}".replace(" ", "") } else { "" }
-  expect right_to_left_words(poster.draw(acts, star.named(name))) == wanted
-  expect right_to_left_words(draw(acts, star.named(name), :a1, 1).svg) == wanted
+  expect right_to_left_words(poster.draw(acts, star.named(name), unbilled: [])) == wanted
+  expect right_to_left_words(draw(acts, star.named(name), :a1, 1, unbilled: []).svg) == wanted
   _ = expect_faithful_sheets(acts, name, :letter)
 }
 
 test "an event's unclosed mark of direction can't turn the English beside the tiny act" {
   mark = each("\u{202b}", "\u{202e}", "\u{2067}")
   acts = acts_in_order(["sang", "{each("sat", "שרתי")} {mark}down"])
-  lines = proofreader.lines_in(poster.draw(acts))
+  lines = proofreader.lines_in(poster.draw(acts, none, unbilled: []))
   english = lines.first_where(line => line.words.contains("Before the Open"))
     else panic("the tiny act should be billed")
   expect not english.words.contains(mark) and not english.is_right_to_left
@@ -258,7 +258,7 @@ test "an event of far more than 200 characters is printed if there's room" {
 test "an event that can't fit is named, whichever sheet is asked for" {
   essay = cut_to(12_000, "www ")
   acts = with_essay_at(each(0, 1, 4, 10, 13), essay)
-  expect draw(acts, none, :a4, each(1, 2, 99)) fails :too_long(deed) and deed == essay
+  expect draw(acts, none, :a4, each(1, 2, 99), unbilled: []) fails :too_long(deed) and deed == essay
 }
 
 type Letters = Int where 1 <= it <= 200
@@ -282,7 +282,8 @@ test "neither the sheet nor the long poster regrets a city that an unbilled act 
   printed = each(draw(acts, none, :a4, 1, unbilled).svg, poster.draw(acts, none, unbilled))
   words = proofreader.words_of(printed)
   expect words.contains("Shanghai, missed") and words.contains("regrets Shanghai,")
-  expect not words.contains("Dhaka") and seats_of(printed) == seats_of(poster.draw(acts))
+  expect not words.contains("Dhaka")
+    and seats_of(printed) == seats_of(poster.draw(acts, none, unbilled: []))
 }
 
 test "the key speaks of these days on any paper, even if what's left out reached no city" {
@@ -298,8 +299,9 @@ test "the key speaks of these days on any paper, even if what's left out reached
 test "the headliner's words are the largest on the sheet" {
   acts = different_acts(each(4, 31, 400))
   headliner = bill.draw_up(acts).turns[0]
-  largest = surveyor.survey(draw(acts, star.named("Mum"), each(Paper.all), 1).svg).lines
-    .sorted_by(line => -line.size)
+  largest = surveyor.survey(
+    draw(acts, star.named("Mum"), each(Paper.all), 1, unbilled: []).svg
+  ).lines.sorted_by(line => -line.size)
   expect largest[0].words == unicode.upper(ringmaster.name(headliner.venue))
   expect unicode.upper(headliner.act.event.deed).contains(largest[1].words)
 }

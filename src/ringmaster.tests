@@ -39,7 +39,7 @@ test "the tiny act owns up to any crowd ashore" {
 }
 
 test "the foot counts the house and regrets a city" {
-  house = House([equinox_act("00:00", "sang")])
+  house = House([equinox_act("00:00", "sang")], unbilled: [])
   expect takings(house) == "Of eight billion in the house, you played to an estimated 380 million"
   expect regret(house) == "The Management regrets Shanghai, whose every sunrise you slept through."
 }
