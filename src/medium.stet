@@ -1,7 +1,7 @@
-// What the words are set on. The long poster is seen on a screen, and can be enlarged.
+// Tells the long poster from a sheet of paper, for the parts that are drawn on both.
 
-// Paper can't be, so no words on it are set below `least_size`, whatever their face asks for. Its
-// lettering is also kept clear of other lettering, and packed more tightly.
+// On paper, no words are set below `least_size`, whatever their face asks for. Lettering there is
+// also kept clear of other lettering, and packed more tightly.
 pub type Medium = long_poster | paper(least_size: F64)
 
 pub fn Medium.least_size(self) -> F64 {

@@ -85,25 +85,26 @@ pub fn draw(acts: [Act], star: Star?, unbilled: [Act]) -> Text {
   print_foot(edit page, house)
 
   height = (page.bottom + 68.0).ceil()
+  Layers { under, over } = Layers(height, glory)
   document: Html = """
     <svg xmlns="http://www.w3.org/2000/svg" viewBox="0 0 {frame_width} {height}" role="img">
     <title>Your Audience Was Waking</title>
     <desc>{ringmaster.announce(turns[0])}.</desc>
-    {layers(page.drawing, height, glory)}</svg>
+    {under}{page.drawing}{over}</svg>
 
     """
   document.xml()
 }
 
-// Puts the print between the blank poster and its weather. The sun's rays spread from `glory`.
-pub fn layers(print: Html, height: F64, glory: Point) -> Html {
-  """
-    {typesetting.style_sheet}
-    {wood_type.type_case()}
-    {ornament.blank(height, glory)}
-    {print}
-    {ornament.weather(height)}
-    """
+// What goes under the print and over it. They don't hold the print, which would copy a long bill.
+pub data Layers { under: Html, over: Html }
+
+// The sun's rays spread from `glory`.
+pub fn Layers.new(height: F64, glory: Point) -> Layers {
+  Layers {
+    under: "{typesetting.style_sheet}\n{wood_type.type_case()}\n{ornament.blank(height, glory)}\n",
+    over: "\n{ornament.weather(height)}",
+  }
 }
 
 spec fn was_printed(text: Str) -> Bool {

@@ -5,7 +5,7 @@ import ./bill { Act, Bill, Turn }
 import ./house { House, is_house_of }
 import ./ornament
 import ./paper { Paper }
-import ./poster { Rank, Spacing }
+import ./poster { Layers, Rank, Spacing }
 import ./ringmaster
 import ./star { Star }
 import ./svg { Point, soot, teal }
@@ -480,6 +480,6 @@ fn Job.framed(self, page: Column, setting: Setting, horizon: F64, description: S
   height = @paper.frame_height()
   glory = Point { x: page.center, y: (inset + horizon * setting.scale + picture_gap).round() }
   corner = Point { x: page.center * (1.0 - setting.scale), y: inset }
-  print = svg.scaled(corner, setting.scale, page.drawing)
-  @paper.document(description, poster.layers(print, height, glory))
+  Layers { under, over } = Layers(height, glory)
+  @paper.document(description, "{under}{svg.scaled(corner, setting.scale, page.drawing)}{over}")
 }
