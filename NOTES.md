@@ -24,7 +24,7 @@
   - A half of the day that would move a time with no am or pm of its own, as in `3:10 (pm)`, `03:10 PM's speech`, `12:10 am/fed her` and `11:30 at night`. So `3:10 am PM's speech` is accepted.
   - A zone or an offset, as in `03:10 EST`, `3:10 pm EST/EDT`, `03:10,UTC`, `03:10 Europe/Paris`, `03:10 +08`, `03:10 UTC - 5` and `03:10:00,250Z`. The abbreviations are the tz database's and some other common ones. One that's also a word, such as WET or CAT, counts only in capitals. No punctuation or symbol hides an abbreviation, a `pm` or a 12 o'clock `am`.
   - The end of a span, if it has a colon and minutes or an am or pm, as in `03:10-03:40` and `3:10 until 4 pm`.
-- An offset that's the zone's own at that moment is never doubted. Any other is refused in these cases:
+- Unless it's the zone's own at that moment, an offset is refused in these cases:
   - It isn't from -12:00 to +14:00, in half hours west of UTC or quarters east of it.
   - The log has a zone, and the offset could be a count or an initial, as in `03:10 +1000 steps` and `03:10 Z woke`.
   - The log has a zone, and the offset could end a shift, since it's a bare `-HH:MM` after a time with no seconds and no `T`, as in `10:00 pm -06:00`. So `UTC-06:00`, `-0600` and `+08:00` are offsets.
